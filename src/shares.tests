@@ -1,0 +1,26 @@
+fn local(size: Size) -> Member { Member { group: :local, size } }
+fn remote(size: Size) -> Member { Member { group: :remote, size } }
+
+fn weights(total: Weight, demand: Int, take members: List<Member>) -> List<Int> {
+  share_out(edit members, total, demand)
+  members.map(member => Int(member.weight))
+}
+
+test "the local zone shares everything by capacity while it meets the demand" {
+  expect weights(1000, 400, [local(100), remote(900), local(300)]) == [250, 0, 750]
+}
+
+test "the other zones share the excess by capacity" {
+  expect weights(1000, 400, [local(100), remote(100), remote(400), local(0)]) == [250, 150, 600, 0]
+}
+
+test "what rounding leaves goes to those who lost the most, and the first of a tie" {
+  expect weights(100, 1, [local(1), local(1), local(1)]) == [34, 33, 33]
+  expect weights(1, 1, [local(2), local(5), local(1)]) == [0, 1, 0]
+}
+
+test "the largest numbers don't overflow" {
+  large = 100_000_000_000
+  expect weights(1_000_000_000, 2 * large, [local(large), remote(large)])
+    == [500_000_000, 500_000_000]
+}
