@@ -2,9 +2,15 @@
 import decimal
 import ./zones { Weight }
 
-pub type Group = local | remote
+pub table Group   | is_draining: Bool {
+  local           | false
+  remote          | false
+  local_draining  | true
+  remote_draining | true
+}
 
-// A server's part in the sharing. Its `size` is the capacity that it can offer now.
+// A server's part in the sharing. Its `size` is the capacity that it can offer now, or if it's
+// draining, the most weight that it may keep.
 pub data Member { group: Group, size: Size, weight: Size = 0 }
 
 fn add_sizes(members: [Member], group: Group) -> Int {
@@ -21,23 +27,35 @@ pub spec fn weight_of(members: [Member], group: Group) -> Int {
   members.sum(member => if member.group == group { member.weight } else { 0 })
 }
 
-// Gives every member its weight. The demand is in the same unit as their sizes.
+// Gives every member its weight. The demand is in the same unit as their capacities.
 pub fn share_out(edit members: [Member], total: Weight, demand: Int) {
   require demand > 0
   require members.all(member => member.weight == 0)
-  require members.any(member => member.size > 0)
+  require members.any(member => not member.group.is_draining and member.size > 0)
 
   claim members.sum(member => member.weight) == total
-  claim every member in members {
-    if member.size == 0 { member.weight == 0 }
+  claim every i, member in members {
+    member.group == (old members)[i].group
+      and if member.group.is_draining or (old members)[i].size == 0 {
+        member.weight <= (old members)[i].size
+      }
   }
 
-  claim weight_of(members, :remote) * demand
+  claim (weight_of(members, :remote) + weight_of(members, :remote_draining)) * demand
     <= total * max(demand - size_of(old members, :local), 0)
 
-  spill = zones.spill(total, demand, add_sizes(members, :local), add_sizes(members, :remote))
-  deal(edit members, :local, total - spill)
-  deal(edit members, :remote, spill)
+  // What a local server still holds as it drains doesn't have to leave the zone yet, and a remote
+  // one can only keep weight that would have left anyway.
+  excess = zones.spill(total, demand, add_sizes(members, :local), add_sizes(members, :remote))
+  kept_local = min(total, add_sizes(members, :local_draining))
+  spill = max(excess - kept_local, 0)
+  kept_remote = min(spill, add_sizes(members, :remote_draining))
+
+  deal(edit members, :local_draining, kept_local)
+  deal(edit members, :local, total - spill - kept_local)
+  deal(edit members, :remote_draining, kept_remote)
+  deal(edit members, :remote, spill - kept_remote)
+  proof groups_add_up(members)
 }
 
 // Splits `amount` among one group by their sizes. The units that rounding leaves over go to the
@@ -56,6 +74,12 @@ fn deal(edit members: [Member], group: Group, amount: Weight) {
       }
   }
 
+  claim if amount <= size_of(old members, group) {
+    every member in members {
+      if member.group == group { member.weight <= member.size }
+    }
+  }
+
   claim every other: Group {
     size_of(members, other) == size_of(old members, other)
       and weight_of(members, other)
@@ -66,4 +90,12 @@ fn deal(edit members: [Member], group: Group, amount: Weight) {
   sizes = members.map(member => if member.group == group { Int(member.size) } else { 0 })
   shares = decimal.split_by_weights(amount, sizes) else panic("someone in the group has a size")
   for i, edit member in members { member.weight += shares[i] }
+}
+
+proof fn groups_add_up(members: [Member]) {
+  claim members.sum(member => member.weight)
+    == weight_of(members, :local)
+      + weight_of(members, :remote)
+      + weight_of(members, :local_draining)
+      + weight_of(members, :remote_draining)
 }

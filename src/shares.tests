@@ -1,5 +1,7 @@
 fn local(size: Size) -> Member { Member { group: :local, size } }
 fn remote(size: Size) -> Member { Member { group: :remote, size } }
+fn local_draining(size: Size) -> Member { Member { group: :local_draining, size } }
+fn remote_draining(size: Size) -> Member { Member { group: :remote_draining, size } }
 
 fn weights(total: Weight, demand: Int, take members: List<Member>) -> List<Int> {
   share_out(edit members, total, demand)
@@ -23,4 +25,19 @@ test "the largest numbers don't overflow" {
   large = 100_000_000_000
   expect weights(1_000_000_000, 2 * large, [local(large), remote(large)])
     == [500_000_000, 500_000_000]
+}
+
+test "a draining server keeps its limit, and the others share the rest" {
+  expect weights(1000, 100, [local_draining(400), local(100), local(200)]) == [400, 200, 400]
+}
+
+test "what a local server holds as it drains isn't spilled yet" {
+  expect weights(1000, 200, [local_draining(400), local(100), remote(500)]) == [400, 500, 100]
+  expect weights(1000, 200, [local_draining(700), local(100), remote(500)]) == [700, 300, 0]
+}
+
+test "a remote server that's draining keeps no more than is spilled" {
+  expect weights(1000, 100, [local(100), remote_draining(300), remote(500)]) == [1000, 0, 0]
+  expect weights(1000, 100, [local(80), remote_draining(300), remote(500)]) == [800, 200, 0]
+  expect weights(1000, 100, [local(50), remote_draining(300), remote(500)]) == [500, 300, 200]
 }
