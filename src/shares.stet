@@ -30,8 +30,8 @@ pub spec fn weight_of(members: [Member], group: Group) -> Int {
 // Gives every member its weight. The demand is in the same unit as their capacities.
 pub fn share_out(edit members: [Member], total: Weight, demand: Int) {
   require demand > 0
-  require members.all(member => member.weight == 0)
-  require members.any(member => not member.group.is_draining and member.size > 0)
+  proved require every member in members { member.weight == 0 }
+  proved require any member in members { not member.group.is_draining and member.size > 0 }
 
   claim members.sum(member => member.weight) == total
   claim every i, member in members {

@@ -1,0 +1,173 @@
+// What's published, and how it's worked out from the config and each server's readiness.
+import json { Json }
+import ./config { Config, Server }
+import ./shares { Member }
+import ./zones { Weight }
+
+// How much of its capacity a server is given. It's 0 if the server is down or has been drained.
+pub type Percent = Int where 0 <= it <= 100
+
+pub data Entry is Json { weight: Weight = 0, readiness: Percent = 0 }
+pub data Weights { servers: Map<Text, Entry> }
+pub Weights is Json { is_saved = true }
+
+pub fn Weights.empty() -> Weights { Weights { servers: Map() } }
+
+// A server that isn't listed has no weight, and isn't ready.
+pub fn Weights.of(self, name: Str) -> Entry { @servers.get(name) else Entry {} }
+
+pub spec fn Weights.total(self) -> Int { @servers.entry_list().sum(entry => entry.value.weight) }
+
+pub spec fn Weights.remote_weight(self, config: Config) -> Int {
+  config.servers.entry_list()
+    .sum(entry => if entry.value.zone != config.local_zone { @of(entry.key).weight } else { 0 })
+}
+
+// The local zone's healthy capacity, in hundredths.
+pub spec fn Weights.local_capacity(self, config: Config) -> Int {
+  config.servers.entry_list()
+    .sum(entry => if entry.value.zone == config.local_zone and not entry.value.drain {
+      entry.value.capacity * @of(entry.key).readiness
+    } else {
+      0
+    })
+}
+
+pub spec fn Weights.spills_only_excess(self, config: Config) -> Bool {
+  @remote_weight(config) * (100 * config.demand)
+    <= config.total * max(100 * config.demand - @local_capacity(config), 0)
+}
+
+// Works out the weights that follow `last`. `readiness` has an item for each of the config's
+// servers, in their order.
+pub fn reweigh(config: Config, last: Weights, readiness: [Percent]) -> Weights {
+  require readiness.size == config.servers.size
+  proved require any i in 0..readiness.size {
+    not config.servers.value_at(i).drain and readiness[i] > 0
+  }
+
+  claim result.total() == config.total
+  claim result.spills_only_excess(config)
+  claim result.servers.keys() == config.servers.keys()
+  claim every i in 0..readiness.size {
+    result.of(config.servers.key_at(i)).readiness == readiness[i]
+  }
+
+  claim every name, server in config.servers {
+    if server.drain { result.of(name).weight <= last.of(name).weight }
+  }
+
+  claim every _, entry in result.servers {
+    if entry.readiness == 0 { entry.weight == 0 }
+  }
+
+  last_total = last.servers.values().sum(entry => Int(entry.weight))
+  var members = List.filled_by(readiness.size, i => {
+    was = last.of(config.servers.key_at(i))
+    member_for(config, config.servers.value_at(i), readiness[i], was, last_total)
+  })
+
+  spec offered = members
+  shares.share_out(edit members, config.total, 100 * config.demand)
+  weights = by_name(config, members, readiness)
+
+  spec servers = config.servers.entry_list()
+  prove weights.total() == config.total by {
+    sums_agree(
+      weights.servers.entry_list(),
+      members,
+      entry => entry.value.weight,
+      member => member.weight,
+    )
+  }
+
+  prove weights.remote_weight(config)
+      == shares.weight_of(members, :remote) + shares.weight_of(members, :remote_draining) by {
+    sums_agree(
+      servers,
+      members,
+      entry => if entry.value.zone != config.local_zone { weights.of(entry.key).weight } else { 0 },
+      member => if member.group is :remote | :remote_draining { member.weight } else { 0 },
+    )
+  }
+
+  prove weights.local_capacity(config) == shares.size_of(offered, :local) by {
+    sums_agree(
+      servers,
+      offered,
+      entry => if entry.value.zone == config.local_zone and not entry.value.drain {
+        entry.value.capacity * weights.of(entry.key).readiness
+      } else {
+        0
+      },
+      member => if member.group == :local { member.size } else { 0 },
+    )
+  }
+
+  weights
+}
+
+fn by_name(config: Config, members: [Member], readiness: [Percent]) -> Weights {
+  require members.size == config.servers.size, readiness.size == config.servers.size
+
+  claim result.servers.size == members.size
+  claim every i in 0..members.size {
+    result.servers.key_at(i) == config.servers.key_at(i)
+      and result.servers.value_at(i).weight == members[i].weight
+      and result.servers.value_at(i).readiness == readiness[i]
+  }
+
+  var servers = Map<Text, Entry>()
+  for i, member in members {
+    invariant servers.size == i
+    invariant every j in 0..i {
+      servers.key_at(j) == config.servers.key_at(j)
+        and servers.value_at(j).weight == members[j].weight
+        and servers.value_at(j).readiness == readiness[j]
+    }
+
+    proof only_key(config.servers.entry_list(), entry => entry.key, i)
+    prove every j in 0..i { config.servers.key_at(j) != config.servers.key_at(i) }
+    prove not servers.has(config.servers.key_at(i))
+    servers[config.servers.key_at(i)] = Entry { weight: member.weight, readiness: readiness[i] }
+  }
+
+  Weights { servers }
+}
+
+fn member_for(
+  config: Config,
+  server: Server,
+  readiness: Percent,
+  last: Entry,
+  last_total: Int,
+) -> Member {
+  is_local = server.zone == config.local_zone
+  if server.drain {
+    size = drain_limit(last, readiness, last_total, config.total)
+    Member { group: if is_local { :local_draining } else { :remote_draining }, size }
+  } else {
+    Member { group: if is_local { :local } else { :remote }, size: server.capacity * readiness }
+  }
+}
+
+// Returns the most weight that a draining server may keep. It shrinks in step with its readiness.
+fn drain_limit(last: Entry, readiness: Percent, last_total: Int, total: Weight) -> Weight {
+  claim result <= last.weight
+  claim if readiness == 0 { result == 0 }
+  claim if last_total > total { result * last_total <= last.weight * total }
+
+  if last.readiness == 0 { return 0 }
+  faded = last.weight * min(readiness, last.readiness) / last.readiness
+
+  // The same weight out of a smaller total would be more traffic.
+  if last_total > total { faded * total / last_total } else { faded }
+}
+
+// Two lists whose terms are equal one by one have the same sum.
+proof fn sums_agree<A: Exact, B: Exact>(a: [A], b: [B], f: fn(A) -> Int, g: fn(B) -> Int) {
+  require a.size == b.size, every i in 0..a.size { f(a[i]) == g(b[i]) }
+  claim a.sum(f) == b.sum(g)
+
+  if a.size > 0 { sums_agree(a[..a.size - 1], b[..b.size - 1], f, g) }
+}
