@@ -17,11 +17,73 @@ fn Keeper.streak(self, name: Str) -> Streak { @streaks.get(name) else Streak {} 
 
 // The three promises of the spec, which hold for whatever is published after `last`.
 pub spec fn keeps_promises(config: Config, last: Weights, next: Weights) -> Bool {
-  next.total() == config.total
-    and next.spills_only_excess(config)
-    and every name, server in config.servers {
-      if server.drain { next.of(name).weight <= last.of(name).weight }
-    }
+  next.suits(config) and every name, server in config.servers {
+    if server.drain { next.of(name).weight <= last.of(name).weight }
+  }
+}
+
+// Where a round's weights came from.
+pub type Basis =
+  | probes    // this round's probes
+  | held      // the last round, unchanged
+  | refitted  // the last trusted health, since the last weights don't suit the config
+
+pub data Decision { weights: Weights, basis: Basis }
+
+// No weights can keep the promises if there's no server that may take more.
+pub data AllDraining {}
+
+// Counts the servers in service with this result. A draining one may have been switched off on
+// purpose, so it's no evidence about the probes.
+pub fn Probes.count(self, config: Config, probe: Probe) -> Int {
+  config.servers.count((name, server) => not server.drain and @of(name) == probe)
+}
+
+fn Probes.are_believable(self, config: Config) -> Bool {
+  claim if result {
+    any name, server in config.servers { not server.drain and @of(name) == :passed }
+  }
+
+  failed = @count(config, :failed)
+  100 * failed < config.distrust_percent * (failed + @count(config, :passed))
+}
+
+pub fn Keeper.decide(edit self, config: Config, last: Weights, probes: Probes) -> Decision {
+  spec failed =
+    config.servers.count((name, server) => not server.drain and probes.of(name) == :failed)
+  spec probed =
+    config.servers.count((name, server) => not server.drain and probes.of(name) != :unknown)
+  spec looks_dead = 100 * failed >= config.distrust_percent * probed
+
+  claim fails == every _, server in config.servers { server.drain }
+  claim if succeeds { keeps_promises(config, last, result.weights) }
+  claim if succeeds { (result.basis == :probes) == not looks_dead }
+  claim if succeeds and looks_dead and last.suits(config) { identical(result.weights, last) }
+
+  if config.servers.all((_, server) => server.drain) { fail AllDraining {} }
+  if probes.are_believable(config) {
+    return Decision { weights: @follow(config, last, probes), basis: :probes }
+  }
+
+  // The failures just before this round were probably the start of the same fault.
+  @streaks.clear()
+  if last.can_stay(config) { return Decision { weights: last, basis: :held } }
+  Decision { weights: refit(config, last), basis: :refitted }
+}
+
+// Works the weights out from the last trusted health. If that has no usable server, the best guess
+// is that they all work.
+fn refit(config: Config, last: Weights) -> Weights {
+  proved require any _, server in config.servers { not server.drain }
+
+  claim keeps_promises(config, last, result)
+
+  has_ready = config.servers.any((name, server) => not server.drain and last.of(name).readiness > 0)
+  readiness: List<Percent> = config.servers.map((name, server) => {
+    if has_ready or server.drain { last.of(name).readiness } else { 100 }
+  })
+
+  weights.reweigh(config, last, readiness)
 }
 
 // Returns the weights that follow `last`, from probes that can be believed.

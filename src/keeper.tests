@@ -20,7 +20,7 @@ fn probes_of(marks: Str) -> Probes {
 // Plays a round for each word, and returns the weights after the last one.
 fn Run.play(edit self, config: Config, rounds: Str) -> List<Int> {
   for marks in rounds.words() {
-    @published = @keeper.follow(config, @published, probes_of(marks))
+    @published = @keeper.decide(config, @published, probes_of(marks)).weights
   }
 
   @published.servers.map((_, entry) => Int(entry.weight))
@@ -80,4 +80,64 @@ test "a draining server gains nothing when its neighbor dies" {
   draining = pool(100, [east(100, drain: true), east(100), west(100)])
   expect run.play(draining, "+-+ +-+") == [400, 600, 0]
   expect run.play(draining, "+-+") == [350, 0, 650]
+}
+
+fn five() -> Config {
+  pool(100, [east(100), east(100), east(100), east(100), east(100)])
+}
+
+test "the weights are held when four of five fail, and not when three do" {
+  var run = Run {}
+  expect run.play(five(), "+++++ +---- +---- +---- ----- -----") == [200, 200, 200, 200, 200]
+  expect run.play(five(), "++--- ++--- ++---") == [500, 500, 0, 0, 0]
+}
+
+test "failures at the edges of a blackout don't add up to a removal" {
+  var run = Run {}
+  expect run.play(five(), "+++++ +++-- +++-- ----- +++-- +++++") == [200, 200, 200, 200, 200]
+}
+
+test "a ramp and a drain both wait during a hold" {
+  var run = Run {}
+  expect run.play(pool(50, [east(100), east(100), east(100)]), "++- +++ +++") == [476, 476, 48]
+  draining = pool(50, [east(100, drain: true), east(100), east(100)])
+  expect run.play(draining, "+-- +-- +--") == [476, 476, 48]
+  expect run.play(draining, "+++") == [428, 477, 95]
+}
+
+test "drained servers that are switched off don't cause a hold" {
+  off = east(100, drain: true)
+  config = pool(50, [east(100), east(100), off, off, off, off, off, off])
+  var run = Run {}
+  expect run.play(config, "++------ +------- +------- +-------") == [1000, 0, 0, 0, 0, 0, 0, 0]
+}
+
+test "a round with no results is held" {
+  var run = Run {}
+  expect run.play(five(), "++++- ?????") == [250, 250, 250, 250, 0]
+}
+
+test "held weights are refitted to a new total, a removed server or a lower demand" {
+  config = pool(400, [east(100), east(100), west(100), west(100)])
+  var run = Run {}
+  expect run.play(config, "+-++") == [334, 0, 333, 333]
+  (edited, expected) = each(
+    (Config { ..config, total: 30 }, [10, 0, 10, 10]),
+    (Config { ..config, demand: 100 }, [1000, 0, 0, 0]),
+    (Config { ..config, demand: 900 }, [334, 0, 333, 333]),
+    (pool(400, [east(100), east(100), west(100, drain: true), west(100)]), [334, 0, 333, 333]),
+  )
+  expect run.play(edited, "----") == expected
+  expect run.play(pool(400, [east(100), east(100), west(100)]), "---") == [500, 0, 500]
+}
+
+test "with no good weights to hold, every server in service is taken to be healthy" {
+  var run = Run {}
+  config = pool(200, [east(100), east(300), east(100, drain: true), west(100)])
+  expect run.play(config, "----") == [250, 750, 0, 0]
+}
+
+test "there are no weights for a pool that's all draining" {
+  var run = Run {}
+  expect run.play(pool(50, [east(100, drain: true)]), "+") fails AllDraining {}
 }

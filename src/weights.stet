@@ -38,6 +38,40 @@ pub spec fn Weights.spills_only_excess(self, config: Config) -> Bool {
     <= config.total * max(100 * config.demand - @local_capacity(config), 0)
 }
 
+pub spec fn Weights.suits(self, config: Config) -> Bool {
+  @total() == config.total
+    and @spills_only_excess(config)
+    and every name, _ in @servers { config.servers.has(name) }
+}
+
+// Returns whether these weights can stay as they are under a config that may have been edited.
+pub fn Weights.can_stay(self, config: Config) -> Bool {
+  claim result == @suits(config)
+
+  servers = config.servers.entry_list()
+  remote = servers.sum(entry => if entry.value.zone != config.local_zone {
+    Int(@of(entry.key).weight)
+  } else {
+    0
+  })
+
+  local = servers.sum(entry => {
+    is_usable = entry.value.zone == config.local_zone and not entry.value.drain
+    if is_usable { entry.value.capacity * @of(entry.key).readiness } else { 0 }
+  })
+
+  demand = 100 * config.demand
+  @servers.all((name, _) => config.servers.has(name))
+    and @add_weights() == config.total
+    and i128(remote) * demand <= i128(config.total) * max(demand - local, 0)
+}
+
+fn Weights.add_weights(self) -> Int {
+  claim result == @total()
+
+  @servers.values().sum(entry => Int(entry.weight))
+}
+
 // Works out the weights that follow `last`. `readiness` has an item for each of the config's
 // servers, in their order.
 pub fn reweigh(config: Config, last: Weights, readiness: [Percent]) -> Weights {
@@ -46,8 +80,7 @@ pub fn reweigh(config: Config, last: Weights, readiness: [Percent]) -> Weights {
     not config.servers.value_at(i).drain and readiness[i] > 0
   }
 
-  claim result.total() == config.total
-  claim result.spills_only_excess(config)
+  claim result.suits(config)
   claim result.servers.keys() == config.servers.keys()
   claim every i in 0..readiness.size {
     result.of(config.servers.key_at(i)).readiness == readiness[i]
@@ -61,7 +94,7 @@ pub fn reweigh(config: Config, last: Weights, readiness: [Percent]) -> Weights {
     if entry.readiness == 0 { entry.weight == 0 }
   }
 
-  last_total = last.servers.values().sum(entry => Int(entry.weight))
+  last_total = last.add_weights()
   var members = List.filled_by(readiness.size, i => {
     was = last.of(config.servers.key_at(i))
     member_for(config, config.servers.value_at(i), readiness[i], was, last_total)
