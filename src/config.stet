@@ -8,10 +8,11 @@ import web
 
 // Probes a pool of web servers, and keeps their traffic weights in a file until it's stopped.
 pub data Options {
-  config: cli.File,  // the JSON file that describes the pool
+  config: cli.File,   // the JSON file that describes the pool
+  weights: cli.File,  // the JSON file that the load balancer reads
 }
 
-pub Options is cli.Cli { config as "CONFIG" }
+pub Options is cli.Cli { config as "CONFIG", weights as "WEIGHTS" }
 
 // The upper limits keep the arithmetic within an Int.
 pub type Total = Int where 1 <= it <= 1_000_000_000

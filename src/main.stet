@@ -1,11 +1,18 @@
-// weight-keeper CONFIG
+// weight-keeper CONFIG WEIGHTS
 import cli
 import io
+import sockets
 import ./config { Options }
+import ./worker
 
 fn main() -> u8 {
-  _ = cli.read<Options>("weight-keeper") catch e { return cli.report(e) }
+  options = cli.read<Options>("weight-keeper") catch e { return cli.report(e) }
   pool = config.load() catch e { return io.report(2, "weight-keeper: {e}") }
-  Log.line("the pool has {pool.servers.size} servers")
-  0
+
+  (exit_code, _) = sockets.until_signal([:term, :int], 5s, () => {
+    worker.run(pool, options.weights.path()) catch e { return io.report(1, "weight-keeper: {e}") }
+    0
+  })
+
+  exit_code
 }

@@ -1,7 +1,108 @@
 // These tests run the real main on a simulated machine.
-import server/scenarios { run_command }
+import json
+import server/scenarios {
+  HostProcess, checkpoint, peer_address, read_file, run_command, set_peer, start_command, wait,
+}
 
 with scenarios
+
+const command = "pool.json out/weights.json"
+
+// Servers a and b are local, and c is remote. Rounds start each second, and a probe has 0.4 s.
+fn pool_file(total: Int = 1000, drained: Str = "") -> Text {
+  var servers = json.object()
+  for (name, zone) in [("a", "east"), ("b", "east"), ("c", "west")] {
+    server = json.object()
+      .put("zone", zone)
+      .put("capacity", 100)
+      .put("probe_url", "{peer_address(name)}/health")
+      .put("drain", drained.contains(name))
+    servers = servers.raw(name, server.finish())
+  }
+
+  json.object()
+    .put("total", total)
+    .put("local_zone", "east")
+    .put("demand", 150)
+    .put("interval_seconds", 1)
+    .put("timeout_seconds", 0.4)
+    .put("ramp_percent", 25)
+    .raw("servers", servers.finish())
+    .finish()
+}
+
+fn with_pool(story: fn()) {
+  scenarios.run(
+    main,
+    autostart: false,
+    files: [("pool.json", pool_file()), ("out/other", "")],
+    story,
+  )
+}
+
+// Returns halfway between two rounds, so that each second of waiting is one more round.
+fn start_keeper() -> HostProcess {
+  keeper = start_command(command)
+  wait(700ms)
+  keeper
+}
+
+// Reads the file as a load balancer would.
+fn published() -> List<Int> {
+  file = json.parse(read_file("out/weights.json") else return [])
+  ["a", "b", "c"].map(name => file.at("servers").at(name).at("weight").int())
+}
+
+test "it publishes at once, probes each round, and stops at SIGTERM" {
+  with_pool(() => {
+    since = checkpoint()
+    keeper = start_keeper()
+    expect published() == [500, 500, 0]
+
+    wait(4s)
+    expect since.outgoing_calls("GET /health").size == 15
+    keeper.signal(:term)
+    expect keeper.wait_for_exit(1s) == 0
+  })
+}
+
+test "a server that fails in any way is removed, and is eased back in" {
+  with_pool(() => {
+    keeper = start_keeper()
+    set_peer("b", each(:down, :stall, :drop, :status(503), :status(302), :slow(450ms)))
+    wait(2s)
+    expect published() == [500, 500, 0]
+    wait(1s)
+    expect published() == [667, 0, 333]
+
+    set_peer("b", :ok)
+    wait(2s)
+    expect published() == [667, 167, 166]
+    wait(3s)
+    expect published() == [500, 500, 0]
+    expect keeper.stderr().count("b fails its probe") == 1
+    expect keeper.stderr().count("b passes its probe again") == 1
+  })
+}
+
+test "slow servers are probed at the same time" {
+  with_pool(() => {
+    for name in ["a", "b", "c"] { set_peer(name, :slow(350ms)) }
+    _ = start_keeper()
+    expect published() == [500, 500, 0]
+  })
+}
+
+test "probes that are cut short by SIGTERM count against nobody" {
+  with_pool(() => {
+    keeper = start_keeper()
+    set_peer("b", :stall)
+    wait(2500ms)
+    keeper.signal(:term)
+    expect keeper.wait_for_exit(1s) == 0
+    expect published() == [500, 500, 0]
+  })
+}
 
 const sample = `
   {
@@ -37,7 +138,7 @@ test "a mistake in the config is refused with a message that says where it is" {
     autostart: false,
     files: [("pool.json", sample.replace(right, wrong))],
     () => {
-      run = run_command("pool.json")
+      run = run_command(command)
       expect run.exit_code == 2
       expect run.stderr.contains(message)
     },

@@ -7,14 +7,16 @@ import ./zones { Weight }
 // How much of its capacity a server is given. It's 0 if the server is down or has been drained.
 pub type Percent = Int where 0 <= it <= 100
 
-pub data Entry is Json { weight: Weight = 0, readiness: Percent = 0 }
+pub data Entry is Json { weight: Weight, readiness: Percent }
 pub data Weights { servers: Map<Text, Entry> }
 pub Weights is Json { is_saved = true }
 
 pub fn Weights.empty() -> Weights { Weights { servers: Map() } }
 
 // A server that isn't listed has no weight, and isn't ready.
-pub fn Weights.of(self, name: Str) -> Entry { @servers.get(name) else Entry {} }
+pub fn Weights.of(self, name: Str) -> Entry {
+  @servers.get(name) else Entry { weight: 0, readiness: 0 }
+}
 
 pub spec fn Weights.total(self) -> Int { @servers.entry_list().sum(entry => entry.value.weight) }
 

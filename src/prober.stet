@@ -1,0 +1,54 @@
+// Asks every server whether it's healthy.
+import client
+import tasks
+import web
+import ./config { Config, Server }
+import ./health { Probe }
+import ./keeper { Probes }
+
+// Remembers who is failing, so that only a change is logged.
+pub type Prober { failing: Set<Text> }
+
+pub fn Prober.new() -> Prober { Prober { failing: Set() } }
+
+// Probes all the servers at once, so a round takes one timeout however many of them hang.
+pub fn Prober.probe_all(edit self, config: Config) -> Probes {
+  var by_name = Map<Text, Probe>()
+  names = config.servers.keys()
+  results = with Http = client.new_pool(quiet: true) {
+    tasks.map(names, name => ask(config.servers[name], config.timeout))
+  }
+
+  for i, result in results {
+    by_name[names[i]] = judge(result)
+    @log_change(names[i], result)
+  }
+
+  Probes { by_name }
+}
+
+// Only the status matters. The call has a new connection, which shows that the server still
+// accepts them.
+fn ask(server: Server, timeout: Duration) -> web.SendResult {
+  site = server.probe_site() else panic("the URL was checked when the config was read")
+  web.Client { site, timeout }.send("/", web.Request { status_only: true, max_body: 0 })
+}
+
+fn judge(result: web.SendResult) -> Probe {
+  match result {
+    :response(response) => if 200 <= response.status <= 299 { :passed } else { :failed }
+
+    // This process is stopping or has run out of sockets, which isn't the server's fault.
+    :canceled(_) | :not_sent(:too_many) => :unknown
+    :too_large(_, _) | :truncated(_, _) | :not_sent(_) | :invalid(_) | :lost(_) | :timed_out =>
+      :failed
+  }
+}
+
+fn Prober.log_change(edit self, name: Str, result: web.SendResult) {
+  match judge(result) {
+    :passed => if @failing.swap_remove(name) { Log.line("server {name} passes its probe again") }
+    :failed => if @failing.add(name) { Log.line("server {name} fails its probe: {result}") }
+    :unknown => {}
+  }
+}
