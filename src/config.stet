@@ -8,11 +8,11 @@ import web
 
 // Probes a pool of web servers, and keeps their traffic weights in a file until it's stopped.
 pub data Options {
-  config: cli.File,   // the JSON file that describes the pool
-  weights: cli.File,  // the JSON file that the load balancer reads
+  config: cli.File,  // the JSON file that describes the pool
+  folder: cli.File,  // where to keep weights.json, which the load balancer reads
 }
 
-pub Options is cli.Cli { config as "CONFIG", weights as "WEIGHTS" }
+pub Options is cli.Cli { config as "CONFIG", folder as "FOLDER" }
 
 // The upper limits keep the arithmetic within an Int.
 pub type Total = Int where 1 <= it <= 1_000_000_000

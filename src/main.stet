@@ -1,18 +1,30 @@
-// weight-keeper CONFIG WEIGHTS
+// weight-keeper CONFIG FOLDER
 import cli
 import io
+import json
 import sockets
-import ./config { Options }
+import ./config { Config, Options }
+import ./weights_file { WeightsFile }
 import ./worker
+
+fn keep_weights(take pool: Config, folder: Path) -> u8 {
+  path: Path = "{folder}/weights.json"
+
+  // Two keepers would undo each other's drains. The system releases the lock however this one ends.
+  _lock = io.lock("{folder}/weights.lock", 0s) catch io.Error { reason: :busy, .. } {
+    return io.report(1, "weight-keeper: another keeper is writing {path.display()}")
+  }
+
+  file = WeightsFile.open(path) catch json.Error(e) {
+    return io.report(1, "weight-keeper: {path.display()} isn't a weights file: {e}")
+  }
+
+  _ = sockets.until_signal([:term, :int], 5s, () => worker.run(pool, file))
+  0
+}
 
 fn main() -> u8 {
   options = cli.read<Options>("weight-keeper") catch e { return cli.report(e) }
   pool = config.load() catch e { return io.report(2, "weight-keeper: {e}") }
-
-  (exit_code, _) = sockets.until_signal([:term, :int], 5s, () => {
-    worker.run(pool, options.weights.path()) catch e { return io.report(1, "weight-keeper: {e}") }
-    0
-  })
-
-  exit_code
+  keep_weights(pool, options.folder.path()) catch e { io.report(1, "weight-keeper: {e}") }
 }

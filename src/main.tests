@@ -1,12 +1,13 @@
 // These tests run the real main on a simulated machine.
 import json
 import server/scenarios {
-  HostProcess, checkpoint, peer_address, read_file, run_command, set_peer, start_command, wait,
+  HostProcess, checkpoint, peer_address, read_file, remove_file, run_command, set_disk_fault,
+  set_peer, start_command, wait, write_file,
 }
 
 with scenarios
 
-const command = "pool.json out/weights.json"
+const command = "pool.json out"
 
 // Servers a and b are local, and c is remote. Rounds start each second, and a probe has 0.4 s.
 fn pool_file(total: Int = 1000, drained: Str = "") -> Text {
@@ -101,6 +102,104 @@ test "probes that are cut short by SIGTERM count against nobody" {
     keeper.signal(:term)
     expect keeper.wait_for_exit(1s) == 0
     expect published() == [500, 500, 0]
+  })
+}
+
+fn stop(keeper: HostProcess) {
+  keeper.signal(:kill)
+  _ = keeper.wait_for_exit(1s)
+}
+
+test "a blackout holds the weights, even through a restart" {
+  with_pool(() => {
+    set_peer("b", :down)
+    first = start_keeper()
+    for name in ["a", "c"] { set_peer(name, :stall) }
+    wait(10s)
+    expect published() == [667, 0, 333]
+    expect first.stderr().count("the weights are held") == 1
+
+    stop(first)
+    second = start_keeper()
+    wait(10s)
+    expect published() == [667, 0, 333]
+
+    for name in ["a", "b", "c"] { set_peer(name, :ok) }
+    wait(5s)
+    expect published() == [500, 500, 0]
+    expect second.stderr().contains("following the probes")
+  })
+}
+
+test "a restart carries on with a ramp" {
+  with_pool(() => {
+    set_peer("b", :down)
+    first = start_keeper()
+    set_peer("b", :ok)
+    wait(2s)
+    expect published() == [667, 167, 166]
+
+    stop(first)
+    _ = start_keeper()
+    expect published() == [667, 333, 0]
+  })
+}
+
+test "a ramp waits while the disk is full" {
+  with_pool(() => {
+    set_peer("b", :down)
+    keeper = start_keeper()
+    set_peer("b", :ok)
+    set_disk_fault(:full)
+    wait(10s)
+    expect published() == [667, 0, 333]
+    expect keeper.stderr().count("not publishing") == 1
+
+    set_disk_fault(:ok)
+    wait(1s)
+    expect published() == [667, 167, 166]
+  })
+}
+
+test "a file that's removed or damaged is put back, even in a blackout" {
+  with_pool(() => {
+    set_peer("b", :down)
+    _ = start_keeper()
+    for name in ["a", "c"] { set_peer(name, :down) }
+    if each(true, false) {
+      remove_file("out/weights.json")
+    } else {
+      write_file("out/weights.json", "oops")
+    }
+
+    wait(1s)
+    expect published() == [667, 0, 333]
+  })
+}
+
+test "weights that haven't changed aren't written again" {
+  with_pool(() => {
+    keeper = start_keeper()
+    wait(5s)
+    expect keeper.stderr().count("published") == 1
+  })
+}
+
+test "it won't start on a file that holds something else" {
+  with_pool(() => {
+    other = each(pool_file(), "", `{"servers":{"a":{"weight":-1,"readiness":0}}}`)
+    write_file("out/weights.json", other)
+    run = run_command(command)
+    expect run.exit_code == 1 and run.stderr.contains("isn't a weights file")
+    expect read_file("out/weights.json") == other
+  })
+}
+
+test "a second keeper of the same file refuses to start" {
+  with_pool(() => {
+    _ = start_keeper()
+    run = run_command(command)
+    expect run.exit_code == 1 and run.stderr.contains("another keeper")
   })
 }
 

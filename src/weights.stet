@@ -50,14 +50,8 @@ pub spec fn Weights.suits(self, config: Config) -> Bool {
 pub fn Weights.can_stay(self, config: Config) -> Bool {
   claim result == @suits(config)
 
-  servers = config.servers.entry_list()
-  remote = servers.sum(entry => if entry.value.zone != config.local_zone {
-    Int(@of(entry.key).weight)
-  } else {
-    0
-  })
-
-  local = servers.sum(entry => {
+  remote = @add_remote_weights(config)
+  local = config.servers.entry_list().sum(entry => {
     is_usable = entry.value.zone == config.local_zone and not entry.value.drain
     if is_usable { entry.value.capacity * @of(entry.key).readiness } else { 0 }
   })
@@ -66,6 +60,16 @@ pub fn Weights.can_stay(self, config: Config) -> Bool {
   @servers.all((name, _) => config.servers.has(name))
     and @add_weights() == config.total
     and i128(remote) * demand <= i128(config.total) * max(demand - local, 0)
+}
+
+pub fn Weights.add_remote_weights(self, config: Config) -> Int {
+  claim result == @remote_weight(config)
+
+  config.servers.entry_list().sum(entry => if entry.value.zone != config.local_zone {
+    Int(@of(entry.key).weight)
+  } else {
+    0
+  })
 }
 
 fn Weights.add_weights(self) -> Int {

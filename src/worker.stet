@@ -1,37 +1,70 @@
 // The loop that probes, decides and publishes.
 import io
-import json
 import tasks
 import ./config { Config }
-import ./keeper { Keeper }
+import ./keeper { AllDraining, Keeper, Probes }
 import ./prober { Prober }
 import ./weights { Weights }
+import ./weights_file { WeightsFile }
 
 type Worker {
   config: Config,
-  published: Weights = Weights.empty(),
+  file: WeightsFile,
   prober: Prober = Prober.new(),
   keeper: Keeper = Keeper.new(),
+  status: Notice = Notice {},
 }
 
 // Runs until it's canceled.
-pub fn run(take config: Config, path: Path) {
-  var worker = Worker { config }
+pub fn run(take config: Config, take file: WeightsFile) {
+  var worker = Worker { config, file }
   loop {
     started = Clock.monotonic()
-    worker.round(path)
+    worker.round()
     spent = Clock.monotonic() - started
     if tasks.sleep(max(worker.config.interval - spent, 0s)) is not :woke { return }
   }
 }
 
-fn Worker.round(edit self, path: Path) {
+fn Worker.round(edit self) {
   probes = @prober.probe_all(@config)
   if tasks.is_canceled() { return }
 
-  decision = @keeper.decide(@config, @published, probes) catch _ { return }
-  if decision.weights != @published {
-    io.save(path, json.encode(decision.weights))
-    @published = decision.weights
+  status = @update_weights(probes) catch e {
+    match e {
+      AllDraining(_) => "not publishing: every server is draining, so none can take the weight"
+      io.Error(reason) => "not publishing: {reason}"
+    }
   }
+
+  @status.show(status)
+}
+
+// Returns a line that says how things stand.
+fn Worker.update_weights(edit self, probes: Probes) -> LogLine {
+  decision = @keeper.decide(@config, @file.current(), probes)
+  if @file.publish(decision.weights) { log_weights(@config, decision.weights) }
+
+  match decision.basis {
+    :probes => "following the probes"
+    :held => "distrusting the probes: nearly everything looks dead, so the weights are held"
+    :refitted => "distrusting the probes, but there are no weights to hold that suit the config"
+  }
+}
+
+fn log_weights(config: Config, weights: Weights) {
+  in_use = weights.servers.count((_, entry) => entry.weight > 0)
+  spilled = weights.add_remote_weights(config)
+  Log.line(
+    "published: {in_use} of {config.servers.size} servers have weight, and {spilled} of {config.total} is outside the local zone"
+  )
+}
+
+// A line that's logged when it changes, and not in every round.
+type Notice { shown: Text = "" }
+
+fn Notice.show(edit self, line: LogLine) {
+  if line.unquoted() == @shown { return }
+  @shown = line.unquoted()
+  Log.line(line)
 }
