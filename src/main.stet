@@ -19,7 +19,11 @@ fn keep_weights(take pool: Config, folder: Path) -> u8 {
     return io.report(1, "weight-keeper: {path.display()} isn't a weights file: {e}")
   }
 
-  _ = sockets.until_signal([:term, :int], 5s, () => worker.run(pool, file))
+  // People send SIGHUP to reload a config. That happens in every round anyway.
+  _ = sockets.ignore_signals(
+    [:hup],
+    () => sockets.until_signal([:term, :int], 5s, () => worker.run(pool, file)),
+  )
   0
 }
 

@@ -203,6 +203,69 @@ test "a second keeper of the same file refuses to start" {
   })
 }
 
+test "an edit of the config drains a server, and a restart carries on with the drain" {
+  with_pool(() => {
+    first = start_keeper()
+    write_file("pool.json", pool_file(drained: "a"))
+    first.signal(:hup)
+    wait(1s)
+    expect published() == [375, 625, 0]
+
+    stop(first)
+    _ = start_keeper()
+    expect published() == [250, 667, 83]
+    wait(2s)
+    expect published() == [0, 667, 333]
+  })
+}
+
+test "a drain that's asked for while the probes are out counts in that round" {
+  with_pool(() => {
+    _ = start_keeper()
+    set_peer("b", :stall)
+    wait(2500ms)  // The probe that will remove b is waiting.
+    write_file("pool.json", pool_file(drained: "a"))
+    wait(500ms)
+    expect published() == [375, 0, 625]
+  })
+}
+
+test "a new total is published even in a blackout" {
+  with_pool(() => {
+    _ = start_keeper()
+    for name in ["a", "b", "c"] { set_peer(name, :down) }
+    write_file("pool.json", pool_file(total: 64))
+    wait(1s)
+    expect published() == [32, 32, 0]
+  })
+}
+
+test "a broken edit is logged once, and the last good config stays in force" {
+  with_pool(() => {
+    keeper = start_keeper()
+    write_file("pool.json", pool_file(total: 64)[..40])
+    set_peer("b", :down)
+    wait(3s)
+    expect published() == [667, 0, 333]
+    expect keeper.stderr().count("keeping the last good config") == 1
+
+    write_file("pool.json", pool_file(total: 30))
+    wait(1s)
+    expect published() == [20, 0, 10]
+  })
+}
+
+test "when every server is draining, the weights stay and the log says why" {
+  with_pool(() => {
+    keeper = start_keeper()
+    write_file("pool.json", pool_file(drained: "abc"))
+    set_peer("b", :down)
+    wait(5s)
+    expect published() == [500, 500, 0]
+    expect keeper.stderr().count("every server is draining") == 1
+  })
+}
+
 const sample = `
   {
     "total": 1000, "local_zone": "east", "demand": 150, "interval_seconds": 1,

@@ -13,6 +13,7 @@ pub fn Prober.new() -> Prober { Prober { failing: Set() } }
 
 // Probes all the servers at once, so a round takes one timeout however many of them hang.
 pub fn Prober.probe_all(edit self, config: Config) -> Probes {
+  @failing.retain(name => config.servers.has(name))
   var by_name = Map<Text, Probe>()
   names = config.servers.keys()
   results = with Http = client.new_pool(quiet: true) {

@@ -13,11 +13,12 @@ type Worker {
   prober: Prober = Prober.new(),
   keeper: Keeper = Keeper.new(),
   status: Notice = Notice {},
+  config_status: Notice = Notice {},
 }
 
 // Runs until it's canceled.
-pub fn run(take config: Config, take file: WeightsFile) {
-  var worker = Worker { config, file }
+pub fn run(take pool: Config, take file: WeightsFile) {
+  var worker = Worker { config: pool, file }
   loop {
     started = Clock.monotonic()
     worker.round()
@@ -27,8 +28,12 @@ pub fn run(take config: Config, take file: WeightsFile) {
 }
 
 fn Worker.round(edit self) {
+  @reload_config()
   probes = @prober.probe_all(@config)
   if tasks.is_canceled() { return }
+
+  // A server may have been marked as draining while the probes were out.
+  @reload_config()
 
   status = @update_weights(probes) catch e {
     match e {
@@ -38,6 +43,18 @@ fn Worker.round(edit self) {
   }
 
   @status.show(status)
+}
+
+// A config that can't be used leaves the last good one in force.
+fn Worker.reload_config(edit self) {
+  @config = config.load() catch e {
+    return @config_status.show("keeping the last good config: {e}")
+  }
+
+  draining = @config.servers.count((_, server) => server.drain)
+  @config_status.show(
+    "the config has {@config.servers.size} servers, {draining} of them draining, and a demand of {@config.demand}"
+  )
 }
 
 // Returns a line that says how things stand.
