@@ -7,6 +7,10 @@ import ./config { Config, Options }
 import ./weights_file { WeightsFile }
 import ./worker
 
+// The only way to the weights file is through the function that's proved to keep the promises.
+claim never uses files except [files.read, io.lock, WeightsFile.publish]
+claim never uses WeightsFile.publish except [worker.Worker.update_weights]
+
 fn keep_weights(take pool: Config, folder: Path) -> u8 {
   path: Path = "{folder}/weights.json"
 

@@ -266,6 +266,52 @@ test "when every server is draining, the weights stay and the log says why" {
   })
 }
 
+// Drains server a while `faults` watches the file, and then expects a restart to finish the job.
+fn drain_under(faults: fn(HostProcess)) {
+  with_pool(() => {
+    keeper = start_keeper()
+    write_file("pool.json", pool_file(drained: "a"))
+    faults(keeper)
+
+    most = published()[0]
+    stop(keeper)
+    _ = start_keeper()
+    expect published()[0] <= most
+    wait(6s)
+    expect published() == [0, 667, 333]
+  })
+}
+
+test "whatever fails during a drain, the file is whole, adds up, and never gives weight back" {
+  drain_under(_ => simulate(except: [:power_loss], () => {
+    var most = 500
+    for _ in 0..6 {
+      wait(500ms)
+      weights = published()
+      expect weights.sum() == 1000 and weights[0] <= most
+      most = weights[0]
+    }
+  }))
+}
+
+// A new file is visible before its name is synced, so no program can stop a power cut from undoing
+// a save that's unfinished or has failed. One that's been logged as published has to last.
+test "a power cut during a drain undoes no save that had finished" {
+  drain_under(keeper => simulate(() => {
+    var seen = 500, most = 500, saves = 1
+    for _ in 0..8 {
+      wait(500ms)
+      saves_now = keeper.stderr().count("published:")
+      if saves_now > saves { most = seen }
+      saves = saves_now
+
+      weights = published()
+      expect weights.sum() == 1000 and weights[0] <= most
+      seen = weights[0]
+    }
+  }))
+}
+
 const sample = `
   {
     "total": 1000, "local_zone": "east", "demand": 150, "interval_seconds": 1,

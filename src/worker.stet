@@ -59,6 +59,10 @@ fn Worker.reload_config(edit self) {
 
 // Returns a line that says how things stand.
 fn Worker.update_weights(edit self, probes: Probes) -> LogLine {
+  claim before WeightsFile.publish(_, weights) {
+    last WeightsFile.current returned was and keeper.keeps_promises((old self).config, was, weights)
+  }
+
   decision = @keeper.decide(@config, @file.current(), probes)
   if @file.publish(decision.weights) { log_weights(@config, decision.weights) }
 
