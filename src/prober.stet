@@ -11,21 +11,27 @@ pub type Prober { failing: Set<Text> }
 
 pub fn Prober.new() -> Prober { Prober { failing: Set() } }
 
-// Probes all the servers at once, so a round takes one timeout however many of them hang.
+// Probes all the servers at once, so a round takes one timeout however many of them hang. If there
+// aren't enough sockets for that, those that were left out go again, or it would be the same ones
+// in every round.
 pub fn Prober.probe_all(edit self, config: Config) -> Probes {
   @failing.retain(name => config.servers.has(name))
-  var by_name = Map<Text, Probe>()
-  names = config.servers.keys()
-  results = with Http = client.new_pool(quiet: true) {
-    tasks.map(names, name => ask(config.servers[name], config.timeout))
-  }
 
-  for i, result in results {
-    by_name[names[i]] = judge(result)
-    @log_change(names[i], result)
-  }
+  var by_name = Map<Text, Probe>(), waiting = config.servers.keys()
+  loop {
+    results = with Http = client.new_pool(quiet: true) {
+      tasks.map(waiting, name => ask(config.servers[name], config.timeout))
+    }
 
-  Probes { by_name }
+    for i, result in results {
+      by_name[waiting[i]] = judge(result)
+      @log_change(waiting[i], result)
+    }
+
+    waiting.retain(name => by_name[name] == :unknown)
+    is_stuck = waiting.size == results.size
+    if waiting.is_empty() or is_stuck { return Probes { by_name } }
+  }
 }
 
 // Only the status matters. The call has a new connection, which shows that the server still
