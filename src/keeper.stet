@@ -22,6 +22,17 @@ pub spec fn keeps_promises(config: Config, last: Weights, next: Weights) -> Bool
   }
 }
 
+// While a server that was ready still answers, nobody ramps up faster than the config says.
+spec fn ramps_gradually(config: Config, last: Weights, probes: Probes, next: Weights) -> Bool {
+  has_carrier = any name, server in config.servers {
+    not server.drain and last.of(name).readiness > 0 and probes.of(name) == :passed
+  }
+
+  not has_carrier or every name, _ in config.servers {
+    next.of(name).readiness <= last.of(name).readiness + config.ramp_percent
+  }
+}
+
 // Where a round's weights came from.
 pub type Basis =
   | probes    // this round's probes
@@ -57,6 +68,7 @@ pub fn Keeper.decide(edit self, config: Config, last: Weights, probes: Probes) -
 
   claim fails == every _, server in config.servers { server.drain }
   claim if succeeds { keeps_promises(config, last, result.weights) }
+  claim if succeeds { ramps_gradually(config, last, probes, result.weights) }
   claim if succeeds { (result.basis == :probes) == not looks_dead }
   claim if succeeds and looks_dead and last.suits(config) { identical(result.weights, last) }
 
@@ -93,21 +105,13 @@ fn Keeper.follow(edit self, config: Config, last: Weights, probes: Probes) -> We
   }
 
   claim keeps_promises(config, last, result)
+  claim ramps_gradually(config, last, probes, result)
 
   // A server that keeps failing gets no traffic.
   claim every name, _ in config.servers {
     if probes.of(name) == :failed
         and (old self).streak(name).failures + 1 >= config.failures_to_remove {
       result.of(name).weight == 0
-    }
-  }
-
-  // While a server that was ready still answers, nobody ramps up faster than the config says.
-  claim if any name, server in config.servers {
-    not server.drain and last.of(name).readiness > 0 and probes.of(name) == :passed
-  } {
-    every name, _ in config.servers {
-      result.of(name).readiness <= last.of(name).readiness + config.ramp_percent
     }
   }
 

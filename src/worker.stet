@@ -63,6 +63,10 @@ fn Worker.update_weights(edit self, probes: Probes) -> LogLine {
     last WeightsFile.current returned was and keeper.keeps_promises((old self).config, was, weights)
   }
 
+  claim before WeightsFile.publish(_, weights) {
+    last Keeper.decide returned decided and identical(decided.weights, weights)
+  }
+
   decision = @keeper.decide(@config, @file.current(), probes)
   if @file.publish(decision.weights) { log_weights(@config, decision.weights) }
 
