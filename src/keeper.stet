@@ -33,6 +33,12 @@ spec fn ramps_gradually(config: Config, last: Weights, probes: Probes, next: Wei
   }
 }
 
+spec fn looks_dead(config: Config, probes: Probes) -> Bool {
+  failed = config.servers.count((name, server) => not server.drain and probes.of(name) == :failed)
+  passed = config.servers.count((name, server) => not server.drain and probes.of(name) == :passed)
+  100 * failed >= config.distrust_percent * (failed + passed)
+}
+
 // Where a round's weights came from.
 pub type Basis =
   | probes    // this round's probes
@@ -46,11 +52,12 @@ pub data AllDraining {}
 
 // Counts the servers in service with this result. A draining one may have been switched off on
 // purpose, so it's no evidence about the probes.
-pub fn Probes.count(self, config: Config, probe: Probe) -> Int {
+fn Probes.count(self, config: Config, probe: Probe) -> Int {
   config.servers.count((name, server) => not server.drain and @of(name) == probe)
 }
 
 fn Probes.are_believable(self, config: Config) -> Bool {
+  claim result == not looks_dead(config, self)
   claim if result {
     any name, server in config.servers { not server.drain and @of(name) == :passed }
   }
@@ -59,18 +66,15 @@ fn Probes.are_believable(self, config: Config) -> Bool {
   100 * failed < config.distrust_percent * (failed + @count(config, :passed))
 }
 
+// Returns what to publish after `last`. A distrusted round changes nobody's health.
 pub fn Keeper.decide(edit self, config: Config, last: Weights, probes: Probes) -> Decision {
-  spec failed =
-    config.servers.count((name, server) => not server.drain and probes.of(name) == :failed)
-  spec probed =
-    config.servers.count((name, server) => not server.drain and probes.of(name) != :unknown)
-  spec looks_dead = 100 * failed >= config.distrust_percent * probed
-
   claim fails == every _, server in config.servers { server.drain }
   claim if succeeds { keeps_promises(config, last, result.weights) }
   claim if succeeds { ramps_gradually(config, last, probes, result.weights) }
-  claim if succeeds { (result.basis == :probes) == not looks_dead }
-  claim if succeeds and looks_dead and last.suits(config) { identical(result.weights, last) }
+  claim if succeeds { (result.basis == :probes) == not looks_dead(config, probes) }
+  claim if succeeds and looks_dead(config, probes) and last.suits(config) {
+    identical(result.weights, last)
+  }
 
   if config.servers.all((_, server) => server.drain) { fail AllDraining {} }
   if probes.are_believable(config) {

@@ -40,6 +40,7 @@ pub spec fn Weights.spills_only_excess(self, config: Config) -> Bool {
     <= config.total * max(100 * config.demand - @local_capacity(config), 0)
 }
 
+// The weights add up, spill no more than they may, and name no server that has left the pool.
 pub spec fn Weights.suits(self, config: Config) -> Bool {
   @total() == config.total
     and @spills_only_excess(config)
