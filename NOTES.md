@@ -5,6 +5,9 @@
   it has been given back so far. Counting all of it would send a recovering zone all of the traffic
   at once, so some traffic still spills until the ramp has covered the demand. A draining server
   doesn't count at all.
+- **Should a hold ever time out?** Ours doesn't. Servers that have long been down count toward
+  "nearly everything" too, so a pool that really is mostly dead stays held until enough of it
+  recovers, or the operator removes the dead servers or raises `distrust_percent`.
 - **Does a drain go on while the probes are distrusted?** No. The spec says to hold the weights, so
   the drain waits, and the server keeps its weight.
 - **What if there are no good weights to hold, or an edit of the config makes them break a rule
@@ -21,3 +24,25 @@
 4. When nearly everything looks dead at once, the last good weights stay.
 5. A dead server gets no traffic, and a recovered one gets its traffic back gradually.
 6. The load balancer never reads half a file, and a crash or a restart breaks none of these rules.
+   A power cut can only bring back the weights of the last save that finished.
+
+## Other rules
+- The other zones share the excess by capacity, with no preference among them.
+- If the whole pool falls short of the demand, every server is overloaded equally.
+- Rounding favors the local zone. Within a zone, spare units go to those who lost the most by
+  rounding, and to the first in the config on a tie.
+- A server that's added, or whose drain is called off, ramps up like one that has recovered.
+- If no server in service is ready, as at the first start, those that pass a probe start at full
+  readiness.
+- A failed probe pauses a ramp. A hold pauses it too, and starts the counts of passes and failures
+  over, as does a restart.
+- A draining server's weight falls in step with its readiness. It falls sooner if the server dies,
+  if the total is lowered, or if it's remote and the weight no longer has to spill.
+- Redirects aren't followed, so they fail a probe.
+- A probe that the keeper has no socket for is tried again in the same round, and never counts
+  against the server.
+- A config that can't be used is logged, and the last good one stays in force, drains included.
+  SIGHUP is ignored.
+- A save that fails is logged and tried again in the next round. Ramps and drains go on from what's
+  in the file, so they never skip a step.
+- If weights.json is removed or damaged while the keeper runs, it's put back in the next round.
