@@ -1,8 +1,8 @@
 // These tests run the real main on a simulated machine.
 import json
 import server/scenarios {
-  HostProcess, checkpoint, peer_address, read_file, remove_file, run_command, set_disk_fault,
-  set_peer, start_command, wait, write_file,
+  Behavior, HostProcess, checkpoint, peer_address, read_file, remove_file, run_command,
+  set_disk_fault, set_peer, set_peer_behavior, start_command, wait, write_file,
 }
 
 with scenarios
@@ -70,7 +70,10 @@ test "it publishes at once, probes each round, and stops at SIGTERM" {
 test "a server that fails in any way is removed, and is eased back in" {
   with_pool(() => {
     keeper = start_keeper()
-    set_peer("b", each(:down, :stall, :drop, :status(503), :status(302), :slow(450ms)))
+    set_peer(
+      "b",
+      each(:down, :stall, :drop, :status(503), :status(404), :status(302), :slow(450ms)),
+    )
     wait(2s)
     expect published() == [500, 500, 0]
     wait(1s)
@@ -83,6 +86,31 @@ test "a server that fails in any way is removed, and is eased back in" {
     expect published() == [500, 500, 0]
     expect keeper.stderr().count("b fails its probe") == 1
     expect keeper.stderr().count("b passes its probe again") == 1
+  })
+}
+
+test "a server that answers with any 2xx status keeps its weight" {
+  with_pool(() => {
+    set_peer("b", :status(each(201, 204, 299)))
+    _ = start_keeper()
+    wait(4s)
+    expect published() == [500, 500, 0]
+  })
+}
+
+test "a redirect fails a probe, and isn't followed" {
+  with_pool(() => {
+    since = checkpoint()
+    moved = Behavior {
+      response: :status(302),
+      path: "/health",
+      headers: [("location", "/health/new")],
+    }
+
+    set_peer_behavior("b", moved)
+    _ = start_keeper()
+    expect published() == [667, 0, 333]
+    expect since.outgoing_calls("GET /health/new").is_empty()
   })
 }
 

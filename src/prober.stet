@@ -41,8 +41,13 @@ fn ask(server: Server, timeout: Duration) -> web.SendResult {
   web.Client { site, timeout }.send("/", web.Request { status_only: true, max_body: 0 })
 }
 
-fn judge(result: web.SendResult) -> Probe {
-  match result {
+fn judge(answer: web.SendResult) -> Probe {
+  claim (result == :passed) == (answer is :response(response) and response.status / 100 == 2)
+
+  // A server is never blamed for this process's troubles, and never excused for its own.
+  claim (result == :unknown) == (answer is :canceled(_) | :not_sent(:too_many))
+
+  match answer {
     :response(response) => if 200 <= response.status <= 299 { :passed } else { :failed }
 
     // This process is stopping or has run out of sockets, which isn't the server's fault.
