@@ -37,6 +37,28 @@ test "at the first start, the servers that answer begin at full strength" {
   expect run.play(config, "+-++") == [500, 0, 500, 0]
 }
 
+test "a server that wasn't probed doesn't start, even when no other is ready" {
+  config = pool(150, [east(100), east(100), east(100)])
+  var run = Run {}
+  expect run.play(config, "+??") == [1000, 0, 0]
+
+  // The last ready server goes, and the only one to pass takes over.
+  expect run.play(config, "-+? -?+") == [1000, 0, 0]
+  expect run.play(config, "-+?") == [0, 1000, 0]
+}
+
+test "a server that wasn't probed keeps its weight, and doesn't count toward a hold" {
+  var run = Run {}
+  expect run.play(five(), "+++++ +???? +???? +???? +????") == [200, 200, 200, 200, 200]
+  expect run.play(five(), "+-??? +-??? +-???") == [250, 0, 250, 250, 250]
+  expect run.play(five(), "??--- ??--- ??---") == [250, 0, 250, 250, 250]
+}
+
+test "a server that's added while the probes are out waits for its first probe" {
+  var run = Run {}
+  expect run.play(pool(150, [east(100), east(100)]), "+") == [1000, 0]
+}
+
 test "traffic spills when a local server dies, and comes back as it recovers" {
   config = pool(150, [east(100), east(100), west(100)])
   var run = Run {}

@@ -1,5 +1,4 @@
 // Asks every server whether it's healthy.
-import client
 import tasks
 import web
 import ./config { Config, Server }
@@ -19,10 +18,7 @@ pub fn Prober.probe_all(edit self, config: Config) -> Probes {
 
   var by_name = Map<Text, Probe>(), waiting = config.servers.keys()
   loop {
-    results = with Http = client.new_pool(quiet: true) {
-      tasks.map(waiting, name => ask(config.servers[name], config.timeout))
-    }
-
+    results = tasks.map(waiting, name => ask(config.servers[name], config.timeout))
     for i, result in results {
       by_name[waiting[i]] = judge(result)
       @log_change(waiting[i], result)

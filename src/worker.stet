@@ -1,4 +1,5 @@
 // The loop that probes, decides and publishes.
+import client
 import io
 import tasks
 import ./config { Config }
@@ -29,7 +30,7 @@ pub fn run(take pool: Config, take file: WeightsFile) {
 
 fn Worker.round(edit self) {
   @reload_config()
-  probes = @prober.probe_all(@config)
+  probes = with Http = client.new_pool(quiet: true) { @prober.probe_all(@config) }
   if tasks.is_canceled() { return }
 
   // A server may have been marked as draining while the probes were out.
