@@ -1,14 +1,18 @@
 #!/usr/bin/env python3
 # Runs the built program, $PROGRAM, against real sockets. One listener on $PORT plays every server,
-# and a probe's path says which.
+# and a probe's path says which. The next two ports do the same over TLS, with certificates that the
+# openssl command makes.
 import asyncio
 import json
 import os
 import resource
 import signal
+import ssl
+import subprocess
 import time
 
 port = int(os.environ["PORT"])
+trusted_port, untrusted_port = port + 1, port + 2
 hanging = set()
 delay = 0
 
@@ -26,8 +30,18 @@ async def answer(reader, writer):
     writer.close()
 
 
-def server(name, zone, capacity=100):
-    return {"zone": zone, "capacity": capacity, "probe_url": f"http://127.0.0.1:{port}/{name}"}
+# Writes NAME.pem, a certificate for 127.0.0.1, and returns what a listener needs to present it.
+def certificate(name):
+    command = f"""openssl req -x509 -newkey ec -pkeyopt ec_paramgen_curve:prime256v1 -nodes -days 2
+        -subj /CN={name} -addext subjectAltName=IP:127.0.0.1 -keyout {name}.key -out {name}.pem"""
+    subprocess.run(command.split(), check=True, capture_output=True)
+    context = ssl.SSLContext(ssl.PROTOCOL_TLS_SERVER)
+    context.load_cert_chain(f"{name}.pem", f"{name}.key")
+    return context
+
+
+def server(name, zone, capacity=100, site=f"http://127.0.0.1:{port}"):
+    return {"zone": zone, "capacity": capacity, "probe_url": f"{site}/{name}"}
 
 
 class Keeper:
@@ -100,6 +114,37 @@ async def a_small_pool_through_its_life():
         await keeper.until_weights([0, 667, 333])
 
 
+async def an_https_probe_needs_a_trusted_certificate_for_its_host():
+    sites = {
+        "plain": f"http://127.0.0.1:{port}",
+        "secure": f"https://127.0.0.1:{trusted_port}",
+        "untrusted": f"https://127.0.0.1:{untrusted_port}",
+        "misnamed": f"https://localhost:{trusted_port}",
+    }
+    servers = {name: server(name, "east", site=site) for name, site in sites.items()}
+    timing = {"interval_seconds": 0.05, "timeout_seconds": 1}
+    async with Keeper("tls", total=1000, demand=1, servers=servers, **timing) as keeper:
+        await keeper.until_weights([500, 500, 0, 0])
+        for name in ["untrusted", "misnamed"]:
+            complaint = f"server {name} fails its probe: \"not sent, because the peer's certificate"
+            assert complaint in keeper.log(), keeper.log()
+
+        hanging.add("secure")
+        await keeper.until_weights([1000, 0, 0, 0])
+        hanging.clear()
+        await keeper.until_weights([500, 500, 0, 0])
+
+
+# The limits in package.stet only let the keeper connect to what its config names.
+async def a_server_is_added_at_a_new_address():
+    servers = {"old": server("old", "east")}
+    async with Keeper("added", total=1000, demand=1, servers=servers, interval_seconds=0.05) as keeper:
+        await keeper.until_weights([1000])
+        servers["new"] = server("new", "east", site=f"https://127.0.0.1:{trusted_port}")
+        keeper.save_config()
+        await keeper.until_weights([500, 500])
+
+
 # If these were probed in turn, a round would take half an hour.
 async def a_large_slow_pool_with_the_largest_numbers(count):
     global delay
@@ -124,8 +169,16 @@ async def more_servers_than_sockets():
 async def main():
     _, most_files = resource.getrlimit(resource.RLIMIT_NOFILE)
     resource.setrlimit(resource.RLIMIT_NOFILE, (most_files, most_files))
-    async with await asyncio.start_server(answer, "127.0.0.1", port, backlog=4096):
+    os.environ["SSL_CERT_FILE"] = os.path.abspath("trusted.pem")
+    listen = lambda port, tls=None: asyncio.start_server(answer, "127.0.0.1", port, ssl=tls, backlog=4096)
+    async with (
+        await listen(port),
+        await listen(trusted_port, certificate("trusted")),
+        await listen(untrusted_port, certificate("untrusted")),
+    ):
         await a_small_pool_through_its_life()
+        await an_https_probe_needs_a_trusted_certificate_for_its_host()
+        await a_server_is_added_at_a_new_address()
         await a_large_slow_pool_with_the_largest_numbers(2000)
         await more_servers_than_sockets()
 
