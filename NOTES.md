@@ -39,8 +39,10 @@
 - A draining server's weight falls in step with its readiness. It falls sooner if the server dies,
   if the total is lowered, or if it's remote and the weight no longer has to spill.
 - Redirects aren't followed, so they fail a probe.
-- A probe that the keeper has no socket for is tried again in the same round, and never counts
-  against the server.
+- A probe that the keeper has no socket for, or can't set up TLS for, is tried again in the same
+  round, and never counts against the server. If none of those that are left can be made, the round
+  waits 1.5 s and tries one alone. If that can't be made either, the log says how many were left out.
+- An https probe fails unless the server has a trusted certificate for the URL's host.
 - A config that can't be used is logged, and the last good one stays in force, drains included.
   SIGHUP is ignored.
 - A save that fails is logged and tried again in the next round. Ramps and drains go on from what's

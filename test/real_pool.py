@@ -157,19 +157,27 @@ async def a_large_slow_pool_with_the_largest_numbers(count):
         await keeper.until(lambda: "following the probes" in keeper.log())
 
 
-async def more_servers_than_sockets():
+# With SSL_CERT_DIR set, the first TLS handshake also needs descriptors to read the trusted roots.
+async def more_servers_than_sockets(secure_count):
     global delay
     delay = 0.05
-    servers = {f"s{i}": server(f"s{i}", "east") for i in range(200)}
-    async with Keeper("short", max_files=64, total=1000, demand=1, servers=servers, timeout_seconds=20) as keeper:
+    sites = [f"http://127.0.0.1:{port}"] * (200 - secure_count) + [f"https://127.0.0.1:{trusted_port}"] * secure_count
+    servers = {f"s{i}": server(f"s{i}", "east", site=site) for i, site in enumerate(sites)}
+    folder = f"short{secure_count}"
+    async with Keeper(folder, max_files=64, total=1000, demand=1, servers=servers, timeout_seconds=20) as keeper:
         await keeper.until(keeper.weights)
-        assert keeper.weights() == [5] * 200, keeper.log()
+        assert keeper.weights() == [5] * 200, keeper.log()[-2000:]
+        assert "fails its probe" not in keeper.log(), keeper.log()[-2000:]
+        await keeper.until(lambda: "following the probes" in keeper.log())
+        assert "distrusting" not in keeper.log()
 
 
 async def main():
     _, most_files = resource.getrlimit(resource.RLIMIT_NOFILE)
     resource.setrlimit(resource.RLIMIT_NOFILE, (most_files, most_files))
     os.environ["SSL_CERT_FILE"] = os.path.abspath("trusted.pem")
+    os.environ["SSL_CERT_DIR"] = os.path.abspath("roots")
+    os.mkdir("roots")
     listen = lambda port, tls=None: asyncio.start_server(answer, "127.0.0.1", port, ssl=tls, backlog=4096)
     async with (
         await listen(port),
@@ -180,7 +188,8 @@ async def main():
         await an_https_probe_needs_a_trusted_certificate_for_its_host()
         await a_server_is_added_at_a_new_address()
         await a_large_slow_pool_with_the_largest_numbers(2000)
-        await more_servers_than_sockets()
+        for secure_count in [0, 100, 200]:
+            await more_servers_than_sockets(secure_count)
 
 
 asyncio.run(main())
