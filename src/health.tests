@@ -1,9 +1,16 @@
+import ./config { Rounds }
 import ./samples { east, pool }
 
 // Returns the readiness after each probe. A + passes, a - fails and a ? is unknown.
-fn history(start: Percent, probes: Str, drain: Bool = false) -> List<Int> {
+fn history(
+  start: Percent,
+  probes: Str,
+  drain: Bool = false,
+  failures_to_remove: Rounds = 3,
+  passes_to_restore: Rounds = 2,
+) -> List<Int> {
   server = east(100, drain)
-  config = Config { ..pool(100, [server]), ramp_percent: 30 }
+  config = Config { ..pool(100, [server]), ramp_percent: 30, failures_to_remove, passes_to_restore }
   var readiness = start, streak = Streak {}, seen = List<Int>()
   for mark in probes.bytes {
     probe: Probe = match mark {
@@ -26,6 +33,13 @@ test "it takes three failures in a row to remove a server" {
 
 test "it takes two passes in a row to start a server's ramp" {
   expect history(0, "+-++++++") == [0, 0, 0, 30, 60, 90, 100, 100]
+}
+
+test "the config sets both counts" {
+  expect history(100, "-", failures_to_remove: 1) == [0]
+  expect history(100, "-----", failures_to_remove: 5) == [100, 100, 100, 100, 0]
+  expect history(0, "++", passes_to_restore: 1) == [30, 60]
+  expect history(0, "+++++", passes_to_restore: 4) == [0, 0, 0, 30, 60]
 }
 
 test "a failure pauses the ramp, and a removal starts it over" {

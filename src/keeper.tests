@@ -1,4 +1,3 @@
-import ./config { Server }
 import ./samples { east, pool, west }
 
 // A keeper, and what it has published.
@@ -163,102 +162,4 @@ test "with no good weights to hold, every server in service is taken to be healt
 test "there are no weights for a pool that's all draining" {
   var run = Run {}
   expect run.play(pool(50, [east(100, drain: true)]), "+") fails AllDraining {}
-}
-
-// ## Generated histories
-
-type Slot = Int where 0 <= it <= 4
-type Small = Int where 1 <= it <= 300
-
-type Event =
-  | round
-  | flip_health(Slot)
-  | flip_drain(Slot)
-  | flip_zone(Slot)
-  | set_capacity(Slot, Small)
-  | set_demand(Small)
-  | set_total(Small)
-  | blackout
-  | restart
-
-type World { config: Config, is_alive: [Bool; 5] = [true; 5], run: Run = Run {} }
-
-fn World.round(edit self, is_blackout: Bool = false) {
-  was = copy @run.published
-  marks = @is_alive.map(is_alive => if is_alive and not is_blackout { "+" } else { "-" }).join("")
-  numbers = @run.play(@config, marks) catch AllDraining(_) { return }
-  expect numbers.sum() == @config.total
-
-  old_total = was.servers.values().sum(entry => Int(entry.weight))
-  for name, server in @config.servers {
-    if not server.drain { continue }
-    weight = @run.published.of(name).weight
-    expect weight <= was.of(name).weight
-    expect weight * old_total <= was.of(name).weight * @config.total
-  }
-}
-
-fn World.apply(edit self, event: Event) {
-  match event {
-    :round => {}
-    :flip_health(slot) => @is_alive[slot] = not @is_alive[slot]
-    :flip_drain(slot) => @config.servers["s{slot}"].drain = not @config.servers["s{slot}"].drain
-    :flip_zone(slot) => {
-      edit server = @config.servers["s{slot}"]
-      server.zone = if server.zone == "east" { "west" } else { "east" }
-    }
-    :set_capacity(slot, capacity) => @config.servers["s{slot}"].capacity = capacity
-    :set_demand(demand) => @config.demand = demand
-    :set_total(total) => @config.total = total
-    :blackout => return @round(is_blackout: true)
-    :restart => @run.keeper = Keeper.new()
-  }
-
-  @round()
-}
-
-// The weights that a settled pool should have, before rounding. This is written from the spec.
-fn ideal_weights(config: Config, is_alive: [Bool]) -> List<F64> {
-  servers: List<Server> = config.servers.values()
-  usable = List.filled_by(5, i => if is_alive[i] and not servers[i].drain {
-    F64(servers[i].capacity)
-  } else {
-    0.0
-  })
-
-  var local = 0.0, remote = 0.0
-  for i, server in servers {
-    if server.zone == "east" { local += usable[i] } else { remote += usable[i] }
-  }
-
-  served = min(F64(config.demand), local + remote)
-  local_share = min(local / served, 1.0)
-  List.filled_by(5, i => {
-    if usable[i] == 0.0 { return 0.0 }
-    share = if servers[i].zone == "east" {
-      local_share / local
-    } else {
-      (1.0 - local_share) / remote
-    }
-
-    F64(config.total) * share * usable[i]
-  })
-}
-
-test "whatever has happened, the weights settle where the spec puts them" (events: List<Event>) {
-  var world = World { config: pool(250, [east(100), east(100), east(100), west(100), west(200)]) }
-  world.round()
-  for event in events { world.apply(event) }
-
-  // With one live server in service, only a threshold of 100 is sure to trust the probes.
-  world.is_alive[0] = true
-  world.config.servers["s0"].drain = false
-  world.config.distrust_percent = 100
-  for _ in 0..11 { world.round() }
-
-  // A weight is rounded twice, for its zone and for itself.
-  for i, ideal in ideal_weights(world.config, world.is_alive) {
-    weight = world.run.published.of("s{i}").weight
-    expect if ideal == 0.0 { weight == 0 } else { (F64(weight) - ideal).abs() < 2.0 }
-  }
 }

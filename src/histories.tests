@@ -1,0 +1,160 @@
+// Plays generated histories on the keeper and on the model, and compares them after every round.
+import ./config { Config }
+import ./health { Probe }
+import ./keeper { AllDraining, Keeper, Probes }
+import ./model { Model }
+import ./samples { east, pool, west }
+import ./weights { Weights }
+
+type Slot = Int where 0 <= it <= 4
+type Small = Int where 1 <= it <= 300
+type Few = Int where 1 <= it <= 5
+type Percentage = Int where 1 <= it <= 100
+
+data Settings { failures: Few, passes: Few, ramp: Percentage, distrust: Percentage }
+
+type Change =
+  | nothing
+  | flip_health(Slot)
+  | flip_probed(Slot)
+  | flip_drain(Slot)
+  | flip_zone(Slot)
+  | add_or_remove(Slot)
+  | set_capacity(Slot, Small)
+  | set_demand(Small)
+  | set_total(Small)
+  | set_settings(Settings)
+  | blackout
+  | restart
+
+// A change, and the number of rounds until the next one.
+data Event { change: Change, rounds: Few }
+
+type World {
+  full_config: Config,  // this has the servers that are out of the pool too
+  is_listed: [Bool; 5] = [true; 5],
+  is_alive: [Bool; 5] = [true; 5],
+  is_probed: [Bool; 5] = [true; 5],
+  keeper: Keeper = Keeper.new(),
+  published: Weights = Weights.empty(),
+  model: Model = Model.new(),
+}
+
+fn World.round(edit self, is_blackout: Bool = false) {
+  var config = copy @full_config, probes = Map<Text, Probe>()
+  for slot in 0..5 {
+    if not @is_listed[slot] { continue }
+    result: Probe = if @is_alive[slot] and not is_blackout { :passed } else { :failed }
+    probes["s{slot}"] = if @is_probed[slot] { result } else { :unknown }
+  }
+
+  config.servers.retain((name, _) => probes.has(name))
+
+  was = copy @published
+  outcome = @model.round(config, was, probes)
+  if outcome == :nothing_published {
+    expect @keeper.decide(config, was, Probes { by_name: probes }) fails AllDraining {}
+    return
+  }
+
+  @published = @keeper.decide(config, was, Probes { by_name: probes }).weights
+  @expect_promises(config, was)
+  if outcome == :held { expect @published == was } else { @expect_model(config, was) }
+}
+
+fn total_of(weights: Weights) -> Int { weights.servers.values().sum(entry => Int(entry.weight)) }
+
+fn World.expect_promises(self, config: Config, was: Weights) {
+  expect total_of(@published) == config.total
+  for name, server in config.servers {
+    if not server.drain { continue }
+    weight = @published.of(name).weight
+    expect weight <= was.of(name).weight
+    expect weight * total_of(was) <= was.of(name).weight * config.total
+  }
+}
+
+fn World.expect_model(self, config: Config, was: Weights) {
+  expect @published.servers.keys() == config.servers.keys()
+  for name, ideal in @model.ideal_weights(config, was) {
+    entry = @published.of(name)
+    expect entry.readiness == @model.readiness[name]
+
+    // A weight is rounded twice, for its zone and for itself.
+    expect if ideal == 0.0 { entry.weight == 0 } else { (F64(entry.weight) - ideal).abs() < 2.0 }
+  }
+}
+
+fn World.apply(edit self, change: Change) {
+  edit config = @full_config
+  match change {
+    :nothing | :blackout => {}
+    :flip_health(slot) => @is_alive[slot] = not @is_alive[slot]
+    :flip_probed(slot) => @is_probed[slot] = not @is_probed[slot]
+    :flip_drain(slot) => config.servers["s{slot}"].drain = not config.servers["s{slot}"].drain
+    :flip_zone(slot) => {
+      edit server = config.servers["s{slot}"]
+      server.zone = if server.zone == "east" { "west" } else { "east" }
+    }
+    :add_or_remove(slot) => {
+      @is_listed[slot] = not @is_listed[slot]
+      if not @is_listed.has(true) { @is_listed[slot] = true }  // An empty config is refused.
+    }
+    :set_capacity(slot, capacity) => config.servers["s{slot}"].capacity = capacity
+    :set_demand(demand) => config.demand = demand
+    :set_total(total) => config.total = total
+    :set_settings(settings) => {
+      config.failures_to_remove = settings.failures
+      config.passes_to_restore = settings.passes
+      config.ramp_percent = settings.ramp
+      config.distrust_percent = settings.distrust
+    }
+    :restart => {
+      @keeper = Keeper.new()
+      @model.restart()
+    }
+  }
+}
+
+// Once things are quiet, every ramp and every drain finishes.
+fn World.settle(edit self) {
+  // With one live server in service, only a threshold of 100 is sure to trust the probes.
+  @is_listed[0] = true
+  @is_alive[0] = true
+  @is_probed = [true; 5]
+  @full_config.servers["s0"].drain = false
+  @full_config.distrust_percent = 100
+
+  ramp_rounds = Int(100).ceil_div(@full_config.ramp_percent)
+  rounds = max(@full_config.failures_to_remove, @full_config.passes_to_restore - 1 + ramp_rounds)
+  for _ in 0..rounds { @round() }
+
+  for slot in 0..5 {
+    is_usable = @is_listed[slot] and @is_alive[slot] and not @full_config.servers["s{slot}"].drain
+    entry = @published.of("s{slot}")
+    expect if is_usable {
+      entry.readiness == 100
+    } else {
+      entry.readiness == 0 and entry.weight == 0
+    }
+  }
+}
+
+test "whatever happens, each round's weights are the model's, and they settle" (
+  settings: Settings?,
+  before_start: List<Change>,
+  events: List<Event>,
+) {
+  servers = [east(100), east(100), east(100), west(100), west(200)]
+  var world = World { full_config: pool(each(250, 450), servers) }
+  if settings is some(chosen) { world.apply(:set_settings(chosen)) }
+  for change in before_start { world.apply(change) }
+  world.round()
+
+  for event in events {
+    world.apply(event.change)
+    for _ in 0..event.rounds { world.round(is_blackout: event.change == :blackout) }
+  }
+
+  world.settle()
+}
