@@ -39,6 +39,10 @@ spec fn looks_dead(config: Config, probes: Probes) -> Bool {
   100 * failed >= config.distrust_percent * (failed + passed)
 }
 
+spec fn must_hold(config: Config, last: Weights, probes: Probes) -> Bool {
+  looks_dead(config, probes) and last.suits(config)
+}
+
 // Where a round's weights came from.
 pub type Basis =
   | probes    // this round's probes
@@ -72,8 +76,9 @@ pub fn Keeper.decide(edit self, config: Config, last: Weights, probes: Probes) -
   claim if succeeds { keeps_promises(config, last, result.weights) }
   claim if succeeds { ramps_gradually(config, last, probes, result.weights) }
   claim if succeeds { (result.basis == :probes) == not looks_dead(config, probes) }
-  claim if succeeds and looks_dead(config, probes) and last.suits(config) {
-    identical(result.weights, last)
+  claim if succeeds and must_hold(config, last, probes) { identical(result.weights, last) }
+  claim if succeeds and not must_hold(config, last, probes) {
+    result.weights.follow_readiness(config) and result.weights.swamp_nobody(config)
   }
 
   if config.servers.all((_, server) => server.drain) { fail AllDraining {} }
@@ -93,6 +98,7 @@ fn refit(config: Config, last: Weights) -> Weights {
   proved require any _, server in config.servers { not server.drain }
 
   claim keeps_promises(config, last, result)
+  claim result.follow_readiness(config) and result.swamp_nobody(config)
 
   has_ready = config.servers.any((name, server) => not server.drain and last.of(name).readiness > 0)
   readiness: List<Percent> = config.servers.map((name, server) => {
@@ -109,6 +115,7 @@ fn Keeper.follow(edit self, config: Config, last: Weights, probes: Probes) -> We
   }
 
   claim keeps_promises(config, last, result)
+  claim result.follow_readiness(config) and result.swamp_nobody(config)
   claim ramps_gradually(config, last, probes, result)
 
   // A server that keeps failing gets no traffic.

@@ -77,6 +77,14 @@ test "a whole zone that recovers is eased back in" {
   expect run.play(config, "++") == [200, 800]
 }
 
+test "a remote server that recovers is eased back in" {
+  config = pool(200, [east(100), west(100), west(100)])
+  var run = Run {}
+  expect run.play(config, "++- +++") == [500, 500, 0]
+  expect run.play(config, "+++") == [500, 455, 45]
+  expect run.play(config, "+++") == [500, 417, 83]
+}
+
 test "a server that's added, or comes back from a drain, is eased in" {
   var run = Run {}
   expect run.play(pool(50, [east(100)]), "+") == [1000]

@@ -27,6 +27,16 @@ pub spec fn weight_of(members: [Member], group: Group) -> Int {
   members.sum(member => if member.group == group { member.weight } else { 0 })
 }
 
+// Whether `share` is `size / whole` of the amount, rounded up or down.
+pub spec fn is_fair(share: Int, amount: Int, size: Int, whole: Int) -> Bool {
+  if size == 0 { share == 0 } else { (share - 1) * whole < amount * size < (share + 1) * whole }
+}
+
+// Whether `share` of the total is no more than `capacity` out of what's served, but for rounding.
+pub spec fn can_carry(share: Int, total: Int, capacity: Int, served: Int) -> Bool {
+  (share - 1) * served < total * capacity
+}
+
 // Gives every member its weight. The demand is in the same unit as their capacities.
 pub fn share_out(edit members: [Member], total: Weight, demand: Int) {
   require demand > 0
@@ -44,12 +54,40 @@ pub fn share_out(edit members: [Member], total: Weight, demand: Int) {
   claim (weight_of(members, :remote) + weight_of(members, :remote_draining)) * demand
     <= total * max(demand - size_of(old members, :local), 0)
 
+  // Neither the local zone nor the others get more than they can take, so the excess does leave.
+  spec served = min(demand, size_of(old members, :local) + size_of(old members, :remote))
+  claim can_carry(weight_of(members, :local), total, size_of(old members, :local), served)
+  claim can_carry(weight_of(members, :remote), total, size_of(old members, :remote), served)
+
+  claim every i, member in members {
+    is_fair(
+      member.weight,
+      weight_of(members, member.group),
+      (old members)[i].size,
+      size_of(old members, member.group),
+    )
+  }
+
   // What a local server still holds as it drains doesn't have to leave the zone yet, and a remote
   // one can only keep weight that would have left anyway.
   excess = zones.spill(total, demand, add_sizes(members, :local), add_sizes(members, :remote))
   kept_local = min(total, add_sizes(members, :local_draining))
   spill = max(excess - kept_local, 0)
   kept_remote = min(spill, add_sizes(members, :remote_draining))
+
+  prove can_carry(total - spill - kept_local, total, size_of(members, :local), served) by {
+    can_carry_less(
+      total - spill - kept_local,
+      total - excess,
+      total,
+      size_of(members, :local),
+      served,
+    )
+  }
+
+  prove can_carry(spill - kept_remote, total, size_of(members, :remote), served) by {
+    can_carry_less(spill - kept_remote, excess, total, size_of(members, :remote), served)
+  }
 
   deal(edit members, :local_draining, kept_local)
   deal(edit members, :local, total - spill - kept_local)
@@ -80,6 +118,12 @@ fn deal(edit members: [Member], group: Group, amount: Weight) {
     }
   }
 
+  claim every member in members {
+    if member.group == group {
+      is_fair(member.weight, amount, member.size, size_of(old members, group))
+    }
+  }
+
   claim every other: Group {
     size_of(members, other) == size_of(old members, other)
       and weight_of(members, other)
@@ -98,4 +142,30 @@ proof fn groups_add_up(members: [Member]) {
       + weight_of(members, :remote)
       + weight_of(members, :local_draining)
       + weight_of(members, :remote_draining)
+}
+
+proof fn can_carry_less(less: Int, share: Int, total: Int, capacity: Int, served: Int) {
+  require less <= share, served >= 0, can_carry(share, total, capacity, served)
+  claim can_carry(less, total, capacity, served)
+}
+
+// If a group can carry its amount, a member can carry its fair part of that, but for one more unit.
+pub proof fn fair_part_can_be_carried(
+  share: Int,
+  amount: Int,
+  size: Int,
+  whole: Int,
+  total: Int,
+  served: Int,
+) {
+  require 0 <= size <= whole, served > 0
+  require is_fair(share, amount, size, whole), can_carry(amount, total, whole, served)
+  claim can_carry(share - 1, total, size, served)
+
+  if size > 0 {
+    prove (share - 2) * whole < (amount - 1) * size
+    prove (share - 2) * whole * served < (amount - 1) * size * served
+    prove (amount - 1) * served * size < total * whole * size
+    prove (share - 2) * served * whole < total * size * whole
+  }
 }

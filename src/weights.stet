@@ -1,7 +1,7 @@
 // What's published, and how it's worked out from the config and each server's readiness.
 import json { Json }
 import ./config { Config, Server }
-import ./shares { Member }
+import ./shares { Group, Member }
 import ./zones { Weight }
 
 // How much of its capacity a server is given. It's 0 if the server is down or has been drained.
@@ -47,6 +47,74 @@ pub spec fn Weights.suits(self, config: Config) -> Bool {
     and every name, _ in @servers { config.servers.has(name) }
 }
 
+// What a server in service can take now, in hundredths.
+pub spec fn Weights.ready_capacity(self, name: Str, server: Server) -> Int {
+  server.capacity * @of(name).readiness
+}
+
+// The ready capacity of the servers in service, in the local zone or in all of the others.
+pub spec fn Weights.side_capacity(self, config: Config, is_local: Bool) -> Int {
+  config.servers.entry_list().sum(entry => if serves(config, entry.value, is_local) {
+    @ready_capacity(entry.key, entry.value)
+  } else {
+    0
+  })
+}
+
+// The weight of those servers.
+pub spec fn Weights.side_weight(self, config: Config, is_local: Bool) -> Int {
+  config.servers.entry_list()
+    .sum(entry => if serves(config, entry.value, is_local) { @of(entry.key).weight } else { 0 })
+}
+
+pub spec fn serves(config: Config, server: Server, is_local: Bool) -> Bool {
+  not server.drain and (server.zone == config.local_zone) == is_local
+}
+
+// The demand, or as much of it as the pool is ready for, in hundredths.
+pub spec fn Weights.served(self, config: Config) -> Int {
+  min(100 * config.demand, @side_capacity(config, true) + @side_capacity(config, false))
+}
+
+// A side gets no more weight than it's ready for, so what the local zone can't take does leave.
+pub spec fn Weights.side_can_carry(self, config: Config, is_local: Bool) -> Bool {
+  capacity = @side_capacity(config, is_local)
+  shares.can_carry(@side_weight(config, is_local), config.total, capacity, @served(config))
+}
+
+// A server has its part of its side's weight, by ready capacity.
+pub spec fn Weights.is_fair_to(self, config: Config, name: Str, server: Server) -> Bool {
+  is_local = server.zone == config.local_zone
+  whole = @side_capacity(config, is_local)
+  shares.is_fair(
+    @of(name).weight,
+    @side_weight(config, is_local),
+    @ready_capacity(name, server),
+    whole,
+  )
+}
+
+// The load balancer reads only the weights, so a server's readiness has to show in them.
+pub spec fn Weights.follow_readiness(self, config: Config) -> Bool {
+  @side_can_carry(config, true)
+    and @side_can_carry(config, false)
+    and every name, server in config.servers { server.drain or @is_fair_to(config, name, server) }
+}
+
+// The harm of a ramp or a spill gone wrong is a server with more traffic than it's ready for. A
+// weight is rounded twice, for its side and for itself, hence the unit that's let off here.
+pub spec fn Weights.swamp_nobody(self, config: Config) -> Bool {
+  every name, server in config.servers {
+    server.drain
+      or shares.can_carry(
+        @of(name).weight - 1,
+        config.total,
+        @ready_capacity(name, server),
+        @served(config),
+      )
+  }
+}
+
 // Returns whether these weights can stay as they are under a config that may have been edited.
 pub fn Weights.can_stay(self, config: Config) -> Bool {
   claim result == @suits(config)
@@ -88,6 +156,8 @@ pub fn reweigh(config: Config, last: Weights, readiness: [Percent]) -> Weights {
   }
 
   claim result.suits(config)
+  claim result.follow_readiness(config)
+  claim result.swamp_nobody(config)
   claim result.servers.keys() == config.servers.keys()
   claim every i in 0..readiness.size {
     result.of(config.servers.key_at(i)).readiness == readiness[i]
@@ -144,6 +214,11 @@ pub fn reweigh(config: Config, last: Weights, readiness: [Percent]) -> Weights {
     )
   }
 
+  proof sides_agree(config, weights, offered, members, :local)
+  proof sides_agree(config, weights, offered, members, :remote)
+  prove weights.follow_readiness(config)
+  prove weights.served(config) > 0
+  proof fair_weights_swamp_nobody(config, weights)
   weights
 }
 
@@ -202,6 +277,75 @@ fn drain_limit(last: Entry, readiness: Percent, last_total: Int, total: Weight) 
 
   // The same weight out of a smaller total would be more traffic.
   if last_total > total { faded * total / last_total } else { faded }
+}
+
+// A side of the pool adds up to the same by name as its group of members does.
+proof fn sides_agree(
+  config: Config,
+  weights: Weights,
+  offered: [Member],
+  members: [Member],
+  group: Group,
+) {
+  require offered.size == config.servers.size, members.size == config.servers.size
+  require every i, entry in config.servers.entry_list() {
+    (offered[i].group == group) == serves(config, entry.value, group == :local)
+      and members[i].group == offered[i].group
+      and members[i].weight == weights.of(entry.key).weight
+      and (entry.value.drain or offered[i].size == weights.ready_capacity(entry.key, entry.value))
+  }
+
+  claim weights.side_capacity(config, group == :local) == shares.size_of(offered, group)
+  claim weights.side_weight(config, group == :local) == shares.weight_of(members, group)
+
+  sums_agree(
+    config.servers.entry_list(),
+    offered,
+    entry => if serves(config, entry.value, group == :local) {
+      weights.ready_capacity(entry.key, entry.value)
+    } else {
+      0
+    },
+    member => if member.group == group { member.size } else { 0 },
+  )
+  sums_agree(
+    config.servers.entry_list(),
+    members,
+    entry => if serves(config, entry.value, group == :local) {
+      weights.of(entry.key).weight
+    } else {
+      0
+    },
+    member => if member.group == group { member.weight } else { 0 },
+  )
+}
+
+proof fn fair_weights_swamp_nobody(config: Config, weights: Weights) {
+  require weights.follow_readiness(config), weights.served(config) > 0
+  claim weights.swamp_nobody(config)
+
+  prove every name, server in config.servers {
+    server.drain
+      or shares.can_carry(
+        weights.of(name).weight - 1,
+        config.total,
+        weights.ready_capacity(name, server),
+        weights.served(config),
+      )
+  } by {
+    if not server.drain {
+      is_local = server.zone == config.local_zone
+      prove weights.ready_capacity(name, server) <= weights.side_capacity(config, is_local)
+      shares.fair_part_can_be_carried(
+        weights.of(name).weight,
+        weights.side_weight(config, is_local),
+        weights.ready_capacity(name, server),
+        weights.side_capacity(config, is_local),
+        config.total,
+        weights.served(config),
+      )
+    }
+  }
 }
 
 // Two lists whose terms are equal one by one have the same sum.

@@ -15,9 +15,10 @@ pub fn spill(total: Weight, demand: Int, local: Int, remote: Int) -> Weight {
   // No more than the excess leaves.
   claim result * demand <= total * max(demand - local, 0)
 
-  // If the pool can meet the demand, the local zone gets no more than it can take, but for
-  // rounding.
-  claim if local + remote >= demand { (total - result - 1) * demand < total * local }
+  // If the pool can meet the demand, neither side gets more than it can take, but for rounding.
+  // Otherwise neither gets more than its part of the pool.
+  claim (total - result - 1) * min(demand, local + remote) < total * local
+  claim result * min(demand, local + remote) <= total * remote
 
   // The other zones are never loaded more heavily than the local one.
   claim result * local <= (total - result) * remote
