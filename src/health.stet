@@ -8,7 +8,18 @@ pub type Probe = passed | failed | unknown
 // How many of a server's latest probes have passed in a row, or have failed in a row.
 pub data Streak { passes: Size = 0, failures: Size = 0 }
 
+// The counts that there should be once a probe is added.
+pub spec fn Streak.passes_with(self, probe: Probe) -> Int {
+  if probe == :failed { 0 } else if probe == :passed { @passes + 1 } else { @passes }
+}
+
+pub spec fn Streak.failures_with(self, probe: Probe) -> Int {
+  if probe == :passed { 0 } else if probe == :failed { @failures + 1 } else { @failures }
+}
+
 pub fn Streak.after(self, probe: Probe) -> Streak {
+  claim result.passes == @passes_with(probe) and result.failures == @failures_with(probe)
+
   match probe {
     :passed => Streak { passes: @passes + 1 }
     :failed => Streak { failures: @failures + 1 }

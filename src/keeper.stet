@@ -1,5 +1,5 @@
 // Decides what to publish after each round of probes.
-import ./config { Config }
+import ./config { Config, Server }
 import ./health { Probe, Streak }
 import ./weights { Percent, Weights }
 
@@ -30,6 +30,83 @@ spec fn ramps_gradually(config: Config, last: Weights, probes: Probes, next: Wei
 
   not has_carrier or every name, _ in config.servers {
     next.of(name).readiness <= last.of(name).readiness + config.ramp_percent
+  }
+}
+
+// With this round's probe, the server has failed often enough in a row to be removed.
+spec fn Keeper.finds_dead(self, config: Config, probes: Probes, name: Str) -> Bool {
+  @streak(name).failures_with(probes.of(name)) >= config.failures_to_remove
+}
+
+// Some server in service was ready, and isn't removed in this round.
+spec fn Keeper.has_carrier(self, config: Config, last: Weights, probes: Probes) -> Bool {
+  any name, server in config.servers {
+    not server.drain and last.of(name).readiness > 0 and not @finds_dead(config, probes, name)
+  }
+}
+
+// The readiness that a server is due after a trusted round.
+spec fn Keeper.due_readiness(
+  self,
+  config: Config,
+  last: Weights,
+  probes: Probes,
+  name: Str,
+  server: Server,
+) -> Int {
+  was = Int(last.of(name).readiness)
+  if @finds_dead(config, probes, name) { return 0 }
+  if server.drain { return max(was - config.ramp_percent, 0) }
+  if probes.of(name) != :passed { return was }
+  if not @has_carrier(config, last, probes) { return 100 }
+  if was == 0 and @streak(name).passes + 1 < config.passes_to_restore { return 0 }
+  min(was + config.ramp_percent, 100)
+}
+
+spec fn Keeper.follows_probes(
+  self,
+  config: Config,
+  last: Weights,
+  probes: Probes,
+  next: Weights,
+) -> Bool {
+  every name, server in config.servers {
+    next.of(name).readiness == @due_readiness(config, last, probes, name, server)
+  }
+}
+
+// The harms of misjudged health: traffic for a dead server, or a setback for one that answers.
+spec fn Keeper.wrongs_nobody(
+  self,
+  config: Config,
+  last: Weights,
+  probes: Probes,
+  next: Weights,
+) -> Bool {
+  every name, server in config.servers {
+    (if @finds_dead(config, probes, name) { next.of(name).weight == 0 })
+      and if probes.of(name) == :passed and not server.drain {
+        next.of(name).readiness >= last.of(name).readiness
+      }
+  }
+}
+
+// Distrusted probes change nobody's readiness, unless no server in service has any.
+spec fn keeps_readiness(config: Config, last: Weights, next: Weights) -> Bool {
+  has_ready = any name, server in config.servers {
+    not server.drain and last.of(name).readiness > 0
+  }
+
+  every name, server in config.servers {
+    next.of(name).readiness == if has_ready or server.drain { last.of(name).readiness } else { 100 }
+  }
+}
+
+// This keeper's streaks are those of `earlier`, with this round's probes added.
+spec fn Keeper.has_counted(self, earlier: Keeper, config: Config, probes: Probes) -> Bool {
+  every name, _ in config.servers {
+    @streak(name).passes == earlier.streak(name).passes_with(probes.of(name))
+      and @streak(name).failures == earlier.streak(name).failures_with(probes.of(name))
   }
 }
 
@@ -81,9 +158,21 @@ pub fn Keeper.decide(edit self, config: Config, last: Weights, probes: Probes) -
     result.weights.follow_readiness(config) and result.weights.swamp_nobody(config)
   }
 
+  claim if succeeds and not looks_dead(config, probes) {
+    (old self).follows_probes(config, last, probes, result.weights)
+      and (old self).wrongs_nobody(config, last, probes, result.weights)
+      and @has_counted(old self, config, probes)
+  }
+
+  claim if succeeds and looks_dead(config, probes) {
+    @streaks.is_empty() and (last.suits(config) or keeps_readiness(config, last, result.weights))
+  }
+
   if config.servers.all((_, server) => server.drain) { fail AllDraining {} }
   if probes.are_believable(config) {
-    return Decision { weights: @follow(config, last, probes), basis: :probes }
+    next = @follow(config, last, probes)
+    proof following_is_gradual(old self, config, last, probes, next)
+    return Decision { weights: next, basis: :probes }
   }
 
   // The failures just before this round were probably the start of the same fault.
@@ -99,6 +188,7 @@ fn refit(config: Config, last: Weights) -> Weights {
 
   claim keeps_promises(config, last, result)
   claim result.follow_readiness(config) and result.swamp_nobody(config)
+  claim keeps_readiness(config, last, result)
 
   has_ready = config.servers.any((name, server) => not server.drain and last.of(name).readiness > 0)
   readiness: List<Percent> = config.servers.map((name, server) => {
@@ -116,15 +206,9 @@ fn Keeper.follow(edit self, config: Config, last: Weights, probes: Probes) -> We
 
   claim keeps_promises(config, last, result)
   claim result.follow_readiness(config) and result.swamp_nobody(config)
-  claim ramps_gradually(config, last, probes, result)
-
-  // A server that keeps failing gets no traffic.
-  claim every name, _ in config.servers {
-    if probes.of(name) == :failed
-        and (old self).streak(name).failures + 1 >= config.failures_to_remove {
-      result.of(name).weight == 0
-    }
-  }
+  claim (old self).follows_probes(config, last, probes, result)
+  claim (old self).wrongs_nobody(config, last, probes, result)
+  claim @has_counted(old self, config, probes)
 
   names = config.servers.keys()
   servers = config.servers.values()
@@ -145,6 +229,12 @@ fn Keeper.follow(edit self, config: Config, last: Weights, probes: Probes) -> We
     not servers[i].drain and last.of(names[i]).readiness > 0 and readiness[i] > 0
   }
 
+  prove every i, name in names {
+    (streaks[i].failures >= config.failures_to_remove) == @finds_dead(config, probes, name)
+  }
+
+  prove has_carrier == @has_carrier(config, last, probes)
+
   if not has_carrier {
     for i, name in names {
       if not servers[i].drain and probes.of(name) == :passed { readiness[i] = 100 }
@@ -153,4 +243,15 @@ fn Keeper.follow(edit self, config: Config, last: Weights, probes: Probes) -> We
 
   @streaks = Map.of_pairs(List.filled_by(names.size, i => (names[i], streaks[i])))
   weights.reweigh(config, last, readiness)
+}
+
+proof fn following_is_gradual(
+  keeper: Keeper,
+  config: Config,
+  last: Weights,
+  probes: Probes,
+  next: Weights,
+) {
+  require keeper.follows_probes(config, last, probes, next)
+  claim ramps_gradually(config, last, probes, next)
 }
