@@ -205,6 +205,19 @@ test "a file that's removed or damaged is put back, even in a blackout" {
   })
 }
 
+test "a draining server gains nothing on weights that were put in the file from outside" {
+  with_pool(() => {
+    _ = start_keeper()
+    write_file("pool.json", pool_file(drained: "a"))
+    write_file(
+      "out/weights.json",
+      `{"servers":{"a":{"weight":200,"readiness":100},"b":{"weight":800,"readiness":100}}}`,
+    )
+    wait(1s)
+    expect published()[0] == 150
+  })
+}
+
 test "weights that haven't changed aren't written again" {
   with_pool(() => {
     keeper = start_keeper()
@@ -220,6 +233,14 @@ test "it won't start on a file that holds something else" {
     run = run_command(command)
     expect run.exit_code == 1 and run.stderr.contains("isn't a weights file")
     expect read_file("out/weights.json") == other
+  })
+}
+
+test "it won't start without both operands, or without its folder" {
+  with_pool(() => {
+    expect run_command("pool.json").exit_code == 2
+    run = run_command("pool.json missing")
+    expect run.exit_code == 1 and run.stderr.contains("missing")
   })
 }
 

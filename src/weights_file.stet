@@ -24,6 +24,16 @@ pub fn WeightsFile.open(take path: Path) -> WeightsFile {
 // either. If the file has been removed or damaged, this returns the last known weights, and the
 // next `publish` puts it back.
 pub fn WeightsFile.current(edit self) -> Weights {
+  claim if succeeds {
+    last read(path) returned found
+      and identical(path, (old self).path)
+      and if found is some(contents) and parse(contents) is some(weights) {
+        identical(result, weights) and identical(@known, weights)
+      } else {
+        identical(result, old @known) and not @is_saved
+      }
+  }
+
   if read(@path) is some(contents) and parse(contents) is some(found) {
     @known = found
   } else {
@@ -35,7 +45,17 @@ pub fn WeightsFile.current(edit self) -> Weights {
 
 // Replaces the file in one step, unless it already has these weights. Returns whether it did.
 pub fn WeightsFile.publish(edit self, weights: Weights) -> Bool {
-  claim before io.save(_, contents) { contents == json.encode(weights).bytes }
+  // Only `io.save` replaces a file in one step, and only a durable one outlasts a power cut.
+  claim never uses files except [io.save]
+  claim before io.save(path, contents, durable) {
+    identical(path, (old self).path) and contents == json.encode(weights).bytes and durable
+  }
+
+  claim if succeeds {
+    io.save returned _ or (old @is_saved and weights == old @known)
+  }
+
+  claim if succeeds { @known == weights } else { not @is_saved }
 
   if @is_saved and weights == @known { return false }
   @is_saved = false

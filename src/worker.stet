@@ -29,6 +29,10 @@ pub fn run(take pool: Config, take file: WeightsFile) {
 }
 
 fn Worker.round(edit self) {
+  claim before Worker.update_weights(_, given) {
+    last Prober.probe_all returned found and identical(given, found)
+  }
+
   @reload_config()
   probes = with Http = client.new_pool(quiet: true) { @prober.probe_all(@config) }
   if tasks.is_canceled() { return }
@@ -67,6 +71,18 @@ fn Worker.update_weights(edit self, probes: Probes) -> LogLine {
   claim before WeightsFile.publish(_, weights) {
     last Keeper.decide returned decided and identical(decided.weights, weights)
   }
+
+  // The decision's own claims only help if it's made once, from the right things, and is saved.
+  claim Keeper.decide.calls.size <= 1
+  claim before Keeper.decide(decider, config, earlier, given) {
+    identical(decider, (old self).keeper)
+      and identical(config, (old self).config)
+      and identical(given, probes)
+      and last WeightsFile.current returned was
+      and identical(earlier, was)
+  }
+
+  claim if succeeds { WeightsFile.publish returned _ }
 
   decision = @keeper.decide(@config, @file.current(), probes)
   if @file.publish(decision.weights) { log_weights(@config, decision.weights) }
