@@ -22,6 +22,14 @@ pub spec fn keeps_promises(config: Config, last: Weights, next: Weights) -> Bool
   }
 }
 
+// What holds of weights that were worked out afresh, and not just held.
+spec fn weighs_rightly(config: Config, last: Weights, next: Weights) -> Bool {
+  next.follow_readiness(config)
+    and next.swamp_nobody(config)
+    and next.fade_from(last, config)
+    and every name, _ in config.servers { next.of(name).readiness > 0 or next.of(name).weight == 0 }
+}
+
 // While a server that was ready still answers, nobody ramps up faster than the config says.
 spec fn ramps_gradually(config: Config, last: Weights, probes: Probes, next: Weights) -> Bool {
   has_carrier = any name, server in config.servers {
@@ -155,7 +163,7 @@ pub fn Keeper.decide(edit self, config: Config, last: Weights, probes: Probes) -
   claim if succeeds { (result.basis == :probes) == not looks_dead(config, probes) }
   claim if succeeds and must_hold(config, last, probes) { identical(result.weights, last) }
   claim if succeeds and not must_hold(config, last, probes) {
-    result.weights.follow_readiness(config) and result.weights.swamp_nobody(config)
+    weighs_rightly(config, last, result.weights)
   }
 
   claim if succeeds and not looks_dead(config, probes) {
@@ -187,7 +195,7 @@ fn refit(config: Config, last: Weights) -> Weights {
   proved require any _, server in config.servers { not server.drain }
 
   claim keeps_promises(config, last, result)
-  claim result.follow_readiness(config) and result.swamp_nobody(config)
+  claim weighs_rightly(config, last, result)
   claim keeps_readiness(config, last, result)
 
   has_ready = config.servers.any((name, server) => not server.drain and last.of(name).readiness > 0)
@@ -205,7 +213,7 @@ fn Keeper.follow(edit self, config: Config, last: Weights, probes: Probes) -> We
   }
 
   claim keeps_promises(config, last, result)
-  claim result.follow_readiness(config) and result.swamp_nobody(config)
+  claim weighs_rightly(config, last, result)
   claim (old self).follows_probes(config, last, probes, result)
   claim (old self).wrongs_nobody(config, last, probes, result)
   claim @has_counted(old self, config, probes)

@@ -115,6 +115,26 @@ pub spec fn Weights.swamp_nobody(self, config: Config) -> Bool {
   }
 }
 
+// A draining server's weight falls at least in step with its readiness, and its part of the total
+// never grows.
+pub spec fn Weights.fade_from(self, last: Weights, config: Config) -> Bool {
+  every name, server in config.servers {
+    if server.drain {
+      has_faded(@of(name).weight, @of(name).readiness, config.total, last.of(name), last.total())
+    }
+  }
+}
+
+pub spec fn has_faded(
+  weight: Int,
+  readiness: Int,
+  total: Int,
+  last: Entry,
+  last_total: Int,
+) -> Bool {
+  weight * last.readiness <= last.weight * readiness and weight * last_total <= last.weight * total
+}
+
 // Returns whether these weights can stay as they are under a config that may have been edited.
 pub fn Weights.can_stay(self, config: Config) -> Bool {
   claim result == @suits(config)
@@ -158,6 +178,7 @@ pub fn reweigh(config: Config, last: Weights, readiness: [Percent]) -> Weights {
   claim result.suits(config)
   claim result.follow_readiness(config)
   claim result.swamp_nobody(config)
+  claim result.fade_from(last, config)
   claim result.servers.keys() == config.servers.keys()
   claim every i in 0..readiness.size {
     result.of(config.servers.key_at(i)).readiness == readiness[i]
@@ -212,6 +233,23 @@ pub fn reweigh(config: Config, last: Weights, readiness: [Percent]) -> Weights {
       },
       member => if member.group == :local { member.size } else { 0 },
     )
+  }
+
+  prove every i, entry in servers {
+    if entry.value.drain {
+      has_faded(members[i].weight, readiness[i], config.total, last.of(entry.key), last_total)
+    }
+  } by {
+    if entry.value.drain {
+      less_has_faded(
+        members[i].weight,
+        offered[i].size,
+        readiness[i],
+        config.total,
+        last.of(entry.key),
+        last_total,
+      )
+    }
   }
 
   proof sides_agree(config, weights, offered, members, :local)
@@ -270,7 +308,7 @@ fn member_for(
 fn drain_limit(last: Entry, readiness: Percent, last_total: Int, total: Weight) -> Weight {
   claim result <= last.weight
   claim if readiness == 0 { result == 0 }
-  claim if last_total > total { result * last_total <= last.weight * total }
+  claim has_faded(result, readiness, total, last, last_total)
 
   if last.readiness == 0 { return 0 }
   faded = last.weight * min(readiness, last.readiness) / last.readiness
@@ -346,6 +384,18 @@ proof fn fair_weights_swamp_nobody(config: Config, weights: Weights) {
       )
     }
   }
+}
+
+proof fn less_has_faded(
+  less: Int,
+  weight: Int,
+  readiness: Int,
+  total: Int,
+  last: Entry,
+  last_total: Int,
+) {
+  require less <= weight, last_total >= 0, has_faded(weight, readiness, total, last, last_total)
+  claim has_faded(less, readiness, total, last, last_total)
 }
 
 // Two lists whose terms are equal one by one have the same sum.
