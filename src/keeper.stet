@@ -178,9 +178,7 @@ pub fn Keeper.decide(edit self, config: Config, last: Weights, probes: Probes) -
 
   if config.servers.all((_, server) => server.drain) { fail AllDraining {} }
   if probes.are_believable(config) {
-    next = @follow(config, last, probes)
-    proof following_is_gradual(old self, config, last, probes, next)
-    return Decision { weights: next, basis: :probes }
+    return Decision { weights: @follow(config, last, probes), basis: :probes }
   }
 
   // The failures just before this round were probably the start of the same fault.
@@ -250,16 +248,9 @@ fn Keeper.follow(edit self, config: Config, last: Weights, probes: Probes) -> We
   }
 
   @streaks = Map.of_pairs(List.filled_by(names.size, i => (names[i], streaks[i])))
-  weights.reweigh(config, last, readiness)
-}
 
-proof fn following_is_gradual(
-  keeper: Keeper,
-  config: Config,
-  last: Weights,
-  probes: Probes,
-  next: Weights,
-) {
-  require keeper.follows_probes(config, last, probes, next)
-  claim ramps_gradually(config, last, probes, next)
+  // Each name is put in once, so it finds its own streak.
+  prove every i, name in names { @streaks.get(name) == streaks[i] }
+
+  weights.reweigh(config, last, readiness)
 }

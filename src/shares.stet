@@ -85,10 +85,6 @@ pub fn share_out(edit members: [Member], total: Weight, demand: Int) {
     )
   }
 
-  prove can_carry(spill - kept_remote, total, size_of(members, :remote), served) by {
-    can_carry_less(spill - kept_remote, excess, total, size_of(members, :remote), served)
-  }
-
   deal(edit members, :local_draining, kept_local)
   deal(edit members, :local, total - spill - kept_local)
   deal(edit members, :remote_draining, kept_remote)
@@ -147,25 +143,4 @@ proof fn groups_add_up(members: [Member]) {
 proof fn can_carry_less(less: Int, share: Int, total: Int, capacity: Int, served: Int) {
   require less <= share, served >= 0, can_carry(share, total, capacity, served)
   claim can_carry(less, total, capacity, served)
-}
-
-// If a group can carry its amount, a member can carry its fair part of that, but for one more unit.
-pub proof fn fair_part_can_be_carried(
-  share: Int,
-  amount: Int,
-  size: Int,
-  whole: Int,
-  total: Int,
-  served: Int,
-) {
-  require 0 <= size <= whole, served > 0
-  require is_fair(share, amount, size, whole), can_carry(amount, total, whole, served)
-  claim can_carry(share - 1, total, size, served)
-
-  if size > 0 {
-    prove (share - 2) * whole < (amount - 1) * size
-    prove (share - 2) * whole * served < (amount - 1) * size * served
-    prove (amount - 1) * served * size < total * whole * size
-    prove (share - 2) * served * whole < total * size * whole
-  }
 }

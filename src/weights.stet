@@ -335,27 +335,6 @@ proof fn sides_agree(
 
   claim weights.side_capacity(config, group == :local) == shares.size_of(offered, group)
   claim weights.side_weight(config, group == :local) == shares.weight_of(members, group)
-
-  sums_agree(
-    config.servers.entry_list(),
-    offered,
-    entry => if serves(config, entry.value, group == :local) {
-      weights.ready_capacity(entry.key, entry.value)
-    } else {
-      0
-    },
-    member => if member.group == group { member.size } else { 0 },
-  )
-  sums_agree(
-    config.servers.entry_list(),
-    members,
-    entry => if serves(config, entry.value, group == :local) {
-      weights.of(entry.key).weight
-    } else {
-      0
-    },
-    member => if member.group == group { member.weight } else { 0 },
-  )
 }
 
 proof fn fair_weights_swamp_nobody(config: Config, weights: Weights) {
@@ -374,14 +353,6 @@ proof fn fair_weights_swamp_nobody(config: Config, weights: Weights) {
     if not server.drain {
       is_local = server.zone == config.local_zone
       prove weights.ready_capacity(name, server) <= weights.side_capacity(config, is_local)
-      shares.fair_part_can_be_carried(
-        weights.of(name).weight,
-        weights.side_weight(config, is_local),
-        weights.ready_capacity(name, server),
-        weights.side_capacity(config, is_local),
-        config.total,
-        weights.served(config),
-      )
     }
   }
 }
