@@ -24,6 +24,7 @@ pub fn WeightsFile.open(take path: Path) -> WeightsFile {
 // either. If the file has been removed or damaged, this returns the last known weights, and the
 // next `publish` puts it back.
 pub fn WeightsFile.current(edit self) -> Weights {
+  claim if fails { io.read failed _ }
   claim if succeeds {
     last read(path) returned found
       and identical(path, (old self).path)
@@ -55,7 +56,7 @@ pub fn WeightsFile.publish(edit self, weights: Weights) -> Bool {
     io.save returned _ or (old @is_saved and weights == old @known)
   }
 
-  claim if succeeds { @known == weights } else { not @is_saved }
+  claim if succeeds { @known == weights } else { io.save failed _ and not @is_saved }
 
   if @is_saved and weights == @known { return false }
   @is_saved = false
@@ -66,6 +67,12 @@ pub fn WeightsFile.publish(edit self, weights: Weights) -> Bool {
 }
 
 fn read(path: Path) -> List<u8>? {
+  claim if succeeds and result is some(contents) {
+    last io.read(from, _) returned found and identical(from, path) and found == contents
+  } else {
+    io.read failed _
+  }
+
   io.read(path) catch io.Error { reason: :missing, .. } { none }
 }
 

@@ -83,6 +83,9 @@ fn Worker.update_weights(edit self, probes: Probes) -> LogLine {
   }
 
   claim if succeeds { WeightsFile.publish returned _ }
+  claim if fails {
+    WeightsFile.current failed _ or Keeper.decide failed _ or WeightsFile.publish failed _
+  }
 
   decision = @keeper.decide(@config, @file.current(), probes)
   if @file.publish(decision.weights) { log_weights(@config, decision.weights) }
