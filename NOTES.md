@@ -15,16 +15,20 @@
   knows of no usable server, every server in service is taken to be healthy.
 - **What if every server is draining?** Nobody can take the weight, so nothing is published, and the
   log says why. The file stays as it was, even if the total has changed.
+- **What if the keeper's own TLS stays broken, as on a machine with no trusted roots?** We treat
+  those https probes as not made, so their servers keep the readiness that they had, even if they
+  die. The alternative takes healthy servers out for a fault that isn't theirs.
 
 ## Rules that must always hold
 1. The published weights are whole numbers that add up to the configured total.
 2. A server that is being drained never gains weight.
 3. Traffic leaves the local zone only when its healthy capacity falls short of the demand, and then
-   only the excess leaves.
+   the excess leaves, as far as the other zones can take it, and no more.
 4. When nearly everything looks dead at once, the last good weights stay.
 5. A dead server gets no traffic, and a recovered one gets its traffic back gradually.
 6. The load balancer never reads half a file, and a crash or a restart breaks none of these rules.
    A power cut can only bring back the weights of the last save that finished.
+7. A server is never blamed for a probe that the keeper couldn't make.
 
 ## Other rules
 - The other zones share the excess by capacity, with no preference among them.
@@ -36,15 +40,18 @@
   readiness.
 - A failed probe pauses a ramp. A hold pauses it too, and starts the counts of passes and failures
   over, as does a restart.
+- A round in which every server is draining, or weights.json can't be read, adds nothing to the
+  counts of passes and failures, and doesn't start them over.
 - A draining server's weight falls in step with its readiness. It falls sooner if the server dies,
   if the total is lowered, or if it's remote and the weight no longer has to spill.
 - Redirects aren't followed, so they fail a probe.
 - A probe that the keeper has no socket for, or can't set up TLS for, is tried again in the same
-  round, and never counts against the server. If none of those that are left can be made, the round
-  waits 1.5 s and tries one alone. If that can't be made either, the log says how many were left out.
+  round. If none of those that are left can be made, the round waits 1.5 s and tries one alone. If
+  that can't be made either, those servers keep their readiness, and the log says how many they are.
 - An https probe fails unless the server has a trusted certificate for the URL's host.
 - A config that can't be used is logged, and the last good one stays in force, drains included.
   SIGHUP is ignored.
 - A save that fails is logged and tried again in the next round. Ramps and drains go on from what's
   in the file, so they never skip a step.
-- If weights.json is removed or damaged while the keeper runs, it's put back in the next round.
+- If weights.json is removed or damaged while the keeper runs, it's put back in the next round. If
+  it's replaced by other well-formed weights, the keeper goes on from those.

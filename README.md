@@ -56,25 +56,60 @@ or weights.json holds something else.
 | `distrust_percent` | 80 | The weights are held while at least this share of the probes fail, leaving out draining servers |
 
 ## What's proved
-Everything that the keeper saves keeps these rules, for any config, probe results and earlier weights:
+These hold for any config, probe results and earlier weights. A server is *in service* unless it's
+draining, and its *ready capacity* is its capacity times its readiness. A *side* is the servers in
+service in the local zone, or those in all of the other zones.
+
+Of everything that the keeper saves:
 - The weights are whole numbers that add up to the total.
 - A draining server has no more weight than it had.
 - The other zones get nothing while the local zone's ready capacity meets the demand. Otherwise
   their share is at most the share of the demand that it falls short by.
 - When the share of failed probes reaches `distrust_percent`, the weights stay exactly as they
   were, unless they no longer add up to the total, spill too much, or name a server that was removed.
-- While any ready server in service passes its probe, no readiness rises by more than
-  `ramp_percent` in a round.
+  Even then no readiness changes, unless no server in service has any.
 
-It's also proved that there are weights to publish unless every server is draining, and that they
-read back from JSON unchanged.
+Of all weights but those that are held:
+- Neither side gets more traffic than its ready capacity, so the excess does leave the local zone.
+  If the whole pool falls short of the demand, neither gets more than its part of the pool. Rounding
+  may add less than 1 to a side's weight.
+- Each side's weight is shared out by ready capacity, rounded up or down. So the same limit holds
+  for each server, and for one that's ramping up, though rounding may add less than 2.
+- A server with no readiness has no weight.
+- A draining server's weight falls at least in step with its readiness, and its part of the total
+  doesn't grow.
+
+Of each round whose probes are trusted:
+- A probe adds one to the server's count of passes or of failures in a row, and ends the other. One
+  that wasn't made changes neither count. A distrusted round starts both over.
+- A server that has failed `failures_to_remove` times in a row has no readiness and no weight.
+- A server in service that passes never loses readiness. If it has some, or has passed
+  `passes_to_restore` times in a row, it gains exactly `ramp_percent`, up to 100. But if no
+  server in service is still ready, one pass takes it straight to 100.
+- A draining server loses `ramp_percent`, down to 0. Any other keeps the readiness that it had.
+
+Of the way from a probe to the file:
+- An answer counts as a pass exactly when it has a 2xx status. It counts as not made exactly when
+  the keeper was stopping, had no socket or couldn't set up TLS.
+- A decision is made from that round's probes and from what was just read from weights.json, or from
+  the last known weights if the file is missing or damaged.
+- An update ends with its decision saved, now or earlier, unless every server is draining or the
+  file can't be read or written.
+- The file is only ever written by the library's atomic, durable save, and its weights read back
+  from JSON unchanged.
+
+The proofs are about one round at a time, and take the config as it was loaded.
 
 ## What's only tested
-- Reading the config and the earlier weights, which the proofs take as given, and the probing itself.
-- That failures are counted across rounds, so that a dead server loses its weight, and that ramps
-  and drains finish.
-- That weights are in proportion to capacity, by comparing generated histories with a plain model.
+- Reading the config, and taking up its edits.
+- Making the probes, trying again those that couldn't be made, and matching answers to servers.
+- That rounds keep coming, that each ends in an update and hands its counts to the next, and that
+  ramps and drains finish.
+- That a draining server's weight falls no faster than its readiness, without a reason.
+- Whole histories. Generated ones change the settings, the pool and the servers' health, and every
+  round is compared with a plain model.
 - Restarts, locking, a failing disk and power cuts, in a simulation.
-- Real sockets, with 2,000 slow servers, and with more servers than the process may have sockets.
+- Real sockets and TLS, with 2,000 slow servers, and with more servers than the process may have
+  sockets. That script needs Python and the openssl command.
 
 Sums of capacities are checked for overflow at run time, which would take some 90 million servers.
