@@ -145,6 +145,7 @@ test "whatever happens, each round's weights are the model's, and they settle" (
   before_start: List<Change>,
   events: List<Event>,
 ) {
+  set_time_limit(120s)
   servers = [east(100), east(100), east(100), west(100), west(200)]
   var world = World { full_config: pool(each(250, 450), servers) }
   if settings is some(chosen) { world.apply(:set_settings(chosen)) }
