@@ -112,6 +112,23 @@ test "a draining server gains nothing when its neighbor dies" {
   expect run.play(draining, "+-+") == [350, 0, 650]
 }
 
+test "a drain in a pool that falls short loads the servers that stay equally" {
+  leaving = each(east(200), west(200))
+  var run = Run {}
+  expect run.play(pool(400, [east(100), leaving, west(100)]), "+++") == [250, 500, 250]
+  draining = pool(400, [east(100), Server { ..leaving, drain: true }, west(100)])
+  expect run.play(draining, "+++") == [275, 450, 275]
+  expect run.play(draining, "+++") == [300, 400, 300]
+}
+
+test "the last remote server drains gradually, while the local zone ramps up" {
+  var run = Run {}
+  expect run.play(pool(100, [east(100), west(100)]), "-+ ++ ++") == [100, 900]
+  draining = pool(100, [east(100), west(100, drain: true)])
+  expect run.play(draining, "++") == [200, 800]
+  expect run.play(draining, "++") == [300, 700]
+}
+
 fn five() -> Config {
   pool(100, [east(100), east(100), east(100), east(100), east(100)])
 }
