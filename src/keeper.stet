@@ -26,7 +26,9 @@ pub spec fn keeps_promises(config: Config, last: Weights, next: Weights) -> Bool
 spec fn weighs_rightly(config: Config, last: Weights, next: Weights) -> Bool {
   next.follow_readiness(config)
     and next.swamp_nobody(config)
+    and next.overload_evenly(config)
     and next.fade_from(last, config)
+    and next.drain_gently(last, config)
     and every name, _ in config.servers { next.of(name).readiness > 0 or next.of(name).weight == 0 }
 }
 

@@ -96,19 +96,22 @@ pub fn Model.ideal_weights(self, config: Config, was: Weights) -> Map<Text, F64>
     }
   }
 
+  // The local zone is filled first, then the remote servers that are draining, and then the other
+  // remote ones. If that isn't enough, the servers in service share the overload.
   total = F64(config.total)
-  served = min(F64(config.demand), local.capacity + remote.capacity)
-  local_share = total * min(local.capacity / served, 1.0)
-  spilled = max(total - local_share - local.draining_weight, 0.0)
-  remote_draining = min(spilled, remote.draining_weight)
+  local_room = total * local.capacity / F64(config.demand)
+  remote_draining = (total - local.draining_weight - local_room).clamp(0.0, remote.draining_weight)
+  in_service = total - local.draining_weight - remote_draining
+  even_share = in_service * local.capacity / (local.capacity + remote.capacity)
+  local_share = max(min(in_service, local_room), even_share)
 
   var ideal = Map<Text, F64>()
   for name, server in config.servers {
     weight_per_offer = match (server.zone == config.local_zone, server.drain) {
       (true, true) => 1.0
-      (true, false) => (total - spilled - local.draining_weight) / local.capacity
+      (true, false) => local_share / local.capacity
       (false, true) => remote_draining / remote.draining_weight
-      (false, false) => (spilled - remote_draining) / remote.capacity
+      (false, false) => (in_service - local_share) / remote.capacity
     }
 
     ideal[name] = if offers[name] == 0.0 { 0.0 } else { offers[name] * weight_per_offer }

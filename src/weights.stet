@@ -115,6 +115,48 @@ pub spec fn Weights.swamp_nobody(self, config: Config) -> Bool {
   }
 }
 
+// A side's weight is no more than its ready capacity's part of the demand.
+pub spec fn Weights.is_within_capacity(self, config: Config, is_local: Bool) -> Bool {
+  capacity = @side_capacity(config, is_local)
+  shares.can_carry(@side_weight(config, is_local), config.total, capacity, 100 * config.demand)
+}
+
+// A side is only overloaded if the other is loaded as heavily, whatever draining servers still
+// hold.
+pub spec fn Weights.overload_evenly(self, config: Config) -> Bool {
+  weight = @side_weight(config, true) + @side_weight(config, false)
+  capacity = @side_capacity(config, true) + @side_capacity(config, false)
+  every is_local: Bool {
+    @is_within_capacity(config, is_local)
+      or shares.can_carry(
+        @side_weight(config, is_local),
+        weight,
+        @side_capacity(config, is_local),
+        capacity,
+      )
+  }
+}
+
+// Unless the total was lowered, a draining server's weight falls no faster than its readiness while
+// that would burden a server in service. A remote one's may go home if the local zone has room.
+pub spec fn Weights.drain_gently(self, last: Weights, config: Config) -> Bool {
+  last.total() > config.total or every name, server in config.servers {
+    if server.drain and falls_early(@of(name).weight, @of(name).readiness, last.of(name)) {
+      @side_weight(config, false) == 0
+        and if server.zone == config.local_zone {
+          @side_weight(config, true) == 0
+        } else {
+          @is_within_capacity(config, true)
+        }
+    }
+  }
+}
+
+pub spec fn falls_early(weight: Int, readiness: Int, last: Entry) -> Bool {
+  last.readiness > 0
+    and (weight + 1) * last.readiness <= last.weight * min(readiness, Int(last.readiness))
+}
+
 // A draining server's weight falls at least in step with its readiness, and its part of the total
 // never grows.
 pub spec fn Weights.fade_from(self, last: Weights, config: Config) -> Bool {
@@ -178,7 +220,9 @@ pub fn reweigh(config: Config, last: Weights, readiness: [Percent]) -> Weights {
   claim result.suits(config)
   claim result.follow_readiness(config)
   claim result.swamp_nobody(config)
+  claim result.overload_evenly(config)
   claim result.fade_from(last, config)
+  claim result.drain_gently(last, config)
   claim result.servers.keys() == config.servers.keys()
   claim every i in 0..readiness.size {
     result.of(config.servers.key_at(i)).readiness == readiness[i]
