@@ -32,7 +32,7 @@
 
 ## Other rules
 - The other zones share the excess by capacity, with no preference among them.
-- If the whole pool falls short of the demand, every server is overloaded equally.
+- If the whole pool falls short of the demand, every server in service is overloaded equally.
 - Rounding favors the local zone. Within a zone, spare units go to those who lost the most by
   rounding, and to the first in the config on a tie.
 - A server that's added, or whose drain is called off, ramps up like one that has recovered.

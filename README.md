@@ -71,13 +71,15 @@ Of everything that the keeper saves:
 
 Of all weights but those that are held:
 - Neither side gets more traffic than its ready capacity, so the excess does leave the local zone.
-  If the whole pool falls short of the demand, neither gets more than its part of the pool. Rounding
-  may add less than 1 to a side's weight.
+  If the whole pool falls short of the demand, neither gets more than its part of what the two
+  carry, which leaves out what draining servers still hold. Rounding may add less than 1 to a side's
+  weight.
 - Each side's weight is shared out by ready capacity, rounded up or down. So the same limit holds
   for each server, and for one that's ramping up, though rounding may add less than 2.
 - A server with no readiness has no weight.
 - A draining server's weight falls at least in step with its readiness, and its part of the total
-  doesn't grow.
+  doesn't grow. It falls no faster, but for rounding, unless the total was lowered, or it's remote
+  and the local side can take all the rest, or no server in service has any weight.
 
 Of each round whose probes are trusted:
 - A probe adds one to the server's count of passes or of failures in a row, and ends the other. One
@@ -105,7 +107,6 @@ The proofs are about one round at a time, and take the config as it was loaded.
 - Making the probes, trying again those that couldn't be made, and matching answers to servers.
 - That rounds keep coming, that each ends in an update and hands its counts to the next, and that
   ramps and drains finish.
-- That a draining server's weight falls no faster than its readiness, without a reason.
 - Whole histories. Generated ones change the settings, the pool and the servers' health, and every
   round is compared with a plain model.
 - Restarts, locking, a failing disk and power cuts, in a simulation.

@@ -37,6 +37,21 @@ pub spec fn can_carry(share: Int, total: Int, capacity: Int, served: Int) -> Boo
   (share - 1) * served < total * capacity
 }
 
+// A group in service is within its capacity, or has no more than its part of what both groups
+// carry.
+pub spec fn is_evenly_loaded(
+  offered: [Member],
+  members: [Member],
+  group: Group,
+  total: Int,
+  demand: Int,
+) -> Bool {
+  weight = weight_of(members, :local) + weight_of(members, :remote)
+  capacity = size_of(offered, :local) + size_of(offered, :remote)
+  can_carry(weight_of(members, group), total, size_of(offered, group), demand)
+    or can_carry(weight_of(members, group), weight, size_of(offered, group), capacity)
+}
+
 // Gives every member its weight. The demand is in the same unit as their capacities.
 pub fn share_out(edit members: [Member], total: Weight, demand: Int) {
   require demand > 0
@@ -59,6 +74,23 @@ pub fn share_out(edit members: [Member], total: Weight, demand: Int) {
   claim can_carry(weight_of(members, :local), total, size_of(old members, :local), served)
   claim can_carry(weight_of(members, :remote), total, size_of(old members, :remote), served)
 
+  // One of them is only overloaded if the other is loaded as heavily.
+  claim is_evenly_loaded(old members, members, :local, total, demand)
+  claim is_evenly_loaded(old members, members, :remote, total, demand)
+
+  // A draining server keeps all that it may, unless the servers in service don't suffer by its
+  // loss.
+  claim every i, member in members {
+    if member.group.is_draining and member.weight < (old members)[i].size {
+      weight_of(members, :remote) == 0
+        and if member.group == :local_draining {
+          weight_of(members, :local) == 0
+        } else {
+          can_carry(weight_of(members, :local), total, size_of(old members, :local), demand)
+        }
+    }
+  }
+
   claim every i, member in members {
     is_fair(
       member.weight,
@@ -68,28 +100,55 @@ pub fn share_out(edit members: [Member], total: Weight, demand: Int) {
     )
   }
 
-  // What a local server still holds as it drains doesn't have to leave the zone yet, and a remote
-  // one can only keep weight that would have left anyway.
-  excess = zones.spill(total, demand, add_sizes(members, :local), add_sizes(members, :remote))
-  kept_local = min(total, add_sizes(members, :local_draining))
-  spill = max(excess - kept_local, 0)
-  kept_remote = min(spill, add_sizes(members, :remote_draining))
-
-  prove can_carry(total - spill - kept_local, total, size_of(members, :local), served) by {
-    can_carry_less(
-      total - spill - kept_local,
-      total - excess,
-      total,
-      size_of(members, :local),
-      served,
-    )
+  sizes = ByGroup {
+    local: add_sizes(members, :local),
+    remote: add_sizes(members, :remote),
+    local_draining: add_sizes(members, :local_draining),
+    remote_draining: add_sizes(members, :remote_draining),
   }
 
-  deal(edit members, :local_draining, kept_local)
-  deal(edit members, :local, total - spill - kept_local)
-  deal(edit members, :remote_draining, kept_remote)
-  deal(edit members, :remote, spill - kept_remote)
+  amounts = split(total, demand, sizes)
+  deal(edit members, :local_draining, amounts.local_draining)
+  deal(edit members, :local, amounts.local)
+  deal(edit members, :remote_draining, amounts.remote_draining)
+  deal(edit members, :remote, amounts.remote)
   proof groups_add_up(members)
+}
+
+type Amount = Int where it >= 0
+data ByGroup { local: Amount, remote: Amount, local_draining: Amount, remote_draining: Amount }
+
+// Returns each group's weight. Draining servers go first, and the others share the rest.
+fn split(total: Weight, demand: Int, sizes: ByGroup) -> ByGroup {
+  require demand > 0, sizes.local > 0 or sizes.remote > 0
+
+  claim result.local + result.remote + result.local_draining + result.remote_draining == total
+  claim (sizes.local > 0 or result.local == 0) and (sizes.remote > 0 or result.remote == 0)
+  claim (result.remote + result.remote_draining) * demand <= total * max(demand - sizes.local, 0)
+
+  claim result.local_draining == min(total, sizes.local_draining)
+  claim result.remote_draining <= sizes.remote_draining
+  claim if result.remote_draining < sizes.remote_draining {
+    result.remote == 0 and can_carry(result.local, total, sizes.local, demand)
+  }
+
+  spec served = min(demand, sizes.local + sizes.remote)
+  claim can_carry(result.local, total, sizes.local, served)
+  claim can_carry(result.remote, total, sizes.remote, served)
+
+  spec in_service = result.local + result.remote
+  claim can_carry(result.remote, in_service, sizes.remote, sizes.local + sizes.remote)
+  claim can_carry(result.local, in_service, sizes.local, sizes.local + sizes.remote)
+    or can_carry(result.local, total, sizes.local, demand)
+
+  // What a local server still holds as it drains doesn't have to leave the zone yet, and a remote
+  // one can only keep weight that's in excess.
+  local_draining = min(Int(total), sizes.local_draining)
+  excess = max(zones.excess(total, demand, sizes.local) - local_draining, 0)
+  remote_draining = min(excess, sizes.remote_draining)
+  rest = total - local_draining - remote_draining
+  remote = zones.spill(rest, excess - remote_draining, sizes.local, sizes.remote)
+  ByGroup { local: rest - remote, remote, local_draining, remote_draining }
 }
 
 // Splits `amount` among one group by their sizes. The units that rounding leaves over go to the
@@ -111,6 +170,12 @@ fn deal(edit members: [Member], group: Group, amount: Weight) {
   claim if amount <= size_of(old members, group) {
     every member in members {
       if member.group == group { member.weight <= member.size }
+    }
+  }
+
+  claim if amount == size_of(old members, group) {
+    every member in members {
+      if member.group == group { member.weight == member.size }
     }
   }
 
@@ -138,9 +203,4 @@ proof fn groups_add_up(members: [Member]) {
       + weight_of(members, :remote)
       + weight_of(members, :local_draining)
       + weight_of(members, :remote_draining)
-}
-
-proof fn can_carry_less(less: Int, share: Int, total: Int, capacity: Int, served: Int) {
-  require less <= share, served >= 0, can_carry(share, total, capacity, served)
-  claim can_carry(less, total, capacity, served)
 }

@@ -2,31 +2,33 @@
 
 pub type Weight = Int where 0 <= it <= 1_000_000_000
 
-// Returns the weight that goes to the other zones, which is the share of the demand that the local
-// zone can't take. The demand and both capacities are in one unit.
-pub fn spill(total: Weight, demand: Int, local: Int, remote: Int) -> Weight {
-  require demand > 0, local >= 0, remote >= 0
-  require local > 0 or remote > 0
+// Returns the share of the total that the local zone can't take. The demand and the capacity are in
+// one unit.
+pub fn excess(total: Weight, demand: Int, local: Int) -> Weight {
+  require demand > 0, local >= 0
 
   claim result <= total
-  claim if local >= demand or remote == 0 { result == 0 }
-  claim if local == 0 { result == total }
+  claim result * demand <= total * max(demand - local, 0) < (result + 1) * demand
 
-  // No more than the excess leaves.
-  claim result * demand <= total * max(demand - local, 0)
+  total.mul_div(max(demand - local, 0), demand, :floor) else panic("a part of the total fits")
+}
 
-  // If the pool can meet the demand, neither side gets more than it can take, but for rounding.
-  // Otherwise neither gets more than its part of the pool.
-  claim (total - result - 1) * min(demand, local + remote) < total * local
-  claim result * min(demand, local + remote) <= total * remote
+// Returns how much of `weight` goes to the other zones, given the excess that's part of it, and the
+// capacities of both sides.
+pub fn spill(weight: Weight, excess: Weight, local: Int, remote: Int) -> Weight {
+  require local >= 0, remote >= 0
+  require local > 0 or remote > 0
 
-  // The other zones are never loaded more heavily than the local one.
-  claim result * local <= (total - result) * remote
+  claim result <= weight and result <= excess
+  claim if remote == 0 { result == 0 }
+  claim if local == 0 { result == min(weight, excess) }
 
-  if local >= demand { return 0 }
+  // The other zones are never loaded more heavily than the local one. All of the excess leaves, or
+  // else the two are loaded equally, but for rounding.
+  claim result * (local + remote) <= weight * remote
+  claim result == excess or (weight - result - 1) * (local + remote) < weight * local
 
   // If the whole pool falls short, sending all of the excess away would swamp the other zones.
-  // Leaving out what nobody can take overloads every server equally.
-  excess = min(demand - local, remote)
-  total.mul_div(excess, local + excess, :floor) else panic("a part of the total fits in an Int")
+  even_share = weight.mul_div(remote, local + remote, :floor) else panic("a part of a weight fits")
+  min(excess, even_share)
 }

@@ -1,5 +1,10 @@
+// Spills a total that no draining server has a part of.
+fn spill_of_total(total: Weight, demand: Int, local: Int, remote: Int) -> Int {
+  spill(total, excess(total, demand, local), local, remote)
+}
+
 // The columns are the total, the demand, the local capacity and the remote capacity.
-test spill {
+test spill_of_total {
   1000, 150, 200, 500 => 0
   1000, 150, 150, 500 => 0
   1000, 150, 149, 500 => 6
