@@ -129,6 +129,15 @@ test "the last remote server drains gradually, while the local zone ramps up" {
   expect run.play(draining, "++") == [300, 700]
 }
 
+test "a server that recovers is eased in while only a draining one carries the traffic" {
+  var run = Run {}
+  expect run.play(pool(100, [east(100), west(100)]), "-+") == [0, 1000]
+  draining = pool(100, [east(100), west(100, drain: true)])
+  expect run.play(draining, "-+") == [0, 1000]
+  expect run.play(draining, "++") == [100, 900]
+  expect run.play(draining, "++") == [200, 800]
+}
+
 fn five() -> Config {
   pool(100, [east(100), east(100), east(100), east(100), east(100)])
 }
