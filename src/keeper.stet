@@ -32,10 +32,12 @@ spec fn weighs_rightly(config: Config, last: Weights, next: Weights) -> Bool {
     and every name, _ in config.servers { next.of(name).readiness > 0 or next.of(name).weight == 0 }
 }
 
-// While a server that was ready still answers, nobody ramps up faster than the config says.
+// While a server that can carry the traffic still answers, even one that's draining, nobody ramps
+// up faster than the config says.
 spec fn ramps_gradually(config: Config, last: Weights, probes: Probes, next: Weights) -> Bool {
   has_carrier = any name, server in config.servers {
-    not server.drain and last.of(name).readiness > 0 and probes.of(name) == :passed
+    probes.of(name) == :passed
+      and if server.drain { last.of(name).weight > 0 } else { last.of(name).readiness > 0 }
   }
 
   not has_carrier or every name, _ in config.servers {
