@@ -36,8 +36,8 @@
 - Rounding favors the local zone. Within a zone, spare units go to those who lost the most by
   rounding, and to the first in the config on a tie.
 - A server that's added, or whose drain is called off, ramps up like one that has recovered.
-- If no server in service is ready, as at the first start, those that pass a probe start at full
-  readiness.
+- If no server in service is ready, as at the first start, one passing probe starts a server.
+  It starts at full readiness, unless a draining server still has weight, and then it ramps up.
 - A failed probe pauses a ramp. A hold pauses it too, and starts the counts of passes and failures
   over, as does a restart.
 - A round in which every server is draining, or weights.json can't be read, adds nothing to the

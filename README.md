@@ -87,7 +87,8 @@ Of each round whose probes are trusted:
 - A server that has failed `failures_to_remove` times in a row has no readiness and no weight.
 - A server in service that passes never loses readiness. If it has some, or has passed
   `passes_to_restore` times in a row, it gains exactly `ramp_percent`, up to 100. But if no
-  server in service is still ready, one pass takes it straight to 100.
+  server in service is still ready, one pass is enough, and takes it straight to 100 unless a
+  draining server has weight.
 - A draining server loses `ramp_percent`, down to 0. Any other keeps the readiness that it had.
 
 Of the way from a probe to the file:

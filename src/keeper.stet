@@ -70,7 +70,7 @@ spec fn Keeper.due_readiness(
   if @finds_dead(config, probes, name) { return 0 }
   if server.drain { return max(was - config.ramp_percent, 0) }
   if probes.of(name) != :passed { return was }
-  if not @has_carrier(config, last, probes) { return 100 }
+  if not @has_carrier(config, last, probes) { return starting_readiness(config, last) }
   if was == 0 and @streak(name).passes + 1 < config.passes_to_restore { return 0 }
   min(was + config.ramp_percent, 100)
 }
@@ -110,7 +110,12 @@ spec fn keeps_readiness(config: Config, last: Weights, next: Weights) -> Bool {
   }
 
   every name, server in config.servers {
-    next.of(name).readiness == if has_ready or server.drain { last.of(name).readiness } else { 100 }
+    next.of(name).readiness
+      == if has_ready or server.drain {
+        last.of(name).readiness
+      } else {
+        starting_readiness(config, last)
+      }
   }
 }
 
@@ -191,6 +196,18 @@ pub fn Keeper.decide(edit self, config: Config, last: Weights, probes: Probes) -
   Decision { weights: refit(config, last), basis: :refitted }
 }
 
+// Where a server starts if none in service is ready. It ramps up as usual while a draining server
+// still carries traffic, and otherwise there's nobody to carry it in the meantime.
+fn starting_readiness(config: Config, last: Weights) -> Percent {
+  claim result == 100 or result == config.ramp_percent
+  claim if every name, server in config.servers { not server.drain or last.of(name).weight == 0 } {
+    result == 100
+  }
+
+  is_handover = config.servers.any((name, server) => server.drain and last.of(name).weight > 0)
+  if is_handover { config.ramp_percent } else { 100 }
+}
+
 // Works the weights out from the last trusted health. If that has no usable server, the best guess
 // is that they all work.
 fn refit(config: Config, last: Weights) -> Weights {
@@ -201,8 +218,9 @@ fn refit(config: Config, last: Weights) -> Weights {
   claim keeps_readiness(config, last, result)
 
   has_ready = config.servers.any((name, server) => not server.drain and last.of(name).readiness > 0)
+  start = starting_readiness(config, last)
   readiness: List<Percent> = config.servers.map((name, server) => {
-    if has_ready or server.drain { last.of(name).readiness } else { 100 }
+    if has_ready or server.drain { last.of(name).readiness } else { start }
   })
 
   weights.reweigh(config, last, readiness)
@@ -233,8 +251,7 @@ fn Keeper.follow(edit self, config: Config, last: Weights, probes: Probes) -> We
     )
   })
 
-  // At the first start, or once the last ready server is gone, there's nobody to carry the traffic
-  // during a ramp. Then those that answer start at full strength.
+  // At the first start, or once the last ready server is gone, those that answer step in at once.
   has_carrier = any i in 0..names.size {
     not servers[i].drain and last.of(names[i]).readiness > 0 and readiness[i] > 0
   }
@@ -246,8 +263,9 @@ fn Keeper.follow(edit self, config: Config, last: Weights, probes: Probes) -> We
   prove has_carrier == @has_carrier(config, last, probes)
 
   if not has_carrier {
+    start = starting_readiness(config, last)
     for i, name in names {
-      if not servers[i].drain and probes.of(name) == :passed { readiness[i] = 100 }
+      if not servers[i].drain and probes.of(name) == :passed { readiness[i] = start }
     }
   }
 

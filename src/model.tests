@@ -35,8 +35,13 @@ pub fn Model.round(edit self, config: Config, was: Weights, probes: Map<Text, Pr
   }
 
   if not in_service.any(name => before[name] > 0 and @readiness[name] > 0) {
+    draining_weight = config.servers.filter_map((name, server) => {
+      if server.drain { was.servers.get(name)?.weight } else { none }
+    })
+
+    start = if draining_weight.any(weight => weight > 0) { Int(config.ramp_percent) } else { 100 }
     for name in in_service {
-      if not is_trusted or probes[name] == :passed { @readiness[name] = 100 }
+      if not is_trusted or probes[name] == :passed { @readiness[name] = start }
     }
   }
 
