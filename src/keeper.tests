@@ -193,6 +193,18 @@ test "with no good weights to hold, every server in service is taken to be healt
   expect run.play(config, "----") == [250, 750, 0, 0]
 }
 
+test "an edit during a hold doesn't move a draining server's traffic to a dead one" {
+  var run = Run {}
+  expect run.play(pool(100, [west(100), east(1000), east(1000)]), "+--") == [1000, 0, 0]
+  config = pool(100, [west(100, drain: true), east(1000), east(1000)])
+  expect run.play(config, "+--") == [1000, 0, 0]
+  if each(true, false) {
+    expect run.play(pool(100, [west(100, drain: true), east(1000)]), "+-") == [1000, 0]
+  } else {
+    expect run.play(Config { ..config, total: 64 }, "+--") == [64, 0, 0]
+  }
+}
+
 test "there are no weights for a pool that's all draining" {
   var run = Run {}
   expect run.play(pool(50, [east(100, drain: true)]), "+") fails AllDraining {}
