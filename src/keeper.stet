@@ -119,6 +119,14 @@ spec fn keeps_readiness(config: Config, last: Weights, next: Weights) -> Bool {
   }
 }
 
+// The harm of a guess is traffic for a server that isn't known to work. None gains any while the
+// servers that have weight can make up the total.
+spec fn risks_nothing(config: Config, last: Weights, next: Weights) -> Bool {
+  last.pool_weight(config) < config.total or every name, _ in config.servers {
+    last.of(name).readiness > 0 or next.of(name).weight <= last.of(name).weight
+  }
+}
+
 // This keeper's streaks are those of `earlier`, with this round's probes added.
 spec fn Keeper.has_counted(self, earlier: Keeper, config: Config, probes: Probes) -> Bool {
   every name, _ in config.servers {
@@ -181,6 +189,7 @@ pub fn Keeper.decide(edit self, config: Config, last: Weights, probes: Probes) -
       and @has_counted(old self, config, probes)
   }
 
+  claim if succeeds and looks_dead(config, probes) { risks_nothing(config, last, result.weights) }
   claim if succeeds and looks_dead(config, probes) {
     @streaks.is_empty() and (last.suits(config) or keeps_readiness(config, last, result.weights))
   }

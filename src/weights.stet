@@ -20,6 +20,11 @@ pub fn Weights.of(self, name: Str) -> Entry {
 
 pub spec fn Weights.total(self) -> Int { @servers.entry_list().sum(entry => entry.value.weight) }
 
+// The weight of the servers that are still in the pool.
+pub spec fn Weights.pool_weight(self, config: Config) -> Int {
+  config.servers.entry_list().sum(entry => @of(entry.key).weight)
+}
+
 pub spec fn Weights.remote_weight(self, config: Config) -> Int {
   config.servers.entry_list()
     .sum(entry => if entry.value.zone != config.local_zone { @of(entry.key).weight } else { 0 })
