@@ -12,7 +12,8 @@
   the drain waits, and the server keeps its weight.
 - **What if there are no good weights to hold, or an edit of the config makes them break a rule
   below?** The rules win. The weights are worked out again from the last trusted health. If that
-  knows of no usable server, every server in service is taken to be healthy.
+  knows of no usable server in service, the draining ones keep their shares, as long as they can
+  make up the total without gaining weight. Otherwise every server in service is taken to be healthy.
 - **What if every server is draining?** Nobody can take the weight, so nothing is published, and the
   log says why. The file stays as it was, even if the total has changed.
 - **What if the keeper's own TLS stays broken, as on a machine with no trusted roots?** We treat

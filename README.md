@@ -67,9 +67,10 @@ Of everything that the keeper saves:
   their share is at most the share of the demand that it falls short by.
 - When the share of failed probes reaches `distrust_percent`, the weights stay exactly as they
   were, unless they no longer add up to the total, spill too much, or name a server that was removed.
-  Even then no readiness changes, unless no server in service has any.
+  Even then no readiness changes if a server in service has any. If none has, but the servers that
+  have weight can make up the total, their weights are scaled down to it, and nobody gains any.
 
-Of all weights but those that are held:
+Of all weights but those that are held or scaled down:
 - Neither side gets more traffic than its ready capacity, so the excess does leave the local zone.
   If the whole pool falls short of the demand, neither gets more than its part of what the two
   carry, which leaves out what draining servers still hold. Rounding may add less than 1 to a side's

@@ -2,7 +2,7 @@
 import ./config { Config }
 import ./health { Probe }
 import ./keeper { AllDraining, Keeper, Probes }
-import ./model { Model }
+import ./model { Model, Outcome }
 import ./samples { east, pool, west }
 import ./weights { Weights }
 
@@ -58,30 +58,42 @@ fn World.round(edit self, is_blackout: Bool = false) {
   }
 
   @published = @keeper.decide(config, was, Probes { by_name: probes }).weights
-  @expect_promises(config, was)
-  if outcome == :held { expect @published == was } else { @expect_model(config, was) }
+  @expect_promises(config, was, outcome)
+  if outcome == :held {
+    expect @published == was
+  } else if outcome == :scaled {
+    @expect_model(model.scaled_weights(config, was), roundings: 1.0)
+  } else {
+    // A weight is rounded twice, for its zone and for itself.
+    @expect_model(@model.ideal_weights(config, was), roundings: 2.0)
+  }
 }
 
 fn total_of(weights: Weights) -> Int { weights.servers.values().sum(entry => Int(entry.weight)) }
 
-fn World.expect_promises(self, config: Config, was: Weights) {
+fn World.expect_promises(self, config: Config, was: Weights, outcome: Outcome) {
   expect total_of(@published) == config.total
   for name, server in config.servers {
     if not server.drain { continue }
     weight = @published.of(name).weight
     expect weight <= was.of(name).weight
+
+    // When draining servers make up the whole total, what one loses of it is another's gain.
+    if outcome == :scaled { continue }
     expect weight * total_of(was) <= was.of(name).weight * config.total
   }
 }
 
-fn World.expect_model(self, config: Config, was: Weights) {
-  expect @published.servers.keys() == config.servers.keys()
-  for name, ideal in @model.ideal_weights(config, was) {
+fn World.expect_model(self, ideals: Map<Text, F64>, roundings: F64) {
+  expect @published.servers.keys() == ideals.keys()
+  for name, ideal in ideals {
     entry = @published.of(name)
     expect entry.readiness == @model.readiness[name]
-
-    // A weight is rounded twice, for its zone and for itself.
-    expect if ideal == 0.0 { entry.weight == 0 } else { (F64(entry.weight) - ideal).abs() < 2.0 }
+    expect if ideal == 0.0 {
+      entry.weight == 0
+    } else {
+      (F64(entry.weight) - ideal).abs() < roundings
+    }
   }
 }
 

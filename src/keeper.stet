@@ -103,15 +103,15 @@ spec fn Keeper.wrongs_nobody(
   }
 }
 
-// Distrusted probes change nobody's readiness, unless no server in service has any.
-spec fn keeps_readiness(config: Config, last: Weights, next: Weights) -> Bool {
-  has_ready = any name, server in config.servers {
-    not server.drain and last.of(name).readiness > 0
-  }
+spec fn has_ready(config: Config, last: Weights) -> Bool {
+  any name, server in config.servers { not server.drain and last.of(name).readiness > 0 }
+}
 
+// A refit changes nobody's readiness, unless no server in service has any.
+spec fn keeps_readiness(config: Config, last: Weights, next: Weights) -> Bool {
   every name, server in config.servers {
     next.of(name).readiness
-      == if has_ready or server.drain {
+      == if has_ready(config, last) or server.drain {
         last.of(name).readiness
       } else {
         starting_readiness(config, last)
@@ -145,10 +145,18 @@ spec fn must_hold(config: Config, last: Weights, probes: Probes) -> Bool {
   looks_dead(config, probes) and last.suits(config)
 }
 
+// No server in service is known to work, and those that have weight can make up the total.
+spec fn must_scale(config: Config, last: Weights, probes: Probes) -> Bool {
+  looks_dead(config, probes)
+    and not has_ready(config, last)
+    and last.pool_weight(config) >= config.total
+}
+
 // Where a round's weights came from.
 pub type Basis =
   | probes    // this round's probes
   | held      // the last round, unchanged
+  | scaled    // the last round, scaled down to suit the config
   | refitted  // the last trusted health, since the last weights don't suit the config
 
 pub data Decision { weights: Weights, basis: Basis }
@@ -180,7 +188,11 @@ pub fn Keeper.decide(edit self, config: Config, last: Weights, probes: Probes) -
   claim if succeeds { (result.basis == :probes) == not looks_dead(config, probes) }
   claim if succeeds and must_hold(config, last, probes) { identical(result.weights, last) }
   claim if succeeds and not must_hold(config, last, probes) {
-    weighs_rightly(config, last, result.weights)
+    if must_scale(config, last, probes) {
+      result.weights.are_scaled_from(last, config)
+    } else {
+      weighs_rightly(config, last, result.weights)
+    }
   }
 
   claim if succeeds and not looks_dead(config, probes) {
@@ -191,7 +203,10 @@ pub fn Keeper.decide(edit self, config: Config, last: Weights, probes: Probes) -
 
   claim if succeeds and looks_dead(config, probes) { risks_nothing(config, last, result.weights) }
   claim if succeeds and looks_dead(config, probes) {
-    @streaks.is_empty() and (last.suits(config) or keeps_readiness(config, last, result.weights))
+    @streaks.is_empty()
+      and (last.suits(config)
+        or must_scale(config, last, probes)
+        or keeps_readiness(config, last, result.weights))
   }
 
   if config.servers.all((_, server) => server.drain) { fail AllDraining {} }
@@ -202,7 +217,15 @@ pub fn Keeper.decide(edit self, config: Config, last: Weights, probes: Probes) -
   // The failures just before this round were probably the start of the same fault.
   @streaks.clear()
   if last.can_stay(config) { return Decision { weights: last, basis: :held } }
+  if not is_anyone_ready(config, last) and last.add_pool_weights(config) >= config.total {
+    return Decision { weights: weights.scale_down(config, last), basis: :scaled }
+  }
+
   Decision { weights: refit(config, last), basis: :refitted }
+}
+
+fn is_anyone_ready(config: Config, last: Weights) -> Bool {
+  config.servers.any((name, server) => not server.drain and last.of(name).readiness > 0)
 }
 
 // Where a server starts if none in service is ready. It ramps up as usual while a draining server
@@ -226,10 +249,10 @@ fn refit(config: Config, last: Weights) -> Weights {
   claim weighs_rightly(config, last, result)
   claim keeps_readiness(config, last, result)
 
-  has_ready = config.servers.any((name, server) => not server.drain and last.of(name).readiness > 0)
+  is_known = is_anyone_ready(config, last)
   start = starting_readiness(config, last)
   readiness: List<Percent> = config.servers.map((name, server) => {
-    if has_ready or server.drain { last.of(name).readiness } else { start }
+    if is_known or server.drain { last.of(name).readiness } else { start }
   })
 
   weights.reweigh(config, last, readiness)

@@ -12,7 +12,7 @@ pub fn Model.new() -> Model { Model { readiness: Map(), results: Map() } }
 
 pub fn Model.restart(edit self) { @results.clear() }
 
-pub type Outcome = nothing_published | held | reweighed
+pub type Outcome = nothing_published | held | scaled | reweighed
 
 // Takes one round. `was` is what the real keeper had published before it.
 pub fn Model.round(edit self, config: Config, was: Weights, probes: Map<Text, Probe>) -> Outcome {
@@ -32,6 +32,8 @@ pub fn Model.round(edit self, config: Config, was: Weights, probes: Map<Text, Pr
   @results.retain((name, _) => config.servers.has(name))
   if is_trusted {
     for name, probe in probes { @take_probe(config, name, probe) }
+  } else if in_service.all(name => before[name] == 0) and weight_left(config, was) >= config.total {
+    return :scaled
   }
 
   if not in_service.any(name => before[name] > 0 and @readiness[name] > 0) {
@@ -46,6 +48,18 @@ pub fn Model.round(edit self, config: Config, was: Weights, probes: Map<Text, Pr
   }
 
   :reweighed
+}
+
+fn weight_left(config: Config, was: Weights) -> Int {
+  was.servers
+    .map((name, entry) => if config.servers.has(name) { Int(entry.weight) } else { 0 })
+    .sum()
+}
+
+// Returns the weights that give each server the share that it had, before rounding.
+pub fn scaled_weights(config: Config, was: Weights) -> Map<Text, F64> {
+  scale = F64(config.total) / F64(weight_left(config, was))
+  Map.of(config.servers.keys(), name => (name, scale * F64(was.servers.get(name)?.weight else 0)))
 }
 
 fn Model.take_probe(edit self, config: Config, name: Str, probe: Probe) {

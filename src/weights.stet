@@ -1,4 +1,5 @@
 // What's published, and how it's worked out from the config and each server's readiness.
+import decimal
 import json { Json }
 import ./config { Config, Server }
 import ./shares { Group, Member }
@@ -214,6 +215,61 @@ fn Weights.add_weights(self) -> Int {
   @servers.values().sum(entry => Int(entry.weight))
 }
 
+pub fn Weights.add_pool_weights(self, config: Config) -> Int {
+  claim result == @pool_weight(config)
+
+  config.servers.entry_list().sum(entry => Int(@of(entry.key).weight))
+}
+
+// Each server has the readiness and the share that it had, but for rounding, and no more weight.
+pub spec fn Weights.are_scaled_from(self, last: Weights, config: Config) -> Bool {
+  every name, _ in config.servers {
+    @of(name).readiness == last.of(name).readiness
+      and @of(name).weight <= last.of(name).weight
+      and shares.is_fair(
+        @of(name).weight,
+        config.total,
+        last.of(name).weight,
+        last.pool_weight(config),
+      )
+  }
+}
+
+// Fits the last weights to the config's servers and total. With no server in service ready, the
+// local zone has no capacity, so they can't spill too much.
+pub fn scale_down(config: Config, last: Weights) -> Weights {
+  proved require last.pool_weight(config) >= config.total
+  proved require every name, server in config.servers {
+    server.drain or last.of(name).readiness == 0
+  }
+
+  claim result.suits(config)
+  claim result.are_scaled_from(last, config)
+
+  servers = config.servers.entry_list()
+  sizes = servers.map(entry => Int(last.of(entry.key).weight))
+  scaled = decimal.split_by_weights(config.total, sizes) else panic("some server has weight")
+  weights = by_name(config, scaled, servers.map(entry => last.of(entry.key).readiness))
+
+  prove sizes.sum() == last.pool_weight(config)
+  prove every i in 0..sizes.size {
+    scaled[i] <= sizes[i] and shares.is_fair(scaled[i], config.total, sizes[i], sizes.sum())
+  }
+
+  prove every i, entry in servers {
+    weights.of(entry.key).weight == scaled[i]
+      and weights.of(entry.key).readiness == last.of(entry.key).readiness
+  }
+
+  prove weights.local_capacity(config) == 0
+  prove weights.pool_weight(config) == config.total by {
+    sums_agree(servers, scaled, entry => weights.of(entry.key).weight, weight => weight)
+  }
+
+  prove weights.remote_weight(config) <= weights.pool_weight(config)
+  weights
+}
+
 // Works out the weights that follow `last`. `readiness` has an item for each of the config's
 // servers, in their order.
 pub fn reweigh(config: Config, last: Weights, readiness: [Percent]) -> Weights {
@@ -249,7 +305,7 @@ pub fn reweigh(config: Config, last: Weights, readiness: [Percent]) -> Weights {
 
   spec offered = members
   shares.share_out(edit members, config.total, 100 * config.demand)
-  weights = by_name(config, members, readiness)
+  weights = by_name(config, members.map(member => Int(member.weight)), readiness)
 
   spec servers = config.servers.entry_list()
   prove weights.total() == config.total by {
@@ -309,29 +365,29 @@ pub fn reweigh(config: Config, last: Weights, readiness: [Percent]) -> Weights {
   weights
 }
 
-fn by_name(config: Config, members: [Member], readiness: [Percent]) -> Weights {
-  require members.size == config.servers.size, readiness.size == config.servers.size
+fn by_name(config: Config, weights: [Int], readiness: [Percent]) -> Weights {
+  require weights.size == config.servers.size, readiness.size == config.servers.size
 
-  claim result.servers.size == members.size
-  claim every i in 0..members.size {
+  claim result.servers.size == weights.size
+  claim every i in 0..weights.size {
     result.servers.key_at(i) == config.servers.key_at(i)
-      and result.servers.value_at(i).weight == members[i].weight
+      and result.servers.value_at(i).weight == weights[i]
       and result.servers.value_at(i).readiness == readiness[i]
   }
 
   var servers = Map<Text, Entry>()
-  for i, member in members {
+  for i, weight in weights {
     invariant servers.size == i
     invariant every j in 0..i {
       servers.key_at(j) == config.servers.key_at(j)
-        and servers.value_at(j).weight == members[j].weight
+        and servers.value_at(j).weight == weights[j]
         and servers.value_at(j).readiness == readiness[j]
     }
 
     proof only_key(config.servers.entry_list(), entry => entry.key, i)
     prove every j in 0..i { config.servers.key_at(j) != config.servers.key_at(i) }
     prove not servers.has(config.servers.key_at(i))
-    servers[config.servers.key_at(i)] = Entry { weight: member.weight, readiness: readiness[i] }
+    servers[config.servers.key_at(i)] = Entry { weight, readiness: readiness[i] }
   }
 
   Weights { servers }

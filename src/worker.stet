@@ -93,6 +93,7 @@ fn Worker.update_weights(edit self, probes: Probes) -> LogLine {
   match decision.basis {
     :probes => "following the probes"
     :held => "distrusting the probes: nearly everything looks dead, so the weights are held"
+    :scaled => "no server in service is known to work, so the last weights are scaled to the config"
     :refitted => "distrusting the probes, but there are no weights to hold that suit the config"
   }
 }
