@@ -315,6 +315,25 @@ test "when every server is draining, the weights stay and the log says why" {
   })
 }
 
+test "when every server is draining, a lower total is still met" {
+  with_pool(() => {
+    _ = start_keeper()
+    write_file("pool.json", pool_file(total: 64, drained: "abc"))
+    wait(1s)
+    expect published() == [32, 32, 0]
+  })
+}
+
+test "when every server is draining, a file that's removed is still put back" {
+  with_pool(() => {
+    _ = start_keeper()
+    write_file("pool.json", pool_file(drained: "abc"))
+    remove_file("out/weights.json")
+    wait(1s)
+    expect published() == [500, 500, 0]
+  })
+}
+
 // Drains server a while `faults` watches the file, and then expects a restart to finish the job.
 fn drain_under(faults: fn(HostProcess)) {
   with_pool(() => {
