@@ -22,6 +22,11 @@ pub spec fn keeps_promises(config: Config, last: Weights, next: Weights) -> Bool
   }
 }
 
+// The total can't be met unless a draining server gains weight.
+spec fn is_out_of_reach(config: Config, last: Weights) -> Bool {
+  last.pool_weight(config) < config.total and every _, server in config.servers { server.drain }
+}
+
 // What holds of weights that were worked out afresh, and not just held.
 spec fn weighs_rightly(config: Config, last: Weights, next: Weights) -> Bool {
   next.follow_readiness(config)
@@ -182,7 +187,7 @@ fn Probes.are_believable(self, config: Config) -> Bool {
 
 // Returns what to publish after `last`. A distrusted round changes nobody's health.
 pub fn Keeper.decide(edit self, config: Config, last: Weights, probes: Probes) -> Decision {
-  claim fails == every _, server in config.servers { server.drain }
+  claim fails == is_out_of_reach(config, last)
   claim if succeeds { keeps_promises(config, last, result.weights) }
   claim if succeeds { ramps_gradually(config, last, probes, result.weights) }
   claim if succeeds { (result.basis == :probes) == not looks_dead(config, probes) }
