@@ -14,8 +14,10 @@
   below?** The rules win. The weights are worked out again from the last trusted health. If that
   knows of no usable server in service, the draining ones keep their shares, as long as they can
   make up the total without gaining weight. Otherwise every server in service is taken to be healthy.
-- **What if every server is draining?** Nobody can take the weight, so nothing is published, and the
-  log says why. The file stays as it was, even if the total has changed.
+- **What if every server is draining?** Nobody can take the weight, so the weights are held, even
+  for a server that dies, and scaled down if the total is lowered. If the total is raised, or a server
+  with weight is removed, rules 1 and 2 can't both be kept. Then nothing is written, not even a file
+  that's missing, and the log says why.
 - **What if the keeper's own TLS stays broken, as on a machine with no trusted roots?** We treat
   those https probes as not made, so their servers keep the readiness that they had, even if they
   die. The alternative takes healthy servers out for a fault that isn't theirs.
@@ -41,7 +43,7 @@
   It starts at full readiness, unless a draining server still has weight, and then it ramps up.
 - A failed probe pauses a ramp. A hold pauses it too, and starts the counts of passes and failures
   over, as does a restart.
-- A round in which every server is draining, or weights.json can't be read, adds nothing to the
+- A round in which the total can't be met, or weights.json can't be read, adds nothing to the
   counts of passes and failures, and doesn't start them over.
 - A draining server's weight falls in step with its readiness. It falls sooner if the server dies,
   if the total is lowered, or if it's remote and the weight no longer has to spill.

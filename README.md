@@ -97,8 +97,8 @@ Of the way from a probe to the file:
   the keeper was stopping, had no socket or couldn't set up TLS.
 - A decision is made from that round's probes and from what was just read from weights.json, or from
   the last known weights if the file is missing or damaged.
-- An update ends with its decision saved, now or earlier, unless every server is draining or the
-  file can't be read or written.
+- An update ends with its decision saved, now or earlier, unless the file can't be read or written,
+  or every server is draining and their weights fall short of the total.
 - The file is only ever written by the library's atomic, durable save, and its weights read back
   from JSON unchanged.
 

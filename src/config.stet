@@ -57,6 +57,8 @@ pub fn load() -> Config {
   config
 }
 
+pub fn Config.is_all_draining(self) -> Bool { @servers.all((_, server) => server.drain) }
+
 // This is never none for a server that came from `load`.
 pub fn Server.probe_site(self) -> web.Site? {
   web.site(try settings.parse_url(@probe_url)) catch _ { none }

@@ -166,7 +166,7 @@ pub type Basis =
 
 pub data Decision { weights: Weights, basis: Basis }
 
-// No weights can keep the promises if there's no server that may take more.
+// The weights fall short of the total, and there's no server that may take more.
 pub data AllDraining {}
 
 // Counts the servers in service with this result. A draining one may have been switched off on
@@ -214,7 +214,8 @@ pub fn Keeper.decide(edit self, config: Config, last: Weights, probes: Probes) -
         or keeps_readiness(config, last, result.weights))
   }
 
-  if config.servers.all((_, server) => server.drain) { fail AllDraining {} }
+  has_enough_weight = last.add_pool_weights(config) >= config.total
+  if config.is_all_draining() and not has_enough_weight { fail AllDraining {} }
   if probes.are_believable(config) {
     return Decision { weights: @follow(config, last, probes), basis: :probes }
   }
@@ -222,7 +223,7 @@ pub fn Keeper.decide(edit self, config: Config, last: Weights, probes: Probes) -
   // The failures just before this round were probably the start of the same fault.
   @streaks.clear()
   if last.can_stay(config) { return Decision { weights: last, basis: :held } }
-  if not is_anyone_ready(config, last) and last.add_pool_weights(config) >= config.total {
+  if not is_anyone_ready(config, last) and has_enough_weight {
     return Decision { weights: weights.scale_down(config, last), basis: :scaled }
   }
 

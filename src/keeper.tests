@@ -205,7 +205,15 @@ test "an edit during a hold doesn't move a draining server's traffic to a dead o
   }
 }
 
-test "there are no weights for a pool that's all draining" {
+test "there are no weights for a pool that starts out all draining" {
   var run = Run {}
   expect run.play(pool(50, [east(100, drain: true)]), "+") fails AllDraining {}
+}
+
+test "a pool that's all draining can lose a server that has no weight, but not one that has" {
+  leaving = east(100, drain: true)
+  var run = Run {}
+  expect run.play(pool(50, [east(100), east(100), east(100)]), "++-") == [500, 500, 0]
+  expect run.play(pool(50, [leaving, leaving]), "++") == [500, 500]
+  expect run.play(pool(50, [leaving]), "+") fails AllDraining {}
 }

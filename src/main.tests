@@ -324,6 +324,20 @@ test "when every server is draining, a lower total is still met" {
   })
 }
 
+test "when every server is draining, a higher total waits for one that isn't" {
+  with_pool(() => {
+    keeper = start_keeper()
+    write_file("pool.json", pool_file(total: 2000, drained: "abc"))
+    wait(3s)
+    expect published() == [500, 500, 0]
+    expect keeper.stderr().count("not publishing: every server is draining") == 1
+
+    write_file("pool.json", pool_file(total: 2000, drained: "ab"))
+    wait(1s)
+    expect published() == [375, 375, 1250]
+  })
+}
+
 test "when every server is draining, a file that's removed is still put back" {
   with_pool(() => {
     _ = start_keeper()

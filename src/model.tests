@@ -17,7 +17,7 @@ pub type Outcome = nothing_published | held | scaled | reweighed
 // Takes one round. `was` is what the real keeper had published before it.
 pub fn Model.round(edit self, config: Config, was: Weights, probes: Map<Text, Probe>) -> Outcome {
   in_service = config.servers.keys().filter(name => not config.servers[name].drain)
-  if in_service.is_empty() { return :nothing_published }
+  if in_service.is_empty() and weight_left(config, was) < config.total { return :nothing_published }
 
   made = in_service.count(name => probes[name] != :unknown)
   failed = in_service.count(name => probes[name] == :failed)

@@ -42,7 +42,8 @@ fn Worker.round(edit self) {
 
   status = @update_weights(probes) catch e {
     match e {
-      AllDraining(_) => "not publishing: every server is draining, so none can take the weight"
+      AllDraining(_) =>
+        "not publishing: every server is draining, and their weights fall short of the total"
       io.Error(reason) => "not publishing: {reason}"
     }
   }
@@ -92,6 +93,7 @@ fn Worker.update_weights(edit self, probes: Probes) -> LogLine {
 
   match decision.basis {
     :probes => "following the probes"
+    :held if @config.is_all_draining() => "every server is draining, so the weights are held"
     :held => "distrusting the probes: nearly everything looks dead, so the weights are held"
     :scaled => "no server in service is known to work, so the last weights are scaled to the config"
     :refitted => "distrusting the probes, but there are no weights to hold that suit the config"
