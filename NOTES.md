@@ -7,20 +7,28 @@
   doesn't count at all.
 - **Should a hold ever time out?** Ours doesn't. Servers that have long been down count toward
   "nearly everything" too, so a pool that really is mostly dead stays held until enough of it
-  recovers, or the operator removes the dead servers or raises `distrust_percent`.
+  recovers, or the operator removes the dead servers or raises `distrust_percent`. If four of five
+  die one by one, the last to die keeps half of the traffic. The alternative reads "at once" as
+  "suddenly", and counts only servers that were ready, but then believes a fault that creeps.
 - **Does a drain go on while the probes are distrusted?** No. The spec says to hold the weights, so
-  the drain waits, and the server keeps its weight.
+  the drain waits, and the server keeps its weight. A draining server's probes aren't counted, so
+  draining one of the last healthy servers can itself start a hold.
 - **What if there are no good weights to hold, or an edit of the config makes them break a rule
   below?** The rules win. The weights are worked out again from the last trusted health. If that
   knows of no usable server in service, the draining ones keep their shares, as long as they can
-  make up the total without gaining weight. Otherwise every server in service is taken to be healthy.
+  make up the total without gaining weight. Otherwise every server in service is taken to be
+  healthy, and that guess is then held. So at a first start with four of five dead, they get 80% of
+  the traffic, and a raised total can move all of a remote draining server's to a dead local one.
+  The alternative is to believe the probes that pass, which could swamp those few servers.
 - **What if every server is draining?** Nobody can take the weight, so the weights are held, even
-  for a server that dies, and scaled down if the total is lowered. If the total is raised, or a server
-  with weight is removed, rules 1 and 2 can't both be kept. Then nothing is written, not even a file
-  that's missing, and the log says why.
+  for a server that dies, and scaled down if the total is lowered. If they fall short of the total,
+  because it's raised or a server with weight is removed, rules 1 and 2 can't both be kept. Then
+  nothing is written, not even a file that's missing, and the log says why.
 - **What if the keeper's own TLS stays broken, as on a machine with no trusted roots?** We treat
   those https probes as not made, so their servers keep the readiness that they had, even if they
   die. The alternative takes healthy servers out for a fault that isn't theirs.
+- **Should the keeper go on if nobody reads its log?** Ours waits once the pipe is full, and the
+  weights stay as they are until it's read or closed. The alternative is to drop lines.
 
 ## Rules that must always hold
 1. The published weights are whole numbers that add up to the configured total.
@@ -47,6 +55,8 @@
   counts of passes and failures, and doesn't start them over.
 - A draining server's weight falls in step with its readiness. It falls sooner if the server dies,
   if the total is lowered, or if it's remote and the weight no longer has to spill.
+- While draining servers have all of the weight, one's part of the total can grow, though its weight
+  can't: by rounding when the total is lowered, or if another is removed at the same time.
 - Redirects aren't followed, so they fail a probe.
 - A probe that the keeper has no socket for, or can't set up TLS for, is tried again in the same
   round. If none of those that are left can be made, the round waits 1.5 s and tries one alone. If
@@ -58,3 +68,4 @@
   in the file, so they never skip a step.
 - If weights.json is removed or damaged while the keeper runs, it's put back in the next round. If
   it's replaced by other well-formed weights, the keeper goes on from those.
+- A second keeper is only kept out while weights.lock is left in place.

@@ -4,7 +4,8 @@ favors the local zone, spills only the excess to other zones, and eases recovere
 When nearly everything looks dead at once, it distrusts its probes and holds the last good weights.
 
 ## Running it
-Build it with `stet build`, which writes tmp/main. Describe the pool in pool.json:
+Build it with `stet build`, which writes tmp/main and a stet-tls helper that has to stay beside it.
+Describe the pool in pool.json:
 
 ```json
 {
