@@ -26,6 +26,8 @@ fn Run.play(edit self, config: Config, rounds: Str) -> List<Int> {
   @published.servers.map((_, entry) => Int(entry.weight))
 }
 
+fn Run.readiness(self) -> List<Int> { @published.servers.map((_, entry) => Int(entry.readiness)) }
+
 test "at the first start, the servers that answer begin at full strength" {
   config = Config {
     ..pool(150, [east(100), east(100), east(100), west(100)]),
@@ -146,6 +148,29 @@ test "the weights are held when four of five fail, and not when three do" {
   var run = Run {}
   expect run.play(five(), "+++++ +---- +---- +---- ----- -----") == [200, 200, 200, 200, 200]
   expect run.play(five(), "++--- ++--- ++---") == [500, 500, 0, 0, 0]
+}
+
+test "servers that die one by one are all removed, down to the last" {
+  var run = Run {}
+  expect run.play(five(), "+++++") == [200, 200, 200, 200, 200]
+  for marks in ["++++- ", "+++-- ", "++--- "] { _ = run.play(five(), marks.repeat(5)) }
+  expect run.play(five(), "+---- +----") == [500, 500, 0, 0, 0]
+  expect run.play(five(), "+----") == [1000, 0, 0, 0, 0]
+  expect run.play(five(), "----- ".repeat(5)) == [1000, 0, 0, 0, 0]
+}
+
+test "servers that have long been off don't stop a drain" {
+  var config = pool(100, List.filled(6, east(100))), run = Run {}
+  expect run.play(config, "++----") == [500, 500, 0, 0, 0, 0]
+  config.servers["s1"].drain = true
+  expect run.play(config, "++----") == [550, 450, 0, 0, 0, 0]
+  expect run.play(config, "++---- ".repeat(9)) == [1000, 0, 0, 0, 0, 0]
+}
+
+test "at a first start with four of five dead, the one that passes gets everything" {
+  var run = Run {}
+  expect run.play(five(), "+----") == [1000, 0, 0, 0, 0]
+  expect run.readiness() == [100, 0, 0, 0, 0]
 }
 
 test "failures at the edges of a blackout don't add up to a removal" {
