@@ -146,6 +146,14 @@ spec fn looks_dead(config: Config, probes: Probes) -> Bool {
   100 * failed >= config.distrust_percent * (failed + passed)
 }
 
+// A server in service passes, and none that was ready fails, so there's nothing to doubt.
+spec fn loses_nobody(config: Config, last: Weights, probes: Probes) -> Bool {
+  (any name, server in config.servers { not server.drain and probes.of(name) == :passed })
+    and every name, server in config.servers {
+      server.drain or last.of(name).readiness == 0 or probes.of(name) != :failed
+    }
+}
+
 spec fn must_hold(config: Config, last: Weights, probes: Probes) -> Bool {
   looks_dead(config, probes) and last.suits(config)
 }
@@ -185,12 +193,31 @@ fn Probes.are_believable(self, config: Config) -> Bool {
   100 * failed < config.distrust_percent * (failed + @count(config, :passed))
 }
 
+// The harm of needless distrust is weights that never move. So a round is believed just as it would
+// be if the servers with no readiness hadn't failed, but had gone unprobed.
+pub proof fn old_losses_cause_no_hold(
+  config: Config,
+  last: Weights,
+  probes: Probes,
+  fewer: Probes,
+) {
+  require every name, _ in config.servers {
+    fewer.of(name) == probes.of(name)
+      or (last.of(name).readiness == 0
+        and probes.of(name) == :failed
+        and fewer.of(name) == :unknown)
+  }
+
+  claim probes.are_believable(config) == fewer.are_believable(config)
+}
+
 // Returns what to publish after `last`. A distrusted round changes nobody's health.
 pub fn Keeper.decide(edit self, config: Config, last: Weights, probes: Probes) -> Decision {
   claim fails == is_out_of_reach(config, last)
   claim if succeeds { keeps_promises(config, last, result.weights) }
   claim if succeeds { ramps_gradually(config, last, probes, result.weights) }
   claim if succeeds { (result.basis == :probes) == not looks_dead(config, probes) }
+  claim if succeeds and loses_nobody(config, last, probes) { result.basis == :probes }
   claim if succeeds and must_hold(config, last, probes) { identical(result.weights, last) }
   claim if succeeds and not must_hold(config, last, probes) {
     if must_scale(config, last, probes) {
