@@ -5,21 +5,12 @@
   it has been given back so far. Counting all of it would send a recovering zone all of the traffic
   at once, so some traffic still spills until the ramp has covered the demand. A draining server
   doesn't count at all.
-- **Should a hold ever time out?** Ours doesn't. Servers that have long been down count toward
-  "nearly everything" too, so a pool that really is mostly dead stays held until enough of it
-  recovers, or the operator removes the dead servers or raises `distrust_percent`. If four of five
-  die one by one, the last to die keeps half of the traffic. The alternative reads "at once" as
-  "suddenly", and counts only servers that were ready, but then believes a fault that creeps.
-- **Does a drain go on while the probes are distrusted?** No. The spec says to hold the weights, so
-  the drain waits, and the server keeps its weight. A draining server's probes aren't counted, so
-  draining one of the last healthy servers can itself start a hold.
 - **What if there are no good weights to hold, or an edit of the config makes them break a rule
   below?** The rules win. The weights are worked out again from the last trusted health. If that
   knows of no usable server in service, the draining ones keep their shares, as long as they can
   make up the total without gaining weight. Otherwise every server in service is taken to be
-  healthy, and that guess is then held. So at a first start with four of five dead, they get 80% of
-  the traffic, and a raised total can move all of a remote draining server's to a dead local one.
-  The alternative is to believe the probes that pass, which could swamp those few servers.
+  healthy, and that guess is then held. So a raised total can move all of a remote draining
+  server's traffic to a dead local one.
 - **What if every server is draining?** Nobody can take the weight, so the weights are held, even
   for a server that dies, and scaled down if the total is lowered. If they fall short of the total,
   because it's raised or a server with weight is removed, rules 1 and 2 can't both be kept. Then
@@ -35,7 +26,8 @@
 2. A server that is being drained never gains weight.
 3. Traffic leaves the local zone only when its healthy capacity falls short of the demand, and then
    the excess leaves, as far as the other zones can take it, and no more.
-4. When nearly everything looks dead at once, the last good weights stay.
+4. When nearly everything looks dead at once, which means suddenly, the last good weights stay. The
+   failed probes of a server that had no readiness never count toward a hold.
 5. A dead server gets no traffic, and a recovered one gets its traffic back gradually.
 6. The load balancer never reads half a file, and a crash or a restart breaks none of these rules.
    A power cut can only bring back the weights of the last save that finished.
@@ -49,6 +41,8 @@
 - A server that's added, or whose drain is called off, ramps up like one that has recovered.
 - If no server in service is ready, as at the first start, one passing probe starts a server.
   It starts at full readiness, unless a draining server still has weight, and then it ramps up.
+- A hold never times out, and a drain waits during it. A draining server's probes aren't counted, so
+  draining the last healthy server starts a hold.
 - A failed probe pauses a ramp. A hold pauses it too, and starts the counts of passes and failures
   over, as does a restart.
 - A round in which the total can't be met, or weights.json can't be read, adds nothing to the

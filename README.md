@@ -1,7 +1,7 @@
 # Backend Weight Keeper
 Probes a pool of web servers and keeps their traffic weights in a file for a load balancer. It
 favors the local zone, spills only the excess to other zones, and eases recovered servers back in.
-When nearly everything looks dead at once, it distrusts its probes and holds the last good weights.
+When nearly everything suddenly looks dead, it distrusts its probes and holds the last good weights.
 
 ## Running it
 Build it with `stet build`, which writes tmp/main and a stet-tls helper that has to stay beside it.
@@ -54,20 +54,32 @@ or weights.json holds something else.
 | `failures_to_remove` | 3 | How many failures in a row take a server's weight away |
 | `passes_to_restore` | 2 | How many passes in a row start its ramp |
 | `ramp_percent` | 10 | How much readiness a server gains each round, or loses as it drains |
-| `distrust_percent` | 80 | The weights are held while at least this share of the probes fail, leaving out draining servers |
+| `distrust_percent` | 80 | The weights are held while at least this share of the probes that count fail, or none counts |
+
+## Holds
+A server is *in service* unless it's draining. A passed probe counts for any server in service, and
+a failed one only for a server in service that had some readiness before the round. So only a sudden
+loss starts a hold. **A loss that creeps is believed, down to the last server,** even if the fault
+is in the probes.
+
+A hold never times out, and ramps and drains wait during it. If the sudden loss is real, end the
+hold by editing the config: drain the dead servers, remove them, or raise `distrust_percent` above
+the share that fails. Each of those needs a server in service that passes. A restart doesn't end it.
 
 ## What's proved
-These hold for any config, probe results and earlier weights. A server is *in service* unless it's
-draining, and its *ready capacity* is its capacity times its readiness. A *side* is the servers in
-service in the local zone, or those in all of the other zones.
+These hold for any config, probe results and earlier weights. A server's *ready capacity* is its
+capacity times its readiness. A *side* is the servers in service in the local zone, or those in all
+of the other zones.
 
 Of everything that the keeper saves:
 - The weights are whole numbers that add up to the total.
 - A draining server has no more weight than it had.
 - The other zones get nothing while the local zone's ready capacity meets the demand. Otherwise
   their share is at most the share of the demand that it falls short by.
-- When the share of failed probes reaches `distrust_percent`, the weights stay exactly as they
-  were, unless they no longer add up to the total, spill too much, or name a server that was removed.
+- A round is distrusted exactly when the failures are at least `distrust_percent` of the probes that
+  count, or none counts. The failure of a server with no readiness makes no difference to that.
+- In a distrusted round the weights stay exactly as they were, unless they no longer add up to the
+  total, spill too much, or name a server that was removed.
   Even then no readiness changes if a server in service has any. If none has, but the servers that
   have weight can make up the total, their weights are scaled down to it, and nobody gains any.
 

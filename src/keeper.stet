@@ -140,8 +140,11 @@ spec fn Keeper.has_counted(self, earlier: Keeper, config: Config, probes: Probes
   }
 }
 
-spec fn looks_dead(config: Config, probes: Probes) -> Bool {
-  failed = config.servers.count((name, server) => not server.drain and probes.of(name) == :failed)
+spec fn looks_dead(config: Config, last: Weights, probes: Probes) -> Bool {
+  failed = config.servers.count((name, server) => {
+    not server.drain and last.of(name).readiness > 0 and probes.of(name) == :failed
+  })
+
   passed = config.servers.count((name, server) => not server.drain and probes.of(name) == :passed)
   100 * failed >= config.distrust_percent * (failed + passed)
 }
@@ -155,12 +158,12 @@ spec fn loses_nobody(config: Config, last: Weights, probes: Probes) -> Bool {
 }
 
 spec fn must_hold(config: Config, last: Weights, probes: Probes) -> Bool {
-  looks_dead(config, probes) and last.suits(config)
+  looks_dead(config, last, probes) and last.suits(config)
 }
 
 // No server in service is known to work, and those that have weight can make up the total.
 spec fn must_scale(config: Config, last: Weights, probes: Probes) -> Bool {
-  looks_dead(config, probes)
+  looks_dead(config, last, probes)
     and not has_ready(config, last)
     and last.pool_weight(config) >= config.total
 }
@@ -177,20 +180,20 @@ pub data Decision { weights: Weights, basis: Basis }
 // The weights fall short of the total, and there's no server that may take more.
 pub data AllDraining {}
 
-// Counts the servers in service with this result. A draining one may have been switched off on
-// purpose, so it's no evidence about the probes.
-fn Probes.count(self, config: Config, probe: Probe) -> Int {
-  config.servers.count((name, server) => not server.drain and @of(name) == probe)
-}
-
-fn Probes.are_believable(self, config: Config) -> Bool {
-  claim result == not looks_dead(config, self)
+// Only a sudden loss casts doubt on the probes, so a failure only counts if its server was ready. A
+// draining server may have been switched off on purpose, so it's no evidence either way.
+fn Probes.are_believable(self, config: Config, last: Weights) -> Bool {
+  claim result == not looks_dead(config, last, self)
   claim if result {
     any name, server in config.servers { not server.drain and @of(name) == :passed }
   }
 
-  failed = @count(config, :failed)
-  100 * failed < config.distrust_percent * (failed + @count(config, :passed))
+  passed = config.servers.count((name, server) => not server.drain and @of(name) == :passed)
+  failed = config.servers.count((name, server) => {
+    not server.drain and @of(name) == :failed and last.of(name).readiness > 0
+  })
+
+  100 * failed < config.distrust_percent * (failed + passed)
 }
 
 // The harm of needless distrust is weights that never move. So a round is believed just as it would
@@ -208,7 +211,7 @@ pub proof fn old_losses_cause_no_hold(
         and fewer.of(name) == :unknown)
   }
 
-  claim probes.are_believable(config) == fewer.are_believable(config)
+  claim probes.are_believable(config, last) == fewer.are_believable(config, last)
 }
 
 // Returns what to publish after `last`. A distrusted round changes nobody's health.
@@ -216,7 +219,10 @@ pub fn Keeper.decide(edit self, config: Config, last: Weights, probes: Probes) -
   claim fails == is_out_of_reach(config, last)
   claim if succeeds { keeps_promises(config, last, result.weights) }
   claim if succeeds { ramps_gradually(config, last, probes, result.weights) }
-  claim if succeeds { (result.basis == :probes) == not looks_dead(config, probes) }
+  claim if succeeds {
+    (result.basis == :probes) == not looks_dead(config, last, probes)
+  }
+
   claim if succeeds and loses_nobody(config, last, probes) { result.basis == :probes }
   claim if succeeds and must_hold(config, last, probes) { identical(result.weights, last) }
   claim if succeeds and not must_hold(config, last, probes) {
@@ -227,14 +233,17 @@ pub fn Keeper.decide(edit self, config: Config, last: Weights, probes: Probes) -
     }
   }
 
-  claim if succeeds and not looks_dead(config, probes) {
+  claim if succeeds and not looks_dead(config, last, probes) {
     (old self).follows_probes(config, last, probes, result.weights)
       and (old self).wrongs_nobody(config, last, probes, result.weights)
       and @has_counted(old self, config, probes)
   }
 
-  claim if succeeds and looks_dead(config, probes) { risks_nothing(config, last, result.weights) }
-  claim if succeeds and looks_dead(config, probes) {
+  claim if succeeds and looks_dead(config, last, probes) {
+    risks_nothing(config, last, result.weights)
+  }
+
+  claim if succeeds and looks_dead(config, last, probes) {
     @streaks.is_empty()
       and (last.suits(config)
         or must_scale(config, last, probes)
@@ -243,7 +252,7 @@ pub fn Keeper.decide(edit self, config: Config, last: Weights, probes: Probes) -
 
   has_enough_weight = last.add_pool_weights(config) >= config.total
   if config.is_all_draining() and not has_enough_weight { fail AllDraining {} }
-  if probes.are_believable(config) {
+  if probes.are_believable(config, last) {
     return Decision { weights: @follow(config, last, probes), basis: :probes }
   }
 

@@ -150,6 +150,33 @@ test "the weights are held when four of five fail, and not when three do" {
   expect run.play(five(), "++--- ++--- ++---") == [500, 500, 0, 0, 0]
 }
 
+test "a hold never times out, but a higher distrust_percent ends it" {
+  var run = Run {}
+  expect run.play(five(), "+++++ " + "+---- ".repeat(50)) == [200, 200, 200, 200, 200]
+  expect run.play(Config { ..five(), distrust_percent: 81 }, "+---- ".repeat(3))
+    == [1000, 0, 0, 0, 0]
+}
+
+test "draining or removing the dead servers ends a hold" {
+  var run = Run {}
+  expect run.play(five(), "+++++ +---- +---- +----") == [200, 200, 200, 200, 200]
+  if each(true, false) {
+    dead = east(100, drain: true)
+    draining = pool(100, [east(100), dead, dead, dead, dead])
+    expect run.play(draining, "+---- +---- +----") == [1000, 0, 0, 0, 0]
+  } else {
+    expect run.play(pool(100, [east(100)]), "+") == [1000]
+  }
+}
+
+test "a sudden loss is held among servers that have long been down, and a ramping one counts" {
+  config = pool(100, List.filled(8, east(100)))
+  var run = Run {}
+  held = run.play(config, "++++---- +++++--- +++++---")
+  expect run.play(config, "+------- ".repeat(5)) == held
+  expect run.readiness() == [100, 100, 100, 100, 10, 0, 0, 0]
+}
+
 test "servers that die one by one are all removed, down to the last" {
   var run = Run {}
   expect run.play(five(), "+++++") == [200, 200, 200, 200, 200]

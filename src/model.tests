@@ -19,15 +19,15 @@ pub fn Model.round(edit self, config: Config, was: Weights, probes: Map<Text, Pr
   in_service = config.servers.keys().filter(name => not config.servers[name].drain)
   if in_service.is_empty() and weight_left(config, was) < config.total { return :nothing_published }
 
-  made = in_service.count(name => probes[name] != :unknown)
-  failed = in_service.count(name => probes[name] == :failed)
-  is_trusted = made > 0 and failed * 100 / made < config.distrust_percent
+  before = Map.of(config.servers.keys(), name => (name, @readiness.get(name) else 0))
+  failed = in_service.count(name => probes[name] == :failed and before[name] > 0)
+  counted = failed + in_service.count(name => probes[name] == :passed)
+  is_trusted = counted > 0 and failed * 100 / counted < config.distrust_percent
   if not is_trusted {
     @results.clear()
     if breaks_no_rule(config, was) { return :held }
   }
 
-  before = Map.of(config.servers.keys(), name => (name, @readiness.get(name) else 0))
   @readiness = before
   @results.retain((name, _) => config.servers.has(name))
   if is_trusted {
