@@ -257,6 +257,33 @@ test "an edit during a hold doesn't move a draining server's traffic to a dead o
   }
 }
 
+test "when the total is raised, only what's added goes to a server that isn't known to work" {
+  var config = Config { ..pool(10, [east(100), west(100)]), total: 64 }, run = Run {}
+  expect run.play(config, "-+") == [0, 64]
+  config.servers["s1"].drain = true
+  expect run.play(config, "-+") == [0, 64]
+  config.total = 65
+  for _ in 0..20 {
+    expect run.play(config, "-+") == [1, 64]
+    expect run.readiness() == [0, 100]
+  }
+}
+
+test "a guess makes nobody ready, and gives way to the first pass, even after a restart" {
+  var run = Run {}
+  expect run.play(five(), "----- ".repeat(each(1, 5))) == [200, 200, 200, 200, 200]
+  expect run.readiness() == [0, 0, 0, 0, 0]
+  if each(true, false) { run.keeper = Keeper.new() }
+  expect run.play(five(), "+----") == [1000, 0, 0, 0, 0]
+  expect run.readiness() == [100, 0, 0, 0, 0]
+}
+
+test "a guess spills what the local zone couldn't take if it were fully ready" {
+  var run = Run {}
+  expect run.play(pool(150, [east(100), west(100)]), "--") == [667, 333]
+  expect run.readiness() == [0, 0]
+}
+
 test "there are no weights for a pool that starts out all draining" {
   var run = Run {}
   expect run.play(pool(50, [east(100, drain: true)]), "+") fails AllDraining {}
