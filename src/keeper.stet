@@ -132,6 +132,17 @@ spec fn risks_nothing(config: Config, last: Weights, next: Weights) -> Bool {
   }
 }
 
+// If they can't make it up, nobody loses any, so only the shortfall is at risk.
+spec fn risks_only_shortfall(config: Config, last: Weights, next: Weights) -> Bool {
+  last.pool_weight(config) >= config.total
+    or every name, _ in config.servers { next.of(name).weight >= last.of(name).weight }
+}
+
+// Readiness is evidence for later rounds, so only probes that are believed may change it.
+spec fn learns_nothing(config: Config, last: Weights, next: Weights) -> Bool {
+  every name, _ in config.servers { next.of(name).readiness == last.of(name).readiness }
+}
+
 // This keeper's streaks are those of `earlier`, with this round's probes added.
 spec fn Keeper.has_counted(self, earlier: Keeper, config: Config, probes: Probes) -> Bool {
   every name, _ in config.servers {
@@ -241,6 +252,14 @@ pub fn Keeper.decide(edit self, config: Config, last: Weights, probes: Probes) -
 
   claim if succeeds and looks_dead(config, last, probes) {
     risks_nothing(config, last, result.weights)
+  }
+
+  claim if succeeds and looks_dead(config, last, probes) and not has_ready(config, last) {
+    risks_only_shortfall(config, last, result.weights)
+  }
+
+  claim if succeeds and looks_dead(config, last, probes) {
+    learns_nothing(config, last, result.weights)
   }
 
   claim if succeeds and looks_dead(config, last, probes) {
