@@ -5,12 +5,9 @@
   it has been given back so far. Counting all of it would send a recovering zone all of the traffic
   at once, so some traffic still spills until the ramp has covered the demand. A draining server
   doesn't count at all.
-- **What if there are no good weights to hold, or an edit of the config makes them break a rule
-  below?** The rules win. The weights are worked out again from the last trusted health. If that
-  knows of no usable server in service, the draining ones keep their shares, as long as they can
-  make up the total without gaining weight. Otherwise every server in service is taken to be
-  healthy, and that guess is then held. So a raised total can move all of a remote draining
-  server's traffic to a dead local one.
+- **Should a draining server whose weight was only guessed make the first server that passes ramp
+  up?** Ours does, like any draining server with weight, though the guessed weight goes at once. So
+  traffic may spill until the ramp covers the demand. The alternative starts it at full readiness.
 - **What if every server is draining?** Nobody can take the weight, so the weights are held, even
   for a server that dies, and scaled down if the total is lowered. If they fall short of the total,
   because it's raised or a server with weight is removed, rules 1 and 2 can't both be kept. Then
@@ -28,10 +25,12 @@
    the excess leaves, as far as the other zones can take it, and no more.
 4. When nearly everything looks dead at once, which means suddenly, the last good weights stay. The
    failed probes of a server that had no readiness never count toward a hold.
-5. A dead server gets no traffic, and a recovered one gets its traffic back gradually.
+5. While the probes are trusted, a dead server gets no traffic, and a recovered one gets its traffic
+   back gradually.
 6. The load balancer never reads half a file, and a crash or a restart breaks none of these rules.
    A power cut can only bring back the weights of the last save that finished.
 7. A server is never blamed for a probe that the keeper couldn't make.
+8. A guess takes no weight from any server in the config, and gives none any readiness.
 
 ## Other rules
 - The other zones share the excess by capacity, with no preference among them.
@@ -43,14 +42,16 @@
   It starts at full readiness, unless a draining server still has weight, and then it ramps up.
 - A hold never times out, and a drain waits during it. A draining server's probes aren't counted, so
   draining the last healthy server starts a hold.
+- If an edit of the config makes held weights break a rule above, and a server in service is ready,
+  they're worked out again from the last trusted readiness.
 - A failed probe pauses a ramp. A hold pauses it too, and starts the counts of passes and failures
   over, as does a restart.
 - A round in which the total can't be met, or weights.json can't be read, adds nothing to the
   counts of passes and failures, and doesn't start them over.
 - A draining server's weight falls in step with its readiness. It falls sooner if the server dies,
   if the total is lowered, or if it's remote and the weight no longer has to spill.
-- While draining servers have all of the weight, one's part of the total can grow, though its weight
-  can't: by rounding when the total is lowered, or if another is removed at the same time.
+- While no server in service is ready, a draining server's part of the total can grow, though its
+  weight can't: by rounding when the total is lowered, or if another is removed at the same time.
 - Redirects aren't followed, so they fail a probe.
 - A probe that the keeper has no socket for, or can't set up TLS for, is tried again in the same
   round. If none of those that are left can be made, the round waits 1.5 s and tries one alone. If

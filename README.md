@@ -66,6 +66,11 @@ A hold never times out, and ramps and drains wait during it. If the sudden loss 
 hold by editing the config: drain the dead servers, remove them, or raise `distrust_percent` above
 the share that fails. Each of those needs a server in service that passes. A restart doesn't end it.
 
+If no server in service has any readiness and the weights fall short of the total, as at a first
+start where no probe passes, the keeper guesses. Every server keeps its weight, and those in service
+share the shortfall as if they were the whole pool and fully ready. So a server can have weight with
+a readiness of 0. Guessed weights are held like any others, until a server in service passes.
+
 ## What's proved
 These hold for any config, probe results and earlier weights. A server's *ready capacity* is its
 capacity times its readiness. A *side* is the servers in service in the local zone, or those in all
@@ -80,10 +85,13 @@ Of everything that the keeper saves:
   count, or none counts. The failure of a server with no readiness makes no difference to that.
 - In a distrusted round the weights stay exactly as they were, unless they no longer add up to the
   total, spill too much, or name a server that was removed.
-  Even then no readiness changes if a server in service has any. If none has, but the servers that
-  have weight can make up the total, their weights are scaled down to it, and nobody gains any.
+  Even then no readiness changes.
+- If they can't stay and no server in service is ready, weights that can make up the total are
+  scaled down to it, and nobody gains any. If they fall short of it, nobody loses any, and the
+  servers in service share the shortfall by their full capacity. No more than its excess spills, and
+  neither side gets more than its capacity's part, but for rounding.
 
-Of all weights but those that are held or scaled down:
+Of all weights but those that are held, scaled down or guessed:
 - Neither side gets more traffic than its ready capacity, so the excess does leave the local zone.
   If the whole pool falls short of the demand, neither gets more than its part of what the two
   carry, which leaves out what draining servers still hold. Rounding may add less than 1 to a side's
@@ -124,6 +132,7 @@ The proofs are about one round at a time, and take the config as it was loaded.
   ramps and drains finish.
 - Whole histories. Generated ones change the settings, the pool and the servers' health, and every
   round is compared with a plain model.
+- That a guess is rounded exactly as a total of its size would be.
 - Restarts, locking, a failing disk and power cuts, in a simulation.
 - Real sockets and TLS, with 2,000 slow servers, and with more servers than the process may have
   sockets. That script needs Python and the openssl command.

@@ -63,6 +63,8 @@ fn World.round(edit self, is_blackout: Bool = false) {
     expect @published == was
   } else if outcome == :scaled {
     @expect_model(model.scaled_weights(config, was), roundings: 1.0)
+  } else if outcome == :guessed {
+    @expect_guess(config, was)
   } else {
     // A weight is rounded twice, for its zone and for itself.
     @expect_model(@model.ideal_weights(config, was), roundings: 2.0)
@@ -78,8 +80,8 @@ fn World.expect_promises(self, config: Config, was: Weights, outcome: Outcome) {
     weight = @published.of(name).weight
     expect weight <= was.of(name).weight
 
-    // When draining servers make up the whole total, what one loses of it is another's gain.
-    if outcome == :scaled { continue }
+    // When no server in service is ready, what one server loses of the total is another's gain.
+    if outcome == :scaled or (outcome == :guessed and config.total < total_of(was)) { continue }
     expect weight * total_of(was) <= was.of(name).weight * config.total
   }
 }
@@ -94,6 +96,22 @@ fn World.expect_model(self, ideals: Map<Text, F64>, roundings: F64) {
     } else {
       (F64(entry.weight) - ideal).abs() < roundings
     }
+  }
+}
+
+// What a guess adds is exactly a healthy first start's weights, which are checked in their turn.
+fn World.expect_guess(self, config: Config, was: Weights) {
+  var healthy = World { full_config: model.shortfall_pool(config, was) }
+  for slot in 0..5 {
+    healthy.is_listed[slot] = healthy.full_config.servers.has("s{slot}")
+  }
+
+  healthy.round()
+
+  expect @published.servers.keys() == config.servers.keys()
+  for name, entry in @published.servers {
+    expect entry.weight == was.of(name).weight + healthy.published.of(name).weight
+    expect entry.readiness == @model.readiness[name]
   }
 }
 

@@ -112,18 +112,6 @@ spec fn has_ready(config: Config, last: Weights) -> Bool {
   any name, server in config.servers { not server.drain and last.of(name).readiness > 0 }
 }
 
-// A refit changes nobody's readiness, unless no server in service has any.
-spec fn keeps_readiness(config: Config, last: Weights, next: Weights) -> Bool {
-  every name, server in config.servers {
-    next.of(name).readiness
-      == if has_ready(config, last) or server.drain {
-        last.of(name).readiness
-      } else {
-        starting_readiness(config, last)
-      }
-  }
-}
-
 // The harm of a guess is traffic for a server that isn't known to work. None gains any while the
 // servers that have weight can make up the total.
 spec fn risks_nothing(config: Config, last: Weights, next: Weights) -> Bool {
@@ -179,11 +167,19 @@ spec fn must_scale(config: Config, last: Weights, probes: Probes) -> Bool {
     and last.pool_weight(config) >= config.total
 }
 
+// No server in service is known to work, and the weights fall short of the total.
+spec fn must_guess(config: Config, last: Weights, probes: Probes) -> Bool {
+  looks_dead(config, last, probes)
+    and not has_ready(config, last)
+    and last.pool_weight(config) < config.total
+}
+
 // Where a round's weights came from.
 pub type Basis =
   | probes    // this round's probes
   | held      // the last round, unchanged
   | scaled    // the last round, scaled down to suit the config
+  | guessed   // the last round, and a guess for what that falls short of the total by
   | refitted  // the last trusted health, since the last weights don't suit the config
 
 pub data Decision { weights: Weights, basis: Basis }
@@ -239,6 +235,8 @@ pub fn Keeper.decide(edit self, config: Config, last: Weights, probes: Probes) -
   claim if succeeds and not must_hold(config, last, probes) {
     if must_scale(config, last, probes) {
       result.weights.are_scaled_from(last, config)
+    } else if must_guess(config, last, probes) {
+      result.weights.are_guessed_from(last, config)
     } else {
       weighs_rightly(config, last, result.weights)
     }
@@ -252,21 +250,11 @@ pub fn Keeper.decide(edit self, config: Config, last: Weights, probes: Probes) -
 
   claim if succeeds and looks_dead(config, last, probes) {
     risks_nothing(config, last, result.weights)
-  }
-
-  claim if succeeds and looks_dead(config, last, probes) and not has_ready(config, last) {
-    risks_only_shortfall(config, last, result.weights)
+      and (has_ready(config, last) or risks_only_shortfall(config, last, result.weights))
   }
 
   claim if succeeds and looks_dead(config, last, probes) {
-    learns_nothing(config, last, result.weights)
-  }
-
-  claim if succeeds and looks_dead(config, last, probes) {
-    @streaks.is_empty()
-      and (last.suits(config)
-        or must_scale(config, last, probes)
-        or keeps_readiness(config, last, result.weights))
+    @streaks.is_empty() and learns_nothing(config, last, result.weights)
   }
 
   has_enough_weight = last.add_pool_weights(config) >= config.total
@@ -278,11 +266,13 @@ pub fn Keeper.decide(edit self, config: Config, last: Weights, probes: Probes) -
   // The failures just before this round were probably the start of the same fault.
   @streaks.clear()
   if last.can_stay(config) { return Decision { weights: last, basis: :held } }
-  if not is_anyone_ready(config, last) and has_enough_weight {
-    return Decision { weights: weights.scale_down(config, last), basis: :scaled }
+  if is_anyone_ready(config, last) {
+    Decision { weights: refit(config, last), basis: :refitted }
+  } else if has_enough_weight {
+    Decision { weights: weights.scale_down(config, last), basis: :scaled }
+  } else {
+    Decision { weights: weights.guess_shortfall(config, last), basis: :guessed }
   }
-
-  Decision { weights: refit(config, last), basis: :refitted }
 }
 
 fn is_anyone_ready(config: Config, last: Weights) -> Bool {
@@ -301,22 +291,15 @@ fn starting_readiness(config: Config, last: Weights) -> Percent {
   if is_handover { config.ramp_percent } else { 100 }
 }
 
-// Works the weights out from the last trusted health. If that has no usable server, the best guess
-// is that they all work.
+// Works the weights out from the last trusted health.
 fn refit(config: Config, last: Weights) -> Weights {
-  proved require any _, server in config.servers { not server.drain }
+  proved require has_ready(config, last)
 
   claim keeps_promises(config, last, result)
   claim weighs_rightly(config, last, result)
-  claim keeps_readiness(config, last, result)
+  claim learns_nothing(config, last, result)
 
-  is_known = is_anyone_ready(config, last)
-  start = starting_readiness(config, last)
-  readiness: List<Percent> = config.servers.map((name, server) => {
-    if is_known or server.drain { last.of(name).readiness } else { start }
-  })
-
-  weights.reweigh(config, last, readiness)
+  weights.reweigh(config, last, config.servers.map((name, _) => last.of(name).readiness))
 }
 
 // Returns the weights that follow `last`, from probes that can be believed.

@@ -239,7 +239,7 @@ test "held weights are refitted to a new total, a removed server or a lower dema
   expect run.play(pool(400, [east(100), east(100), west(100)]), "---") == [500, 0, 500]
 }
 
-test "with no good weights to hold, every server in service is taken to be healthy" {
+test "with no good weights to hold, the servers in service share the total by capacity" {
   var run = Run {}
   config = pool(200, [east(100), east(300), east(100, drain: true), west(100)])
   expect run.play(config, "----") == [250, 750, 0, 0]
@@ -282,6 +282,36 @@ test "a guess spills what the local zone couldn't take if it were fully ready" {
   var run = Run {}
   expect run.play(pool(150, [east(100), west(100)]), "--") == [667, 333]
   expect run.readiness() == [0, 0]
+}
+
+test "guessed weights are held, scaled and added to like any others" {
+  config = pool(100, [east(100), east(300)])
+  var run = Run {}
+  expect run.play(config, each("--", "??")) == [250, 750]
+  (edited, expected) = each(
+    (pool(100, [east(300), east(100, drain: true)]), [250, 750]),
+    (Config { ..config, total: 100 }, [25, 75]),
+    (Config { ..pool(100, [east(300), east(100)]), total: 1100 }, [325, 775]),
+    (Config { ..pool(100, [east(100), east(300, drain: true)]), total: 1100 }, [350, 750]),
+  )
+  expect run.play(edited, "--") == expected
+  expect run.readiness() == [0, 0]
+}
+
+test "a draining server's guessed weight gives way at once, and its earned weight gradually" {
+  (first, expected) = each(("--", [1000, 0]), ("-+", [100, 900]))
+  var run = Run {}
+  _ = run.play(pool(100, [east(100), east(100)]), first)
+  expect run.play(pool(100, [east(100), east(100, drain: true)]), "++") == expected
+  expect run.readiness()[0] == 10
+}
+
+test "a guess takes nothing from a draining server when another goes, even if the total is lowered" {
+  var run = Run {}
+  expect run.play(pool(100, [east(100), east(100), east(100)]), "-++") == [0, 500, 500]
+  config = Config { ..pool(100, [east(100), east(100, drain: true)]), total: each(1000, 600) }
+  expect run.play(config, "-+") == [config.total - 500, 500]
+  expect run.readiness() == [0, 100]
 }
 
 test "there are no weights for a pool that starts out all draining" {

@@ -159,6 +159,24 @@ test "a blackout holds the weights, even through a restart" {
   })
 }
 
+test "a first start in a blackout is guessed, until a server passes after a restart" {
+  with_pool(() => {
+    for name in ["a", "b", "c"] { set_peer(name, :down) }
+    first = start_keeper()
+    expect published() == [500, 500, 0]
+    expect first.stderr().count("the missing weight is guessed") == 1
+
+    stop(first)
+    _ = start_keeper()
+    wait(5s)
+    expect published() == [500, 500, 0]
+
+    set_peer("c", :ok)
+    wait(1s)
+    expect published() == [0, 0, 1000]
+  })
+}
+
 test "a restart carries on with a ramp" {
   with_pool(() => {
     set_peer("b", :down)

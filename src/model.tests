@@ -12,7 +12,7 @@ pub fn Model.new() -> Model { Model { readiness: Map(), results: Map() } }
 
 pub fn Model.restart(edit self) { @results.clear() }
 
-pub type Outcome = nothing_published | held | scaled | reweighed
+pub type Outcome = nothing_published | held | scaled | guessed | reweighed
 
 // Takes one round. `was` is what the real keeper had published before it.
 pub fn Model.round(edit self, config: Config, was: Weights, probes: Map<Text, Probe>) -> Outcome {
@@ -32,8 +32,8 @@ pub fn Model.round(edit self, config: Config, was: Weights, probes: Map<Text, Pr
   @results.retain((name, _) => config.servers.has(name))
   if is_trusted {
     for name, probe in probes { @take_probe(config, name, probe) }
-  } else if in_service.all(name => before[name] == 0) and weight_left(config, was) >= config.total {
-    return :scaled
+  } else if in_service.all(name => before[name] == 0) {
+    return if weight_left(config, was) >= config.total { :scaled } else { :guessed }
   }
 
   if not in_service.any(name => before[name] > 0 and @readiness[name] > 0) {
@@ -43,7 +43,7 @@ pub fn Model.round(edit self, config: Config, was: Weights, probes: Map<Text, Pr
 
     start = if draining_weight.any(weight => weight > 0) { Int(config.ramp_percent) } else { 100 }
     for name in in_service {
-      if not is_trusted or probes[name] == :passed { @readiness[name] = start }
+      if probes[name] == :passed { @readiness[name] = start }
     }
   }
 
@@ -60,6 +60,13 @@ fn weight_left(config: Config, was: Weights) -> Int {
 pub fn scaled_weights(config: Config, was: Weights) -> Map<Text, F64> {
   scale = F64(config.total) / F64(weight_left(config, was))
   Map.of(config.servers.keys(), name => (name, scale * F64(was.servers.get(name)?.weight else 0)))
+}
+
+// A guess adds what this pool would get if all of its servers were fully ready.
+pub fn shortfall_pool(config: Config, was: Weights) -> Config {
+  var pool = Config { ..config, total: config.total - weight_left(config, was) }
+  pool.servers.retain((_, server) => not server.drain)
+  pool
 }
 
 fn Model.take_probe(edit self, config: Config, name: Str, probe: Probe) {

@@ -270,6 +270,79 @@ pub fn scale_down(config: Config, last: Weights) -> Weights {
   weights
 }
 
+// The capacity that a side would have if its servers were fully ready, in hundredths.
+pub spec fn full_capacity(config: Config, is_local: Bool) -> Int {
+  config.servers.entry_list().sum(entry => if serves(config, entry.value, is_local) {
+    entry.value.capacity * 100
+  } else {
+    0
+  })
+}
+
+pub spec fn Weights.side_gain(self, last: Weights, config: Config, is_local: Bool) -> Int {
+  @side_weight(config, is_local) - last.side_weight(config, is_local)
+}
+
+// The servers in service share the shortfall by the rules for a total, at their full capacity: just
+// the excess spills, and each has its part of what its side gains.
+pub spec fn Weights.are_guessed_from(self, last: Weights, config: Config) -> Bool {
+  shortfall = config.total - last.pool_weight(config)
+  demand = 100 * config.demand
+  local = full_capacity(config, true)
+  remote = full_capacity(config, false)
+  served = min(demand, local + remote)
+  @side_gain(last, config, false) * demand <= shortfall * max(demand - local, 0)
+    and shares.can_carry(@side_gain(last, config, true), shortfall, local, served)
+    and shares.can_carry(@side_gain(last, config, false), shortfall, remote, served)
+    and every name, server in config.servers {
+      is_local = server.zone == config.local_zone
+      shares.is_fair(
+        @of(name).weight - last.of(name).weight,
+        @side_gain(last, config, is_local),
+        if server.drain { 0 } else { server.capacity * 100 },
+        full_capacity(config, is_local),
+      )
+    }
+}
+
+// Makes the last weights up to the total, when no server in service is known to work. The shortfall
+// is shared out as if they all did.
+pub fn guess_shortfall(config: Config, last: Weights) -> Weights {
+  proved require last.pool_weight(config) < config.total
+  proved require any _, server in config.servers { not server.drain }
+  proved require every name, server in config.servers {
+    server.drain or last.of(name).readiness == 0
+  }
+
+  claim result.suits(config)
+  claim result.are_guessed_from(last, config)
+  claim every name, _ in config.servers {
+    result.of(name).readiness == last.of(name).readiness
+      and result.of(name).weight >= last.of(name).weight
+  }
+
+  servers = config.servers.entry_list()
+  shortfall = Config { ..config, total: config.total - last.add_pool_weights(config) }
+  as_if_ready: List<Percent> = servers.map(entry => if entry.value.drain { 0 } else { 100 })
+  gains = reweigh(shortfall, Weights.empty(), as_if_ready)
+  sums = servers.map(entry => last.of(entry.key).weight + gains.of(entry.key).weight)
+  weights = by_name(config, sums, servers.map(entry => last.of(entry.key).readiness))
+
+  prove every i, entry in servers {
+    weights.of(entry.key).weight == last.of(entry.key).weight + gains.of(entry.key).weight
+      and weights.of(entry.key).readiness == last.of(entry.key).readiness
+      and gains.of(entry.key).readiness == as_if_ready[i]
+  }
+
+  proof total_is_pool_weight(config, gains)
+  proof total_is_pool_weight(config, weights)
+  proof gains_add_up(config, last, gains, weights)
+  prove weights.local_capacity(config) == 0
+  prove weights.remote_weight(config) <= weights.pool_weight(config)
+  proof gains_are_a_guess(config, shortfall, last, gains, weights)
+  weights
+}
+
 // Works out the weights that follow `last`. `readiness` has an item for each of the config's
 // servers, in their order.
 pub fn reweigh(config: Config, last: Weights, readiness: [Percent]) -> Weights {
@@ -460,6 +533,55 @@ proof fn fair_weights_swamp_nobody(config: Config, weights: Weights) {
       prove weights.ready_capacity(name, server) <= weights.side_capacity(config, is_local)
     }
   }
+}
+
+proof fn total_is_pool_weight(config: Config, weights: Weights) {
+  require weights.servers.keys() == config.servers.keys()
+  claim weights.total() == weights.pool_weight(config)
+
+  sums_agree(
+    weights.servers.entry_list(),
+    config.servers.entry_list(),
+    entry => entry.value.weight,
+    entry => weights.of(entry.key).weight,
+  )
+}
+
+proof fn gains_add_up(config: Config, last: Weights, gains: Weights, next: Weights) {
+  require every name, _ in config.servers {
+    next.of(name).weight == last.of(name).weight + gains.of(name).weight
+  }
+
+  claim next.pool_weight(config) == last.pool_weight(config) + gains.pool_weight(config)
+  claim next.side_gain(last, config, true) == gains.side_weight(config, true)
+  claim next.side_gain(last, config, false) == gains.side_weight(config, false)
+}
+
+// What `reweigh` promises of the shortfall's weights is what a guess promises of the gains.
+proof fn gains_are_a_guess(
+  config: Config,
+  shortfall: Config,
+  last: Weights,
+  gains: Weights,
+  next: Weights,
+) {
+  require identical(shortfall, Config { ..config, total: shortfall.total })
+  require shortfall.total == config.total - last.pool_weight(config)
+  require gains.spills_only_excess(shortfall), gains.follow_readiness(shortfall)
+  require every name, server in config.servers {
+    next.of(name).weight == last.of(name).weight + gains.of(name).weight
+      and if server.drain { gains.of(name).weight == 0 } else { gains.of(name).readiness == 100 }
+  }
+
+  claim next.are_guessed_from(last, config)
+
+  gains_add_up(config, last, gains, next)
+  prove gains.side_capacity(shortfall, true) == full_capacity(config, true)
+  prove gains.side_capacity(shortfall, false) == full_capacity(config, false)
+  prove gains.local_capacity(shortfall) == full_capacity(config, true)
+  prove gains.side_weight(shortfall, true) == gains.side_weight(config, true)
+  prove gains.side_weight(shortfall, false) == gains.side_weight(config, false)
+  prove gains.remote_weight(shortfall) == gains.side_weight(config, false)
 }
 
 proof fn less_has_faded(

@@ -96,6 +96,8 @@ fn Worker.update_weights(edit self, probes: Probes) -> LogLine {
     :held if @config.is_all_draining() => "every server is draining, so the weights are held"
     :held => "distrusting the probes: nearly everything looks dead, so the weights are held"
     :scaled => "no server in service is known to work, so the last weights are scaled to the config"
+    :guessed =>
+      "distrusting the probes, and no server in service is ready, so the missing weight is guessed"
     :refitted => "distrusting the probes, but there are no weights to hold that suit the config"
   }
 }
