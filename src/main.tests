@@ -452,3 +452,44 @@ test "a mistake in the config is refused with a message that says where it is" {
     },
   )
 }
+
+test "a refused probe URL's message names the server and the cause" {
+  (url, cause) = each(
+    ("http://127.0.0.1:8001/health check", "space"),
+    ("http://127.0.0.1:80001/", "port"),
+    ("http://127.0.0.1:0/", "port"),
+    ("http://127.0.0.1:65536/", "port"),
+    ("http://127.0.0.1:8001/#top", "fragment"),
+  )
+  message = refusal_of(url) else panic("the URL was accepted")
+  expect message.contains(cause)
+}
+
+const two_servers = `
+  {
+    "total": 1000, "local_zone": "east", "demand": 100,
+    "servers": {
+      "web1": {"zone": "east", "capacity": 100, "probe_url": "http://127.0.0.1:65535/"},
+      "web7": {"zone": "east", "capacity": 100, "probe_url": "URL"}
+    }
+  }
+  `
+
+// Returns none if the URL is accepted, and then the keeper stops for want of its folder.
+fn refusal_of(url: Str) -> Text? {
+  var message: Text? = none
+  scenarios.run(
+    main,
+    autostart: false,
+    files: [("pool.json", two_servers.replace("URL", url))],
+    () => {
+      run = run_command(command)
+      if run.exit_code == 1 and run.stderr.contains("weights.lock") { return }
+      expect run.exit_code == 2 and run.stdout == ""
+      expect run.stderr.contains("web7") and not run.stderr.contains("web1")
+      message = run.stderr
+    },
+  )
+
+  message
+}
