@@ -465,6 +465,34 @@ test "a refused probe URL's message names the server and the cause" {
   expect message.contains(cause)
 }
 
+test "a port is blamed exactly when it's wrong, whatever else the URL has" {
+  set_time_limit(120s)
+  (port, is_bad_port) = if each(false, true) {
+    (each(":0", ":65536", ":99999999999999999999", ":000080", ":-1", ":+80", ":web", ":"), true)
+  } else {
+    (each("", ":1", ":080", ":65535"), false)
+  }
+
+  host = each("a.example", "[::1]", "user:secret@a.example")
+  rest = each("", "/a:0", "?at=b@c:0", "#top:0", "/a b")
+  message = refusal_of("http://{host}{port}{rest}") else ""
+  expect message.contains("port") == is_bad_port
+  expect message.contains("space") == rest.has(' ')
+  expect message.is_empty() == not (is_bad_port or host.has('@') or rest.has('#') or rest.has(' '))
+  expect not message.contains("secret")
+}
+
+test "a character that a URL can't have is blamed wherever it is" {
+  set_time_limit(120s)
+
+  // These are written as JSON has them.
+  (stray, cause) = each((" ", "space"), (`\t`, "control"), (`\\`, "backslash"), ("é", "non-ASCII"))
+  url = "http://a:80/b?c"
+  at = each(0..=url.size)
+  message = refusal_of("{url[..at]}{stray}{url[at..]}") else panic("the URL was accepted")
+  expect message.contains(cause)
+}
+
 const two_servers = `
   {
     "total": 1000, "local_zone": "east", "demand": 100,
