@@ -48,7 +48,7 @@ or weights.json holds something else.
 | `total` | | What the weights add up to, from 1 to a billion |
 | `local_zone` | | The zone to favor |
 | `demand`, `capacity` | | The traffic to serve, and what a server can take. They're whole numbers from 1 to a billion, in any one unit |
-| `probe_url` | | A probe is a GET of this http or https URL, and passes with a 2xx status |
+| `probe_url` | | A probe is a GET of this http or https URL, and passes with a 2xx status. It can't have a space, a user name, a fragment or a dot segment, and any port is from 1 to 65535 |
 | `interval_seconds` | 5 | The time from the start of one round of probes to the next |
 | `timeout_seconds` | 2 | How long a probe may take |
 | `failures_to_remove` | 3 | How many failures in a row take a server's weight away |
@@ -126,7 +126,7 @@ Of the way from a probe to the file:
 The proofs are about one round at a time, and take the config as it was loaded.
 
 ## What's only tested
-- Reading the config, and taking up its edits.
+- Reading the config, saying why one is refused, and taking up its edits.
 - Making the probes, trying again those that couldn't be made, and matching answers to servers.
 - That rounds keep coming, that each ends in an update and hands its counts to the next, and that
   ramps and drains finish.

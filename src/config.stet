@@ -47,14 +47,43 @@ pub fn load() -> Config {
   config = settings.load(() => settings.read_json<Config>(cli.given<Options>().config.path()))
   for name, server in config.servers {
     if server.probe_site() is none {
-      fail settings.invalid(
-        "probe_url",
-        "{name} needs an http or https URL with no user name, fragment or dot segment",
-      )
+      needs = system.unquoted_line(unmet_needs(server.probe_url))
+      fail settings.invalid("probe_url", "{name} needs an http or https URL with {needs}")
     }
   }
 
   config
+}
+
+// Says why a URL was refused, since the library doesn't. The URL may hold a secret, so it isn't
+// shown.
+fn unmet_needs(url: Str) -> Text {
+  var needs = List<Text>()
+  if url.has(' ') { needs.push("no space") }
+  if url.bytes.any(byte => byte == '\\' or byte is not ' '..='~') {
+    needs.push("no backslash, control character or non-ASCII character")
+  }
+
+  if has_bad_port(url) { needs.push("a port from 1 to 65535") }
+  if needs.is_empty() { "no user name, fragment or dot segment" } else { needs.join(" and ") }
+}
+
+// The library won't take apart a URL with a bad port, so this finds it by hand.
+fn has_bad_port(url: Str) -> Bool {
+  (_, some(rest)) = url.cut_text("://") else return false
+  authority = rest[..rest.find_in(ascii_set("/?#")) else rest.size]
+  host_and_port = authority.cut_last('@').1 else authority
+
+  // An IPv6 address has colons of its own, inside its brackets.
+  tail = if host_and_port.starts_with("[") {
+    host_and_port.cut(']').1 else ""
+  } else {
+    host_and_port
+  }
+
+  (_, some(digits)) = tail.cut(':') else return false
+  port = digits.parse_digits(10) else return true
+  digits.size > 5 or port is not 1..=65535
 }
 
 pub fn Config.is_all_draining(self) -> Bool { @servers.all((_, server) => server.drain) }
