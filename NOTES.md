@@ -1,22 +1,9 @@
 # Notes
 
 ## Open questions about the spec
-- **Does a server that is still ramping up count as healthy capacity?** We count only the part that
-  it has been given back so far. Counting all of it would send a recovering zone all of the traffic
-  at once, so some traffic still spills until the ramp has covered the demand. A draining server
-  doesn't count at all.
 - **Should a draining server whose weight was only guessed make the first server that passes ramp
   up?** Ours does, like any draining server with weight, though the guessed weight goes at once. So
   traffic may spill until the ramp covers the demand. The alternative starts it at full readiness.
-- **What if every server is draining?** Nobody can take the weight, so the weights are held, even
-  for a server that dies, and scaled down if the total is lowered. If they fall short of the total,
-  because it's raised or a server with weight is removed, rules 1 and 2 can't both be kept. Then
-  nothing is written, not even a file that's missing, and the log says why.
-- **What if the keeper's own TLS stays broken, as on a machine with no trusted roots?** We treat
-  those https probes as not made, so their servers keep the readiness that they had, even if they
-  die. The alternative takes healthy servers out for a fault that isn't theirs.
-- **Should the keeper go on if nobody reads its log?** Ours waits once the pipe is full, and the
-  weights stay as they are until it's read or closed. The alternative is to drop lines.
 
 ## Rules that must always hold
 1. The published weights are whole numbers that add up to the configured total.
@@ -33,6 +20,8 @@
 8. A guess takes no weight from any server in the config, and gives none any readiness.
 
 ## Other rules
+- A ramping server counts as healthy capacity only for its ramped part, so some traffic spills until
+  the ramp has covered the demand. A draining server doesn't count at all.
 - The other zones share the excess by capacity, with no preference among them.
 - If the whole pool falls short of the demand, every server in service is overloaded equally.
 - Rounding favors the local zone. Within a zone, spare units go to those who lost the most by
@@ -44,6 +33,9 @@
   draining the last healthy server starts a hold.
 - If an edit of the config makes held weights break a rule above, and a server in service is ready,
   they're worked out again from the last trusted readiness.
+- If every server is draining, the weights are held, even for a server that dies, and scaled down if
+  the total is lowered. If they fall short of the total, rules 1 and 2 can't both be kept. Then
+  nothing is written, not even a file that's missing, and the log says why.
 - A failed probe pauses a ramp. A hold pauses it too, and starts the counts of passes and failures
   over, as does a restart.
 - A round in which the total can't be met, or weights.json can't be read, adds nothing to the
@@ -56,6 +48,8 @@
 - A probe that the keeper has no socket for, or can't set up TLS for, is tried again in the same
   round. If none of those that are left can be made, the round waits 1.5 s and tries one alone. If
   that can't be made either, those servers keep their readiness, and the log says how many they are.
+- An https probe that the keeper's own TLS prevents, as on a machine with no trusted roots, isn't
+  made. Its server keeps the readiness that it had, even if it dies.
 - An https probe fails unless the server has a trusted certificate for the URL's host.
 - A config that can't be used is logged, and the last good one stays in force, drains included.
   SIGHUP is ignored.
@@ -63,4 +57,5 @@
   in the file, so they never skip a step.
 - If weights.json is removed or damaged while the keeper runs, it's put back in the next round. If
   it's replaced by other well-formed weights, the keeper goes on from those.
+- The keeper waits on a full log pipe, and the weights stay as they are until it's read or closed.
 - A second keeper is only kept out while weights.lock is left in place.

@@ -43,6 +43,9 @@ The keeper runs until SIGTERM or Ctrl-C, and then exits with 0. It exits with 2 
 or the config is wrong at the start, and with 1 if it can't use the folder, another keeper has it,
 or weights.json holds something else.
 
+If the log goes to a pipe, keep reading it. The keeper waits while the pipe is full, and the weights
+don't change. Leave weights.lock in the folder too, or a second keeper can start there.
+
 | Setting | Default | Meaning |
 |-|-|-|
 | `total` | | What the weights add up to, from 1 to a billion |
