@@ -538,13 +538,6 @@ proof fn fair_weights_swamp_nobody(config: Config, weights: Weights) {
 proof fn total_is_pool_weight(config: Config, weights: Weights) {
   require weights.servers.keys() == config.servers.keys()
   claim weights.total() == weights.pool_weight(config)
-
-  sums_agree(
-    weights.servers.entry_list(),
-    config.servers.entry_list(),
-    entry => entry.value.weight,
-    entry => weights.of(entry.key).weight,
-  )
 }
 
 proof fn gains_add_up(config: Config, last: Weights, gains: Weights, next: Weights) {
