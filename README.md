@@ -87,12 +87,11 @@ Of everything that the keeper saves:
 - A round is distrusted exactly when the failures are at least `distrust_percent` of the probes that
   count, or none counts. The failure of a server with no readiness makes no difference to that.
 - In a distrusted round the weights stay exactly as they were, unless they no longer add up to the
-  total, spill too much, or name a server that was removed.
-  Even then no readiness changes.
+  total, spill too much, or name a server that was removed. Even then no readiness changes.
 - If they can't stay and no server in service is ready, weights that can make up the total are
   scaled down to it, and nobody gains any. If they fall short of it, nobody loses any, and the
-  servers in service share the shortfall by their full capacity. No more than its excess spills, and
-  neither side gets more than its capacity's part, but for rounding.
+  servers in service share the shortfall as if they were fully ready. The local side comes first,
+  the excess spills, and each server has its part of its side's gain by capacity, but for rounding.
 
 Of all weights but those that are held, scaled down or guessed:
 - Neither side gets more traffic than its ready capacity, so the excess does leave the local zone.
