@@ -1,9 +1,7 @@
 # Notes
 
 ## Open questions about the spec
-- **Should a draining server whose weight was only guessed make the first server that passes ramp
-  up?** Ours does, like any draining server with weight, though the guessed weight goes at once. So
-  traffic may spill until the ramp covers the demand. The alternative starts it at full readiness.
+None.
 
 ## Rules that must always hold
 1. The published weights are whole numbers that add up to the configured total.
@@ -18,6 +16,9 @@
    A power cut can only bring back the weights of the last save that finished.
 7. A server is never blamed for a probe that the keeper couldn't make.
 8. A guess takes no weight from any server in the config, and gives none any readiness.
+9. A preview changes nothing: it makes no probe, takes no lock, and creates or alters no file.
+10. Every round of a preview has exactly the weights and readiness that a keeper started on the same
+    files would leave after the same probes.
 
 ## Other rules
 - A ramping server counts as healthy capacity only for its ramped part, so some traffic spills until
@@ -29,6 +30,8 @@
 - A server that's added, or whose drain is called off, ramps up like one that has recovered.
 - If no server in service is ready, as at the first start, one passing probe starts a server.
   It starts at full readiness, unless a draining server still has weight, and then it ramps up.
+  That goes for weight that was only guessed too, though it goes at once, so traffic may spill until
+  the ramp covers the demand.
 - A hold never times out, and a drain waits during it. A draining server's probes aren't counted, so
   draining the last healthy server starts a hold.
 - If an edit of the config makes held weights break a rule above, and a server in service is ready,
@@ -59,3 +62,9 @@
   it's replaced by other well-formed weights, the keeper goes on from those.
 - The keeper waits on a full log pipe, and the weights stay as they are until it's read or closed.
 - A second keeper is only kept out while weights.lock is left in place.
+- A preview settles who is up before round 1, so a readiness that changes later doesn't change that.
+- A preview's options can only name the config's servers and zones, and not a server that's only in
+  weights.json. A draining server counts as being in its zone, also for the local zone's problem.
+- If `--rounds` is repeated, the last one counts.
+- A preview checks the command line and the config before the folder, so 2 comes before 1.
+- A preview prints names exactly as the files have them, with no quotes or escapes.
