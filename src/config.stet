@@ -8,11 +8,17 @@ import web
 
 // Probes a pool of web servers, and keeps their traffic weights in a file until it's stopped.
 pub data Options {
-  config: cli.File,  // the JSON file that describes the pool
-  folder: cli.File,  // where to keep weights.json, which the load balancer reads
+  config: cli.File,        // the JSON file that describes the pool
+  folder: cli.File,        // where to keep weights.json, which the load balancer reads
+  preview: Bool,           // print what a keeper would do on assumed probes, and change nothing
+  rounds: PreviewRounds?,  // how many rounds to preview, or else 200
+} where preview or rounds is none, "--rounds needs --preview"
+
+pub Options is cli.Cli {
+  config as "CONFIG", folder as "FOLDER", rounds as "--rounds N"
 }
 
-pub Options is cli.Cli { config as "CONFIG", folder as "FOLDER" }
+pub type PreviewRounds = Int where 1 <= it <= 10_000
 
 // The upper limits keep the arithmetic within an Int.
 pub type Total = Int where 1 <= it <= 1_000_000_000

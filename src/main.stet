@@ -1,9 +1,10 @@
-// weight-keeper CONFIG FOLDER
+// weight-keeper CONFIG FOLDER [--preview]
 import cli
 import io
 import json
 import sockets
 import ./config { Config, Options }
+import ./preview
 import ./weights_file { WeightsFile }
 import ./worker
 
@@ -19,9 +20,7 @@ fn keep_weights(take pool: Config, folder: Path) -> u8 {
     return io.report(1, "weight-keeper: another keeper is writing {path.display()}")
   }
 
-  file = WeightsFile.open(path) catch json.Error(e) {
-    return io.report(1, "weight-keeper: {path.display()} isn't a weights file: {e}")
-  }
+  file = WeightsFile.open(path) catch json.Error(e) { return refuse_file(path, e) }
 
   // People send SIGHUP to reload a config. That happens in every round anyway.
   _ = sockets.ignore_signals(
@@ -31,8 +30,28 @@ fn keep_weights(take pool: Config, folder: Path) -> u8 {
   0
 }
 
+fn preview_weights(pool: Config, folder: Path, options: Options) -> u8 {
+  // Without this, a mistyped folder would look like a first start.
+  if io.stat(folder) is none { fail io.error(folder, :missing) }
+
+  path: Path = "{folder}/weights.json"
+  start = weights_file.starting_weights(path) catch json.Error(e) { return refuse_file(path, e) }
+  preview.run(pool, start, options)
+  0
+}
+
+fn refuse_file(path: Path, reason: json.Error) -> u8 {
+  io.report(1, "weight-keeper: {path.display()} isn't a weights file: {reason}")
+}
+
 fn main() -> u8 {
   options = cli.read<Options>("weight-keeper") catch e { return cli.report(e) }
   pool = config.load() catch e { return io.report(2, "weight-keeper: {e}") }
-  keep_weights(pool, options.folder.path()) catch e { io.report(1, "weight-keeper: {e}") }
+  folder = options.folder.path()
+  {
+    if options.preview { return preview_weights(pool, folder, options) }
+    keep_weights(pool, folder)
+  } catch e {
+    io.report(1, "weight-keeper: {e}")
+  }
 }

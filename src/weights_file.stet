@@ -10,12 +10,15 @@ pub type WeightsFile {
 }
 
 // Fails if the file is there but isn't a weights file, since it may be someone else's.
-pub fn WeightsFile.open(take path: Path) -> WeightsFile {
-  known = match read(path) {
+pub fn starting_weights(path: Path) -> Weights {
+  match read(path) {
     some(contents) => json.decode<Weights>(contents)
     none => Weights.empty()
   }
+}
 
+pub fn WeightsFile.open(take path: Path) -> WeightsFile {
+  known = starting_weights(path)
   WeightsFile { path, known, is_saved: false }
 }
 

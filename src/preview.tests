@@ -1,0 +1,146 @@
+// These tests run `--preview` through the real main, on a simulated machine.
+import json
+import server/scenarios { CommandResult, run_command }
+import ./main
+import ./samples { east, west }
+import ./config { Server }
+
+with scenarios
+
+fn pool_file(
+  demand: Int,
+  servers: [(Str, Server)],
+  settings: [(Str, Int)] = [],
+  total: Int = 1000,
+  local_zone: Str = "east",
+) -> Text {
+  var listed = json.object()
+  for (name, server) in servers {
+    fields = json.object()
+      .put("zone", server.zone)
+      .put("capacity", server.capacity)
+      .put("probe_url", "http://127.0.0.1:8001/")
+      .put("drain", server.drain)
+    listed = listed.raw(name, fields.finish())
+  }
+
+  var pool = json.object().put("total", total).put("local_zone", local_zone).put("demand", demand)
+  for (name, value) in settings { pool = pool.put(name, value) }
+  pool.raw("servers", listed.finish()).finish()
+}
+
+// Each entry is a name, a weight and a readiness.
+fn weights_file(entries: [(Str, Int, Int)]) -> Text {
+  var listed = json.object()
+  for (name, weight, readiness) in entries {
+    listed =
+      listed.raw(name, json.object().put("weight", weight).put("readiness", readiness).finish())
+  }
+
+  json.object().raw("servers", listed.finish()).finish()
+}
+
+fn run_on(pool: Str, start: Str?, arguments: Str) -> CommandResult {
+  var files: List<(Str, [u8])> = [("pool.json", pool)], outcome = CommandResult {}
+  if start is some(contents) { files.push(("weights.json", contents)) }
+  scenarios.run(main.main, autostart: false, files: files, () => {
+    outcome = run_command(arguments)
+  })
+
+  outcome
+}
+
+fn preview(pool: Str, start: Str?, options: Str = "") -> CommandResult {
+  run_on(pool, start, "pool.json . --preview {options}")
+}
+
+fn round_lines(run: CommandResult) -> List<Text> {
+  run.stdout.lines().filter(line => line.starts_with("round ")).map(line => "{line}")
+}
+
+fn expect_refusal(run: CommandResult, exit_code: Int, reason: Str) {
+  expect run.exit_code == exit_code and run.stdout == ""
+  expect run.stderr.contains(reason)
+}
+
+fn three_servers() -> Text {
+  pool_file(150, [("a", east(100)), ("b", east(100)), ("c", west(100))])
+}
+
+test "with no weights.json, a preview is a first start" {
+  expect round_lines(preview(three_servers(), none)) == ["round 1 trusted a=500 b=500"]
+}
+
+test "a server is down only if the file lists it with no readiness" {
+  start = weights_file([("a", 1000, 100), ("b", 0, 0)])
+  expect round_lines(preview(three_servers(), start, "--rounds 3"))
+    == ["round 1 trusted", "round 2 trusted a=910 c=90", "round 3 trusted a=834 c=166"]
+}
+
+test "a change after many quiet rounds is shown, if that round is played" {
+  (options, passes, is_shown) = each(
+    ("", 200, true),
+    ("", 201, false),
+    ("--rounds 1", 2, false),
+    ("--rounds 1 --rounds 2", 2, true),
+    ("--rounds 10000", 10_000, true),
+    ("--rounds 10000", 10_001, false),
+  )
+  settings = [("passes_to_restore", passes), ("ramp_percent", 100)]
+  pool = pool_file(100, [("a", east(100)), ("b", east(100))], settings)
+  lines = round_lines(preview(pool, weights_file([("a", 1000, 100)]), options))
+  expect lines[0] == "round 1 trusted"
+  expect lines[1..].join("") == if is_shown { "round {passes} trusted a=500 b=500" } else { "" }
+}
+
+test "servers that have left the config and lose weight come last, in the file's order" {
+  start = weights_file([
+    ("z", 300, 100),
+    ("b", 200, 100),
+    ("idle", 0, 100),
+    ("y", 400, 100),
+    ("a", 100, 100),
+  ])
+  expect round_lines(preview(three_servers(), start)) == ["round 1 trusted a=500 b=500 z=0 y=0"]
+}
+
+test "when every server is draining, a round is unwritten only if the weights fall short" {
+  (total, line) = each(
+    (601, "round 1 unwritten"),
+    (600, "round 1 distrusted old=0"),
+    (599, "round 1 distrusted a=599 old=0"),
+  )
+  pool = pool_file(100, [("a", east(100, drain: true))], total: total)
+  expect round_lines(preview(pool, weights_file([("a", 600, 100), ("old", 400, 100)]))) == [line]
+}
+
+test "a preview refuses a bad number of rounds" {
+  rounds = each("0", "10001", "-1", "1.5", "many", "99999999999999999999", "")
+  expect_refusal(preview(three_servers(), none, "--rounds {rounds}"), 2, "--rounds")
+}
+
+test "a preview's options are refused without --preview" {
+  expect_refusal(run_on(three_servers(), none, "pool.json . --rounds 200"), 2, "--preview")
+}
+
+test "a preview refuses a config that the keeper does, before it looks for the folder" {
+  pool = three_servers().replace(":8001", ":0")
+  expect_refusal(run_on(pool, none, "pool.json {each(".", "gone")} --preview"), 2, "port")
+}
+
+test "a preview needs its folder" {
+  folder = each("gone", "gone/too", "pool.json")
+  expect_refusal(run_on(three_servers(), none, "pool.json {folder} --preview"), 1, folder)
+}
+
+test "a preview refuses a weights.json that holds something else" {
+  other = each(three_servers(), "", weights_file([("a", -1, 0)]), weights_file([("a", 1, 101)]))
+  expect_refusal(preview(three_servers(), other), 1, "isn't a weights file")
+}
+
+test "a preview refuses a weights.json that can't be read" {
+  files: List<(Str, [u8])> = [("pool.json", three_servers()), ("out/weights.json/inner", "")]
+  scenarios.run(main.main, autostart: false, files: files, () => {
+    expect_refusal(run_command("pool.json out --preview"), 1, "weights.json")
+  })
+}
