@@ -37,7 +37,6 @@ fn preview_weights(pool: Config, folder: Path, options: Options) -> u8 {
   path: Path = "{folder}/weights.json"
   start = weights_file.starting_weights(path) catch json.Error(e) { return refuse_file(path, e) }
   preview.run(pool, start, options)
-  0
 }
 
 fn refuse_file(path: Path, reason: json.Error) -> u8 {

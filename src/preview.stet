@@ -1,8 +1,9 @@
 // Plays a keeper's rounds on assumed probes, and prints what happens.
-import ./config { Config, Options }
+import ./config { Config, Options, Server }
 import ./health { Probe }
 import ./keeper { AllDraining, Keeper, Probes }
 import ./weights { Weights }
+import ./zones { Weight }
 
 const default_rounds = 200
 
@@ -11,9 +12,15 @@ type Verdict = trusted | distrusted | unwritten
 // A keeper that's newly started, gets the same probes in every round, and has no file.
 type Preview { config: Config, probes: Probes, weights: Weights, keeper: Keeper = Keeper.new() }
 
-pub fn run(config: Config, start: Weights, options: Options) {
+// Returns the exit code.
+pub fn run(config: Config, start: Weights, options: Options) -> u8 {
   var preview = Preview { config, probes: assume(config, start), weights: start }
   preview.play(options.rounds else default_rounds)
+  preview.print_standing()
+
+  problems = preview.problems()
+  for problem in problems { Console.print("problem: {problem}") }
+  if problems.is_empty() { 0 } else { 3 }
 }
 
 fn assume(config: Config, start: Weights) -> Probes {
@@ -56,4 +63,58 @@ fn Preview.changes_since(self, last: Weights) -> Text {
   }
 
   changes
+}
+
+fn Preview.is_up(self, name: Str) -> Bool { @probes.of(name) == :passed }
+
+fn Preview.print_standing(self) {
+  for name, server in @config.servers {
+    entry = @weights.of(name)
+    state = if @is_up(name) { "up" } else { "down" }
+    load = load_percent(@config, server, entry.weight)
+    mark = if server.drain { " draining" } else { "" }
+    Console.print(
+      "{name} {state} weight={entry.weight} readiness={entry.readiness} load={load}%{mark}"
+    )
+  }
+
+  Console.print("spilled {@weights.add_remote_weights(@config)} of {@config.total}")
+}
+
+fn load_percent(config: Config, server: Server, weight: Weight) -> Int {
+  (100 * weight).mul_div(config.demand, config.total * server.capacity, :floor)
+    else panic("no server is left with more than the total")
+}
+
+fn Preview.problems(self) -> List<Text> {
+  var problems = List<Text>()
+  if not @config.servers.any((_, server) => server.zone == @config.local_zone) {
+    problems.push("no server is in the local zone")
+  }
+
+  for name, _ in @config.servers {
+    if not @is_up(name) and @weights.of(name).weight > 0 {
+      problems.push("{name} is down and has weight")
+    }
+  }
+
+  for name, server in @config.servers {
+    if server.drain and @weights.of(name).weight > 0 {
+      problems.push("{name} is draining and has weight")
+    }
+  }
+
+  gap = @unmet_demand()
+  if gap > 0 { problems.push("short of the demand by {gap}") }
+  problems
+}
+
+// What the servers that are up and in service aren't ready for, rounded up.
+fn Preview.unmet_demand(self) -> Int {
+  hundredths = @config.servers.entry_list().sum(entry => {
+    is_usable = @is_up(entry.key) and not entry.value.drain
+    if is_usable { entry.value.capacity * @weights.of(entry.key).readiness } else { 0 }
+  })
+
+  max(100 * @config.demand - hundredths, 0).ceil_div(100)
 }

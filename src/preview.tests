@@ -144,3 +144,72 @@ test "a preview refuses a weights.json that can't be read" {
     expect_refusal(run_command("pool.json out --preview"), 1, "weights.json")
   })
 }
+
+// `lines` is all that the preview prints, but for the last line break.
+fn expect_report(run: CommandResult, exit_code: Int, lines: Str) {
+  expect run == CommandResult { exit_code, stdout: "{lines}\n" }
+}
+
+test "a drain that overloads the other server is a problem" {
+  pool = pool_file(190, [("a", east(100)), ("b", east(100, drain: true))], [("ramp_percent", 25)])
+  report = """
+    round 1 trusted a=625 b=375
+    round 2 trusted a=750 b=250
+    round 3 trusted a=875 b=125
+    round 4 trusted a=1000 b=0
+    a up weight=1000 readiness=100 load=190%
+    b up weight=0 readiness=0 load=0% draining
+    spilled 0 of 1000
+    problem: short of the demand by 90
+    """
+  expect_report(preview(pool, weights_file([("a", 500, 100), ("b", 500, 100)])), 3, report)
+}
+
+test "a mistyped local zone is a problem, and the largest numbers fit" {
+  billion = 1_000_000_000
+  servers: List<(Str, Server)> = [("a", east(billion)), ("b", west(billion))]
+  pool = pool_file(billion, servers, total: billion, local_zone: "East")
+  report = """
+    round 1 trusted a=500000000 b=500000000
+    a up weight=500000000 readiness=100 load=50%
+    b up weight=500000000 readiness=100 load=50%
+    spilled 1000000000 of 1000000000
+    problem: no server is in the local zone
+    """
+  expect_report(preview(pool, weights_file([("a", billion, 100), ("b", 0, 100)])), 3, report)
+}
+
+test "the largest load fits" {
+  report = """
+    round 1 trusted a=1000000000
+    a up weight=1000000000 readiness=100 load=100000000000%
+    spilled 0 of 1000000000
+    problem: short of the demand by 999999999
+    """
+  pool = pool_file(1_000_000_000, [("a", east(1))], total: 1_000_000_000)
+  expect_report(preview(pool, none), 3, report)
+}
+
+test "ready capacity that just meets the demand is no problem, and a hundredth less is" {
+  (readiness, exit_code, ending) = each((99, 0, "of 1000\n"), (98, 3, "demand by 1\n"))
+  pool = pool_file(2, [("a", east(1)), ("b", west(1))], [("ramp_percent", 1)])
+  run = preview(pool, weights_file([("a", 500, 100), ("b", 500, readiness)]), "--rounds 1")
+  expect run.exit_code == exit_code and run.stdout.ends_with(ending)
+}
+
+test "problems come kind by kind, and a server that has left doesn't count as spilled" {
+  pool = pool_file(100, [("a", west(100, drain: true)), ("b", west(100, drain: true))])
+  report = """
+    round 1 unwritten
+    a up weight=100 readiness=50 load=10% draining
+    b down weight=200 readiness=0 load=20% draining
+    spilled 300 of 1000
+    problem: no server is in the local zone
+    problem: b is down and has weight
+    problem: a is draining and has weight
+    problem: b is draining and has weight
+    problem: short of the demand by 100
+    """
+  start = weights_file([("old", 700, 100), ("b", 200, 0), ("a", 100, 50)])
+  expect_report(preview(pool, start), 3, report)
+}
