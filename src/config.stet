@@ -8,14 +8,24 @@ import web
 
 // Probes a pool of web servers, and keeps their traffic weights in a file until it's stopped.
 pub data Options {
-  config: cli.File,        // the JSON file that describes the pool
-  folder: cli.File,        // where to keep weights.json, which the load balancer reads
-  preview: Bool,           // print what a keeper would do on assumed probes, and change nothing
+  config: cli.File,  // the JSON file that describes the pool
+  folder: cli.File,  // where to keep weights.json, which the load balancer reads
+  preview: Bool,  // print what a keeper would do on assumed probes, and change nothing
   rounds: PreviewRounds?,  // how many rounds to preview, or else 200
-} where preview or rounds is none, "--rounds needs --preview"
+  down: List<cli.AnyText>,  // preview this server failing every probe
+  up: List<cli.AnyText>,  // preview this server passing every probe
+  down_zone: List<cli.AnyText>,  // preview this zone's servers failing, unless --up names them
+}
+  where preview or (rounds is none and down.is_empty() and up.is_empty() and down_zone.is_empty()),
+    "--rounds, --down, --up and --down-zone need --preview"
 
 pub Options is cli.Cli {
-  config as "CONFIG", folder as "FOLDER", rounds as "--rounds N"
+  config as "CONFIG"
+  folder as "FOLDER"
+  rounds as "--rounds N"
+  down as "--down NAME"
+  up as "--up NAME"
+  down_zone as "--down-zone ZONE"
 }
 
 pub type PreviewRounds = Int where 1 <= it <= 10_000

@@ -4,6 +4,7 @@ import io
 import json
 import sockets
 import ./config { Config, Options }
+import ./overrides { Overrides }
 import ./preview
 import ./weights_file { WeightsFile }
 import ./worker
@@ -31,12 +32,14 @@ fn keep_weights(take pool: Config, folder: Path) -> u8 {
 }
 
 fn preview_weights(pool: Config, folder: Path, options: Options) -> u8 {
+  overrides = Overrides.of(pool, options) catch e { return io.report(2, "weight-keeper: {e}") }
+
   // Without this, a mistyped folder would look like a first start.
   if io.stat(folder) is none { fail io.error(folder, :missing) }
 
   path: Path = "{folder}/weights.json"
   start = weights_file.starting_weights(path) catch json.Error(e) { return refuse_file(path, e) }
-  preview.run(pool, start, options)
+  preview.run(pool, start, overrides.probes(pool, start), options.rounds)
 }
 
 fn refuse_file(path: Path, reason: json.Error) -> u8 {

@@ -1,6 +1,5 @@
 // Plays a keeper's rounds on assumed probes, and prints what happens.
-import ./config { Config, Options, Server }
-import ./health { Probe }
+import ./config { Config, PreviewRounds, Server }
 import ./keeper { AllDraining, Keeper, Probes }
 import ./weights { Weights }
 import ./zones { Weight }
@@ -13,22 +12,14 @@ type Verdict = trusted | distrusted | unwritten
 type Preview { config: Config, probes: Probes, weights: Weights, keeper: Keeper = Keeper.new() }
 
 // Returns the exit code.
-pub fn run(config: Config, start: Weights, options: Options) -> u8 {
-  var preview = Preview { config, probes: assume(config, start), weights: start }
-  preview.play(options.rounds else default_rounds)
+pub fn run(config: Config, start: Weights, probes: Probes, rounds: PreviewRounds?) -> u8 {
+  var preview = Preview { config, probes, weights: start }
+  preview.play(rounds else default_rounds)
   preview.print_standing()
 
   problems = preview.problems()
   for problem in problems { Console.print("problem: {problem}") }
   if problems.is_empty() { 0 } else { 3 }
-}
-
-fn assume(config: Config, start: Weights) -> Probes {
-  by_name: Map<Text, Probe> = Map.of(config.servers.keys(), name => {
-    (name, if start.servers.get(name)?.readiness == 0 { Probe.failed } else { Probe.passed })
-  })
-
-  Probes { by_name }
 }
 
 // A quiet round doesn't mean that things have settled, since passes and failures are still being

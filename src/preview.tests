@@ -120,7 +120,8 @@ test "a preview refuses a bad number of rounds" {
 }
 
 test "a preview's options are refused without --preview" {
-  expect_refusal(run_on(three_servers(), none, "pool.json . --rounds 200"), 2, "--preview")
+  option = each("--rounds 200", "--down b", "--up b", "--down-zone east")
+  expect_refusal(run_on(three_servers(), none, "pool.json . {option}"), 2, "--preview")
 }
 
 test "a preview refuses a config that the keeper does, before it looks for the folder" {
@@ -212,4 +213,126 @@ test "problems come kind by kind, and a server that has left doesn't count as sp
     """
   start = weights_file([("old", 700, 100), ("b", 200, 0), ("a", 100, 50)])
   expect_report(preview(pool, start), 3, report)
+}
+
+test "a server that's named as down gets nothing at a first start" {
+  report = """
+    round 1 trusted a=667 c=333
+    a up weight=667 readiness=100 load=100%
+    b down weight=0 readiness=0 load=0%
+    c up weight=333 readiness=100 load=49%
+    spilled 333 of 1000
+    """
+  expect_report(preview(three_servers(), none, "--down b"), 0, report)
+}
+
+fn preview_building(options: Str) -> CommandResult {
+  pool = pool_file(300, [
+    ("a", east(100)),
+    ("b", east(100)),
+    ("c", east(100)),
+    ("d", east(100)),
+    ("e", west(400)),
+  ])
+  start = weights_file([
+    ("a", 250, 100),
+    ("b", 250, 100),
+    ("c", 250, 100),
+    ("d", 250, 100),
+    ("e", 0, 100),
+  ])
+  preview(pool, start, options)
+}
+
+test "a server that's named as up survives its zone, in whatever order the options come" {
+  report = """
+    round 1 trusted
+    round 3 trusted a=334 b=0 c=0 d=0 e=666
+    a up weight=334 readiness=100 load=100%
+    b down weight=0 readiness=0 load=0%
+    c down weight=0 readiness=0 load=0%
+    d down weight=0 readiness=0 load=0%
+    e up weight=666 readiness=100 load=49%
+    spilled 666 of 1000
+    """
+  options = each(
+    "--down-zone east --up a",
+    "--up a --down-zone east",
+    "--up a --down-zone east --down b --up a --down-zone east",
+    "--down d --down c --down b --down d",
+  )
+  expect_report(preview_building(options), 0, report)
+}
+
+test "losing a whole building starts a hold, which is a problem" {
+  report = """
+    round 1 distrusted
+    a down weight=250 readiness=100 load=75%
+    b down weight=250 readiness=100 load=75%
+    c down weight=250 readiness=100 load=75%
+    d down weight=250 readiness=100 load=75%
+    e up weight=0 readiness=100 load=0%
+    spilled 0 of 1000
+    problem: a is down and has weight
+    problem: b is down and has weight
+    problem: c is down and has weight
+    problem: d is down and has weight
+    """
+  expect_report(preview_building("--down-zone east"), 3, report)
+}
+
+test "a new server and one that's named as up ramp up together" {
+  pool = pool_file(200, [("new", east(55)), ("a", east(100)), ("b", east(100)), ("c", east(100))])
+  start = weights_file([("a", 500, 100), ("b", 0, 0), ("c", 0, 0), ("old", 500, 100)])
+  report = """
+    round 1 trusted a=1000 old=0
+    round 2 trusted new=48 a=866 c=86
+    round 3 trusted new=84 a=763 c=153
+    round 4 trusted new=113 a=682 c=205
+    new up weight=113 readiness=30 load=41%
+    a up weight=682 readiness=100 load=136%
+    b down weight=0 readiness=0 load=0%
+    c up weight=205 readiness=30 load=41%
+    spilled 0 of 1000
+    problem: short of the demand by 54
+    """
+  expect_report(preview(pool, start, "--up c --rounds 4"), 3, report)
+}
+
+test "an unwritten round leaves a server that's down as it was" {
+  pool = pool_file(100, [("a", east(100, drain: true)), ("b", west(100, drain: true))], total: 2000)
+  report = """
+    round 1 unwritten
+    a up weight=600 readiness=60 load=30% draining
+    b down weight=400 readiness=100 load=20% draining
+    spilled 400 of 2000
+    problem: b is down and has weight
+    problem: a is draining and has weight
+    problem: b is draining and has weight
+    problem: short of the demand by 100
+    """
+  expect_report(
+    preview(pool, weights_file([("a", 600, 60), ("b", 400, 100)]), "--down b"),
+    3,
+    report,
+  )
+}
+
+test "any name that a config can have can be given" {
+  name = each("-north", "web 1", "é", "")
+  pool = pool_file(100, [(name, east(100)), ("b", east(100))])
+  expect round_lines(preview(pool, none, "--down '{name}'")) == ["round 1 trusted b=1000"]
+}
+
+test "an unknown name or zone is refused, as is a name that's up and down, with or without a folder" {
+  (options, reason) = each(
+    ("--down a --down old", "no server is named old"),
+    ("--up east", "no server is named east"),
+    ("--down-zone west --down-zone East", "no server is in the zone East"),
+    ("--down-zone a", "no server is in the zone a"),
+    ("--up a --up b --down b", "both --up and --down are given b"),
+  )
+  start = weights_file([("old", 1000, 100)])
+  run = run_on(three_servers(), start, "pool.json {each(".", "gone")} --preview {options}")
+  expect_refusal(run, 2, reason)
 }
