@@ -1,7 +1,7 @@
 // These tests run the real main on a simulated machine.
 import json
 import server/scenarios {
-  Behavior, HostProcess, checkpoint, peer_address, read_file, remove_file, run_command,
+  Behavior, HostProcess, checkpoint, main_host, peer_address, read_file, remove_file, run_command,
   set_disk_fault, set_peer, set_peer_behavior, start_command, wait, write_file,
 }
 
@@ -267,6 +267,43 @@ test "a second keeper of the same file refuses to start" {
     _ = start_keeper()
     run = run_command(command)
     expect run.exit_code == 1 and run.stderr.contains("another keeper")
+  })
+}
+
+test "a preview makes no probe, doesn't wait, and changes nothing on the disk" {
+  with_pool(() => {
+    start = each("", `{"servers":{"a":{"weight":1000,"readiness":100}}}`, "oops")
+    if start != "" { write_file("out/weights.json", start) }
+    since = checkpoint()
+    changes = main_host().edit_disk(disk => disk.changes_tried)
+    files = main_host().edit_disk(disk => copy disk.files)
+
+    preview = start_command("{command} --preview --down c")
+    expect preview.wait_for_exit(100ms) == if start == "oops" { 1 } else { 0 }
+    expect since.outgoing_calls("").is_empty()
+    expect main_host().edit_disk(disk => disk.changes_tried) == changes
+    expect main_host().edit_disk(disk => copy disk.files) == files
+  })
+}
+
+test "previews that run beside a keeper each see one of its files, and don't disturb it" {
+  with_pool(() => {
+    keeper = start_keeper()
+    write_file("pool.json", pool_file(drained: "a"))
+
+    // Every sync is slow, so that some previews come in the middle of a save.
+    set_disk_fault(:slow(100ms))
+    for _ in 0..50 {
+      previews = List.filled_by(2, _ => start_command("{command} --preview"))
+      wait(90ms)
+      for preview in previews {
+        expect preview.wait_for_exit(1s) == 0
+        expect preview.stdout().contains("b up weight=667 readiness=100 load=100%\n")
+      }
+    }
+
+    expect published() == [0, 667, 333]
+    expect keeper.stderr().count("published") == 5
   })
 }
 
