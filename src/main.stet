@@ -32,6 +32,10 @@ fn keep_weights(take pool: Config, folder: Path) -> u8 {
 }
 
 fn preview_weights(pool: Config, folder: Path, options: Options) -> u8 {
+  claim never uses files except [files.read]
+  claim never uses network
+  claim never uses programs
+
   overrides = Overrides.of(pool, options) catch e { return io.report(2, "weight-keeper: {e}") }
 
   // Without this, a mistyped folder would look like a first start.
@@ -47,6 +51,8 @@ fn refuse_file(path: Path, reason: json.Error) -> u8 {
 }
 
 fn main() -> u8 {
+  claim before keep_weights(_, _) { last cli.read<Options> returned given and not given.preview }
+
   options = cli.read<Options>("weight-keeper") catch e { return cli.report(e) }
   pool = config.load() catch e { return io.report(2, "weight-keeper: {e}") }
   folder = options.folder.path()

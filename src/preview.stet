@@ -13,6 +13,8 @@ type Preview { config: Config, probes: Probes, weights: Weights, keeper: Keeper 
 
 // Returns the exit code.
 pub fn run(config: Config, start: Weights, probes: Probes, rounds: PreviewRounds?) -> u8 {
+  claim last Preview.problems returned found and result == if found.is_empty() { 0 } else { 3 }
+
   var preview = Preview { config, probes, weights: start }
   preview.play(rounds else default_rounds)
   preview.print_standing()
@@ -39,6 +41,23 @@ fn Preview.play(edit self, rounds: Int) {
 }
 
 fn Preview.round(edit self) -> Verdict {
+  // As in the real keeper, one decision is made, from what the last round left, and then it stands.
+  claim Keeper.decide.calls.size == 1
+  claim before Keeper.decide(decider, config, earlier, given) {
+    identical(decider, (old self).keeper)
+      and identical(config, (old self).config)
+      and identical(earlier, (old self).weights)
+      and identical(given, (old self).probes)
+  }
+
+  claim if result == :unwritten {
+    Keeper.decide failed _ and identical(@weights, old @weights)
+  } else {
+    last Keeper.decide returned decided
+      and identical(@weights, decided.weights)
+      and (result == :trusted) == (decided.basis == :probes)
+  }
+
   decision = @keeper.decide(@config, @weights, @probes) catch AllDraining(_) { return :unwritten }
   @weights = decision.weights
   if decision.basis == :probes { :trusted } else { :distrusted }
@@ -73,27 +92,45 @@ fn Preview.print_standing(self) {
 }
 
 fn load_percent(config: Config, server: Server, weight: Weight) -> Int {
+  spec whole = config.total * server.capacity
+  claim result * whole <= 100 * weight * config.demand < (result + 1) * whole
+
   (100 * weight).mul_div(config.demand, config.total * server.capacity, :floor)
     else panic("no server is left with more than the total")
 }
 
+// The ready capacity of the servers that are up and in service, in hundredths.
+spec fn Preview.usable_capacity(self) -> Int {
+  @config.servers.entry_list()
+    .sum(entry => if @probes.of(entry.key) == :passed and not entry.value.drain {
+      @weights.ready_capacity(entry.key, entry.value)
+    } else {
+      0
+    })
+}
+
+// The harm of a preview is a deploy that goes ahead when it isn't safe.
+spec fn Preview.is_safe(self) -> Bool {
+  @usable_capacity() >= 100 * @config.demand
+    and (any _, server in @config.servers { server.zone == @config.local_zone })
+    and every name, server in @config.servers {
+      @weights.of(name).weight == 0 or (@probes.of(name) == :passed and not server.drain)
+    }
+}
+
 fn Preview.problems(self) -> List<Text> {
+  claim result.is_empty() == @is_safe()
+
   var problems = List<Text>()
   if not @config.servers.any((_, server) => server.zone == @config.local_zone) {
     problems.push("no server is in the local zone")
   }
 
-  for name, _ in @config.servers {
-    if not @is_up(name) and @weights.of(name).weight > 0 {
-      problems.push("{name} is down and has weight")
-    }
-  }
-
-  for name, server in @config.servers {
-    if server.drain and @weights.of(name).weight > 0 {
-      problems.push("{name} is draining and has weight")
-    }
-  }
+  weighted = @config.servers.entry_list().filter(entry => @weights.of(entry.key).weight > 0)
+  down = weighted.filter(entry => not @is_up(entry.key))
+  draining = weighted.filter(entry => entry.value.drain)
+  problems.append(down.map(entry => "{entry.key} is down and has weight"))
+  problems.append(draining.map(entry => "{entry.key} is draining and has weight"))
 
   gap = @unmet_demand()
   if gap > 0 { problems.push("short of the demand by {gap}") }
@@ -102,6 +139,8 @@ fn Preview.problems(self) -> List<Text> {
 
 // What the servers that are up and in service aren't ready for, rounded up.
 fn Preview.unmet_demand(self) -> Int {
+  claim 100 * (result - 1) < max(100 * @config.demand - @usable_capacity(), 0) <= 100 * result
+
   hundredths = @config.servers.entry_list().sum(entry => {
     is_usable = @is_up(entry.key) and not entry.value.drain
     if is_usable { entry.value.capacity * @weights.of(entry.key).readiness } else { 0 }
