@@ -74,6 +74,58 @@ start where no probe passes, the keeper guesses. Every server keeps its weight, 
 share the shortfall as if they were the whole pool and fully ready. So a server can have weight with
 a readiness of 0. Guessed weights are held like any others, until a server in service passes.
 
+## Previewing a change
+`--preview` plays the rounds of a keeper newly started on a config and the folder's weights.json,
+without waiting, and prints what happens. It probes nothing and changes nothing, so it works beside
+a keeper, and in a read-only folder. Preview a copy of the config, since an edit of the real one
+goes live. This asks what losing b would do to the pool above, when a and b have 500 each:
+
+```console
+$ tmp/main pool.json run --preview --down b
+round 1 trusted
+round 3 trusted a=667 b=0 c=333
+a up weight=667 readiness=100 load=100%
+b down weight=0 readiness=0 load=0%
+c up weight=333 readiness=100 load=49%
+spilled 333 of 1000
+```
+
+A server is assumed to be up, passing every probe, or down, failing every one. **It's down if
+weights.json lists it with a readiness of 0, and otherwise up, whatever its real health.** So a
+server that has finished draining, or whose weight was guessed, is down. One that's new, or that
+died during a hold, is up. The first three options override that, and may be repeated.
+
+| Option | Meaning |
+|-|-|
+| `--down NAME`, `--up NAME` | This server is down, or up |
+| `--down-zone ZONE` | Every server there is down, unless `--up` names it |
+| `--rounds N` | How many rounds to play, from 1 to 10000. The default is 200 |
+
+It prints these, with servers in the config's order:
+1. Round 1, and each later round whose verdict or weights differ from the round before, with the
+   weights that changed. Servers that have left the config come last. The verdict is `trusted`,
+   `distrusted`, or `unwritten` if every server is draining and their weights fall short of the total.
+2. Each server after the last round, ending in `draining` if it is. Its load is its share of the
+   demand, as a percentage of its full capacity, rounded down.
+3. What those servers have outside the local zone, and the total.
+4. The problems after the last round. A shortage in an earlier round isn't reported.
+   - `problem: no server is in the local zone`
+   - `problem: NAME is down and has weight`
+   - `problem: NAME is draining and has weight`
+   - `problem: short of the demand by N`, if the servers that are up and in service, in all zones,
+     aren't ready for all of it. N is rounded up.
+
+| Exit code | Meaning |
+|-|-|
+| 0 | There's no problem |
+| 3 | There's a problem |
+| 2 | The config or an option is wrong. That includes a name or a zone that no server has, a name given to both `--up` and `--down`, and any of these options without `--preview` |
+| 1 | The folder is missing, or weights.json can't be read or holds something else |
+
+With 1 or 2 it prints nothing on standard output, and says why on standard error. If its output is
+lost, it exits with 101, or with 141 for a closed pipe. Its time grows with the servers times the
+rounds: 2,000 servers take about 0.3 s for 200 rounds, and 8 s for 10000.
+
 ## What's proved
 These hold for any config, probe results and earlier weights. A server's *ready capacity* is its
 capacity times its readiness. A *side* is the servers in service in the local zone, or those in all
@@ -125,6 +177,17 @@ Of the way from a probe to the file:
 - The file is only ever written by the library's atomic, durable save, and its weights read back
   from JSON unchanged.
 
+Of a preview:
+- With `--preview` the keeper isn't started. The preview uses no network, runs no program, and does
+  nothing with files but read them, so it takes no lock.
+- A round makes one decision by the keeper's own code, from the preview's current weights and
+  counts, and takes exactly the weights and readiness that were decided. If there's no decision,
+  they stay.
+- The list of problems is empty exactly when a server is in the local zone, none that's down or
+  draining has weight, and those that are up and in service are ready for the demand. An empty list
+  gives the code 0, and any other 3.
+- A load is worked out exactly and rounded down, and the gap in the demand is rounded up.
+
 The proofs are about one round at a time, and take the config as it was loaded.
 
 ## What's only tested
@@ -135,6 +198,9 @@ The proofs are about one round at a time, and take the config as it was loaded.
 - Whole histories. Generated ones change the settings, the pool and the servers' health, and every
   round is compared with a plain model.
 - That a guess is rounded exactly as a total of its size would be.
+- The rest of a preview: its options and refusals, who is up, where its rounds start and how many
+  there are, what it prints, and that the program exits with its code. Generated previews are
+  compared, round by round, with a real keeper that's started on the same files.
 - Restarts, locking, a failing disk and power cuts, in a simulation.
 - Real sockets and TLS, with 2,000 slow servers, and with more servers than the process may have
   sockets. That script needs Python and the openssl command.
