@@ -1,7 +1,13 @@
 # Notes
 
 ## Open questions about the spec
-None.
+- Should a cap move weight between the zones? The ticket on caps doesn't mention zones, so rule 3
+  outranks it. A local server goes above its cap before more than the excess leaves. A remote one
+  goes above its cap before the excess comes back to a local zone that's already full.
+- Should a server that's ramping up take a whole surplus at once? Rule 5 outranks the ticket here,
+  so if it's the only one that could, the capped server comes down to its cap as the ramp goes on.
+- Should the log or a preview's problems say when a cap can't be kept, or when keeping it overloads
+  another server? The ticket asks for neither, so only the weights and the preview's loads show it.
 
 ## Rules that must always hold
 1. The published weights are whole numbers that add up to the configured total.
@@ -19,14 +25,32 @@ None.
 9. A preview changes nothing: it makes no probe, takes no lock, and creates or alters no file.
 10. Every round of a preview has exactly the weights and readiness that a keeper started on the same
     files would leave after the same probes.
+11. A server in service is kept to its cap whenever its weight is worked out from readiness and
+    other servers can take the surplus without breaking a rule above.
+12. A cap that no share goes above changes no weight.
+13. A capped server's readiness rises and falls as any other's does.
 
 ## Other rules
 - A ramping server counts as healthy capacity only for its ramped part, so some traffic spills until
   the ramp has covered the demand. A draining server doesn't count at all.
 - The other zones share the excess by capacity, with no preference among them.
-- If the whole pool falls short of the demand, every server in service is overloaded equally.
+- If the whole pool falls short of the demand, every server in service is overloaded equally, but
+  for what caps move.
 - Rounding favors the local zone. Within a zone, spare units go to those who lost the most by
   rounding, and to the first in the config on a tie.
+- A capped server counts as healthy capacity for all that it's ready for, whatever its cap. That
+  goes for a preview's shortage too.
+- A surplus goes to the ready servers in service on the same side, which is the local zone or all of
+  the others, even if it overloads them.
+- While a draining local server keeps part of the excess at home, a surplus that the local zone
+  can't take may spill in its place, as far as the other zones are ready for it.
+- If the readiest servers of a side are all held to their caps, a surplus lifts one that's less
+  ready no higher than the total times its readiness, divided by theirs.
+- What nobody can take stays with the servers that were above their caps, in proportion to how far
+  above they were. So no cap ever pushes another server above its own.
+- Weights that are worked out again in a distrusted round follow the caps, but an edit of a cap
+  alone doesn't cause that.
+- A `max_weight` of null is no cap.
 - A server that's added, or whose drain is called off, ramps up like one that has recovered.
 - If no server in service is ready, as at the first start, one passing probe starts a server.
   It starts at full readiness, unless a draining server still has weight, and then it ramps up.
