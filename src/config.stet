@@ -33,12 +33,19 @@ pub type PreviewRounds = Int where 1 <= it <= 10_000
 // The upper limits keep the arithmetic within an Int.
 pub type Total = Int where 1 <= it <= 1_000_000_000
 pub type Capacity = Int where 1 <= it <= 1_000_000_000
+pub type Cap = Int where 1 <= it <= 1_000_000_000
 
 pub type Rounds = Int where it >= 1
 pub type PositivePercent = Int where 1 <= it <= 100
 pub type Wait = time.Seconds where it > 0s, "must be more than 0"
 
-pub data Server is Json { zone: Text, capacity: Capacity, probe_url: Setting, drain: Bool = false }
+pub data Server is Json {
+  zone: Text,
+  capacity: Capacity,
+  probe_url: Setting,
+  drain: Bool = false,
+  max_weight: Cap? = none,
+}
 
 pub data Config {
   total: Total,

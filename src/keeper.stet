@@ -1,4 +1,5 @@
 // Decides what to publish after each round of probes.
+import ./caps
 import ./config { Config, Server }
 import ./health { Probe, Streak }
 import ./weights { Percent, Weights }
@@ -299,7 +300,8 @@ fn refit(config: Config, last: Weights) -> Weights {
   claim weighs_rightly(config, last, result)
   claim learns_nothing(config, last, result)
 
-  weights.reweigh(config, last, config.servers.map((name, _) => last.of(name).readiness))
+  readiness = config.servers.map((name, _) => last.of(name).readiness)
+  caps.apply(config, weights.reweigh(config, last, readiness))
 }
 
 // Returns the weights that follow `last`, from probes that can be believed.
@@ -350,5 +352,5 @@ fn Keeper.follow(edit self, config: Config, last: Weights, probes: Probes) -> We
   // Each name is put in once, so it finds its own streak.
   prove every i, name in names { @streaks.get(name) == streaks[i] }
 
-  weights.reweigh(config, last, readiness)
+  caps.apply(config, weights.reweigh(config, last, readiness))
 }

@@ -490,6 +490,22 @@ test "a mistake in the config is refused with a message that says where it is" {
   )
 }
 
+test "a cap is a whole number from 1 to a billion" {
+  (cap, is_usable) = if each(false, true) {
+    (each("1", "1000000000", "null"), true)
+  } else {
+    (each("0", "-1", "1000000001", "99999999999999999999", "50.5", `"50"`, `""`, "true"), false)
+  }
+
+  pool = sample.replace(`"capacity": 100`, "\"capacity\": 100, \"max_weight\": {cap}")
+  scenarios.run(main, autostart: false, files: [("pool.json", pool)], () => {
+    // With a usable config, the keeper stops for want of its folder.
+    run = run_command(command)
+    expect run.exit_code == if is_usable { 1 } else { 2 }
+    expect run.stderr.contains("max_weight") == not is_usable
+  })
+}
+
 test "a refused probe URL's message names the server and the cause" {
   (url, cause) = each(
     ("http://127.0.0.1:8001/health check", "space"),

@@ -343,8 +343,8 @@ pub fn guess_shortfall(config: Config, last: Weights) -> Weights {
   weights
 }
 
-// Works out the weights that follow `last`. `readiness` has an item for each of the config's
-// servers, in their order.
+// Works out the weights that follow `last`, before any caps. `readiness` has an item for each of
+// the config's servers, in their order.
 pub fn reweigh(config: Config, last: Weights, readiness: [Percent]) -> Weights {
   require readiness.size == config.servers.size
   proved require any i in 0..readiness.size {
@@ -438,7 +438,7 @@ pub fn reweigh(config: Config, last: Weights, readiness: [Percent]) -> Weights {
   weights
 }
 
-fn by_name(config: Config, weights: [Int], readiness: [Percent]) -> Weights {
+pub fn by_name(config: Config, weights: [Int], readiness: [Percent]) -> Weights {
   require weights.size == config.servers.size, readiness.size == config.servers.size
 
   claim result.servers.size == weights.size

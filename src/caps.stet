@@ -1,0 +1,95 @@
+// Keeps the servers in service to their caps, as far as others can take the surplus.
+import decimal
+import ./config { Config }
+import ./weights { Weights }
+import ./zones { Weight }
+
+// A server's part in one side of the pool, which is the local zone or all of the others. Its `size`
+// is its ready capacity, and its `weight` is what it would have if there were no caps.
+data Seat { size: Size = 0, weight: Weight = 0, cap: Weight = no_cap }
+
+// No share can be above this.
+const no_cap = 1_000_000_000
+
+// Returns the weights to publish in place of `uncapped`, which were worked out from readiness.
+pub fn apply(config: Config, take uncapped: Weights) -> Weights {
+  if config.servers.all((_, server) => server.max_weight is none) { return uncapped }
+  local = seats_of(config, uncapped, is_local: true)
+  remote = seats_of(config, uncapped, is_local: false)
+  if not has_surplus(local) and not has_surplus(remote) { return uncapped }
+
+  at_home = give_back(local, fit(local, add_weights(local)), add_weights(local))
+  away = give_back(remote, fit(remote, add_weights(remote)), add_weights(remote))
+  entries = config.servers.keys().map(name => uncapped.of(name))
+  capped = List.filled_by(entries.size, i => {
+    if config.servers.value_at(i).drain { Int(entries[i].weight) } else { at_home[i] + away[i] }
+  })
+
+  weights.by_name(config, capped, entries.map(entry => entry.readiness))
+}
+
+// Returns a seat for each of the config's servers. It's empty unless the server serves on this
+// side.
+fn seats_of(config: Config, uncapped: Weights, is_local: Bool) -> List<Seat> {
+  config.servers.entry_list().map(entry => {
+    server = entry.value
+    if server.drain or (server.zone == config.local_zone) != is_local { return Seat {} }
+    found = uncapped.of(entry.key)
+    Seat {
+      size: server.capacity * found.readiness,
+      weight: found.weight,
+      cap: server.max_weight else no_cap,
+    }
+  })
+}
+
+fn add_weights(seats: [Seat]) -> Int { seats.sum(seat => Int(seat.weight)) }
+
+fn has_surplus(seats: [Seat]) -> Bool {
+  amount = add_weights(seats)
+  whole = seats.sum(seat => Int(seat.size))
+  seats.any(seat => is_above(seat.cap, amount, seat.size, whole))
+}
+
+// Whether `size / whole` of the amount is above the limit, before rounding.
+fn is_above(limit: Int, amount: Int, size: Int, whole: Int) -> Bool {
+  i128(amount) * size > i128(limit) * whole
+}
+
+// Shares out as much of the amount as a side can take.
+fn fit(seats: [Seat], amount: Weight) -> List<Int> {
+  fill(amount, seats.map(seat => Int(seat.size)), seats.map(seat => Int(seat.cap)))
+}
+
+// Shares the amount out by size. Whoever would be above their limit is held to it, and the others
+// share what's left. If all are held, the weights fall short of the amount.
+fn fill(amount: Weight, sizes: [Int], limits: [Int]) -> List<Int> {
+  var left = Int(amount), whole = sizes.sum(), free = copy sizes, held = List.filled(sizes.size, 0)
+  loop {
+    // Holding one only raises the others' shares, so the order doesn't matter.
+    whole_before = whole
+    for i, limit in limits {
+      if is_above(limit, left, free[i], whole) {
+        held[i] = limit
+        left -= limit
+        whole -= free[i]
+        free[i] = 0
+      }
+    }
+
+    if whole == whole_before { break }
+  }
+
+  if whole == 0 { return held }
+  shares = decimal.split_by_weights(left, free) else panic("someone isn't held")
+  List.filled_by(sizes.size, i => held[i] + shares[i])
+}
+
+// Makes a side's weights up to the amount. What nobody could take stays with those it came from.
+fn give_back(seats: [Seat], take fitted: List<Int>, amount: Int) -> List<Int> {
+  untaken = amount - fitted.sum()
+  if untaken == 0 { return fitted }
+  losses = List.filled_by(seats.size, i => max(seats[i].weight - fitted[i], 0))
+  refunds = decimal.split_by_weights(untaken, losses) else panic("someone lost what's untaken")
+  List.filled_by(seats.size, i => fitted[i] + refunds[i])
+}

@@ -1,0 +1,68 @@
+import ./config { Server }
+import ./samples { capped, east, pool, west }
+import ./weights { Percent }
+
+// The weights of a pool in which nobody is draining.
+fn weights_of(demand: Int, servers: [Server], readiness: [Percent]) -> List<Int> {
+  config = pool(demand, servers)
+  result = apply(config, weights.reweigh(config, Weights.empty(), readiness))
+  result.servers.map((_, entry) => Int(entry.weight))
+}
+
+fn ready_weights(demand: Int, servers: [Server]) -> List<Int> {
+  weights_of(demand, servers, List.filled(servers.size, 100))
+}
+
+test "the others share what's left by ready capacity, even if that overloads them" {
+  servers = [east(100), east(100), capped(east(100), 50)]
+  expect weights_of(150, servers, [100, 100, 100]) == [475, 475, 50]
+  expect weights_of(150, servers, [100, 10, 100]) == [864, 86, 50]
+  expect weights_of(150, servers, [100, 0, 100]) == [950, 0, 50]
+}
+
+test "a share is compared with its cap before rounding" {
+  expect ready_weights(1, [capped(east(1), 333), east(1), east(1)]) == [333, 334, 333]
+  expect ready_weights(1, [capped(east(1), 334), east(1), east(1)]) == [334, 333, 333]
+
+  // The first's share is 357.1, so a cap of 357 has the rest shared out afresh.
+  expect ready_weights(1, [capped(east(5), 358), east(1), east(8)]) == [357, 72, 571]
+  expect ready_weights(1, [capped(east(5), 357), east(1), east(8)]) == [357, 71, 572]
+}
+
+test "a surplus can put one server after another at its cap, in any order" {
+  (a, b, c) = (capped(east(1), 100), capped(east(1), 290), capped(east(1), 302))
+  expect ready_weights(1, [a, b, c, east(1)]) == [100, 290, 302, 308]
+  expect ready_weights(1, [east(1), c, b, a]) == [308, 302, 290, 100]
+}
+
+test "caps that just make up the total are all kept" {
+  expect ready_weights(1, [capped(east(1), 999), capped(east(9), 1)]) == [999, 1]
+}
+
+test "what nobody can take stays where it was, so the total is met" {
+  expect ready_weights(1, [capped(east(1), 50)]) == [1000]
+  expect weights_of(1, [east(1), capped(east(1), 50)], [0, 100]) == [0, 1000]
+  expect ready_weights(1, [capped(east(1), 100), capped(east(1), 300)]) == [500, 500]
+  expect ready_weights(1, [capped(east(1), 900), capped(east(1), 50)]) == [900, 100]
+  expect ready_weights(1, [capped(east(2), 600), capped(east(1), 50), capped(east(1), 200)])
+    == [600, 170, 230]
+}
+
+test "a cap sends no more than the excess out of the local zone" {
+  expect ready_weights(100, [capped(east(100), 50), west(100)]) == [1000, 0]
+  expect ready_weights(150, [capped(east(100), 50), west(100)]) == [667, 333]
+  expect ready_weights(300, [capped(east(100), 50), east(100), west(500)]) == [50, 617, 333]
+}
+
+test "the excess still leaves the local zone, and the other zones share a surplus" {
+  expect ready_weights(150, [east(100), capped(west(100), 50), west(100)]) == [667, 50, 283]
+  expect ready_weights(150, [east(100), capped(west(100), 50)]) == [667, 333]
+}
+
+test "the largest numbers don't overflow" {
+  billion = 1_000_000_000
+  servers = [capped(east(billion), billion), capped(east(billion), 1), east(billion)]
+  config = Config { ..pool(billion, servers), total: billion }
+  result = apply(config, weights.reweigh(config, Weights.empty(), [100, 100, 100]))
+  expect result.servers.map((_, entry) => Int(entry.weight)) == [500_000_000, 1, 499_999_999]
+}
