@@ -1,4 +1,4 @@
-import ./samples { east, pool, west }
+import ./samples { capped, east, pool, west }
 
 // A keeper, and what it has published.
 type Run { keeper: Keeper = Keeper.new(), published: Weights = Weights.empty() }
@@ -325,4 +325,28 @@ test "a pool that's all draining can lose a server that has no weight, but not o
   expect run.play(pool(50, [east(100), east(100), east(100)]), "++-") == [500, 500, 0]
   expect run.play(pool(50, [leaving, leaving]), "++") == [500, 500]
   expect run.play(pool(50, [leaving]), "+") fails AllDraining {}
+}
+
+test "weights that are worked out again in a distrusted round follow the caps" {
+  var run = Run {}
+  expect run.play(pool(50, [east(100), east(100)]), "++") == [500, 500]
+  config = pool(50, [east(100), capped(east(100), 50)])
+  expect run.play(config, "--") == [500, 500]
+  expect run.play(Config { ..config, total: 600 }, "--") == [550, 50]
+}
+
+test "weights that are guessed or scaled down ignore the caps" {
+  config = pool(50, [east(100), capped(east(100), 50)])
+  var run = Run {}
+  expect run.play(config, "--") == [500, 500]
+  expect run.play(Config { ..config, total: 600 }, "--") == [300, 300]
+  expect run.play(config, "--") == [500, 500]
+  expect run.play(config, "++") == [950, 50]
+}
+
+test "a draining server takes none of a surplus" {
+  var run = Run {}
+  expect run.play(pool(50, [east(100), capped(east(100), 50)]), "++") == [950, 50]
+  draining = pool(50, [east(100, drain: true), capped(east(100), 50)])
+  expect run.play(draining, "++") == [855, 145]
 }

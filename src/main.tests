@@ -334,6 +334,22 @@ test "a drain that's asked for while the probes are out counts in that round" {
   })
 }
 
+test "a cap that's added, changed or removed takes effect in the next round, and a bad one doesn't" {
+  with_pool(() => {
+    keeper = start_keeper()
+    for (cap, weights) in [(50, [50, 950, 0]), (0, [50, 950, 0]), (200, [200, 800, 0])] {
+      write_file("pool.json", pool_file().replace(`"a":{`, "\"a\":\{\"max_weight\":{cap},"))
+      wait(1s)
+      expect published() == weights
+    }
+
+    expect keeper.stderr().count("max_weight") == 1
+    write_file("pool.json", pool_file())
+    wait(1s)
+    expect published() == [500, 500, 0]
+  })
+}
+
 test "a new total is published even in a blackout" {
   with_pool(() => {
     _ = start_keeper()

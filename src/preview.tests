@@ -2,7 +2,7 @@
 import json
 import server/scenarios { CommandResult, run_command }
 import ./main
-import ./samples { east, west }
+import ./samples { capped, east, west }
 import ./config { Server }
 
 with scenarios
@@ -16,11 +16,12 @@ fn pool_file(
 ) -> Text {
   var listed = json.object()
   for (name, server) in servers {
-    fields = json.object()
+    var fields = json.object()
       .put("zone", server.zone)
       .put("capacity", server.capacity)
       .put("probe_url", "http://127.0.0.1:8001/")
       .put("drain", server.drain)
+    if server.max_weight is some(cap) { fields = fields.put("max_weight", cap) }
     listed = listed.raw(name, fields.finish())
   }
 
@@ -335,4 +336,118 @@ test "an unknown name or zone is refused, as is a name that's up and down, with 
   start = weights_file([("old", 1000, 100)])
   run = run_on(three_servers(), start, "pool.json {each(".", "gone")} --preview {options}")
   expect_refusal(run, 2, reason)
+}
+
+// Three equal local servers, of which c is on trial.
+fn trial(cap: Int, demand: Int = 150) -> Text {
+  pool_file(demand, [("a", east(100)), ("b", east(100)), ("c", capped(east(100), cap))])
+}
+
+fn thirds() -> Text {
+  weights_file([("a", 334, 100), ("b", 333, 100), ("c", 333, 100)])
+}
+
+fn on_trial() -> Text {
+  weights_file([("a", 475, 100), ("b", 475, 100), ("c", 50, 100)])
+}
+
+test "a new cap takes effect in one step, and a load still goes by the full capacity" {
+  report = """
+    round 1 trusted a=475 b=475 c=50
+    a up weight=475 readiness=100 load=71%
+    b up weight=475 readiness=100 load=71%
+    c up weight=50 readiness=100 load=7%
+    spilled 0 of 1000
+    """
+  expect_report(preview(trial(50), thirds()), 0, report)
+}
+
+test "a capped server gains nothing when another dies" {
+  report = """
+    round 1 trusted
+    round 3 trusted a=950 b=0
+    a up weight=950 readiness=100 load=85%
+    b down weight=0 readiness=0 load=0%
+    c up weight=50 readiness=100 load=4%
+    spilled 0 of 1000
+    """
+  expect_report(preview(trial(50, demand: 90), on_trial(), "--down b"), 0, report)
+}
+
+test "a surplus can put another server at its own cap" {
+  pool = pool_file(400, [
+    ("a", east(300)),
+    ("b", east(100)),
+    ("c", capped(east(100), 50)),
+    ("d", capped(east(200), 300)),
+  ])
+  report = """
+    round 1 trusted a=488 b=162 c=50 d=300
+    a up weight=488 readiness=100 load=65%
+    b up weight=162 readiness=100 load=64%
+    c up weight=50 readiness=100 load=20%
+    d up weight=300 readiness=100 load=60%
+    spilled 0 of 1000
+    """
+  expect_report(preview(pool, none), 0, report)
+}
+
+test "a capped server ramps up as any other does, until it reaches its cap" {
+  report = """
+    round 1 trusted
+    round 2 trusted a=476 b=476 c=48
+    round 3 trusted a=455 b=454 c=91
+    round 4 trusted a=440 b=440 c=120
+    a up weight=440 readiness=100 load=66%
+    b up weight=440 readiness=100 load=66%
+    c up weight=120 readiness=100 load=18%
+    spilled 0 of 1000
+    """
+  expect_report(preview(trial(120), weights_file([("a", 500, 100), ("b", 500, 100)])), 0, report)
+}
+
+test "a cap that's raised above its server's share is as good as none" {
+  report = """
+    round 1 trusted a=334 b=333 c=333
+    a up weight=334 readiness=100 load=50%
+    b up weight=333 readiness=100 load=49%
+    c up weight=333 readiness=100 load=49%
+    spilled 0 of 1000
+    """
+  expect_report(preview(trial(400), on_trial()), 0, report)
+}
+
+test "a draining server fades from the weight that it has, even above its cap" {
+  leaving = capped(east(100, drain: true), 50)
+  pool =
+    pool_file(150, [("a", east(100)), ("b", east(100)), ("c", leaving)], [("ramp_percent", 50)])
+  report = """
+    round 1 trusted a=417 b=417 c=166
+    round 2 trusted a=500 b=500 c=0
+    a up weight=500 readiness=100 load=75%
+    b up weight=500 readiness=100 load=75%
+    c up weight=0 readiness=0 load=0% draining
+    spilled 0 of 1000
+    """
+  expect_report(preview(pool, thirds()), 0, report)
+}
+
+test "held weights stay above a cap" {
+  report = """
+    round 1 distrusted
+    a down weight=334 readiness=100 load=50%
+    b down weight=333 readiness=100 load=49%
+    c down weight=333 readiness=100 load=49%
+    spilled 0 of 1000
+    problem: a is down and has weight
+    problem: b is down and has weight
+    problem: c is down and has weight
+    problem: short of the demand by 150
+    """
+  expect_report(preview(trial(50), thirds(), "--down-zone east"), 3, report)
+}
+
+test "a preview refuses a cap of 0" {
+  pool = trial(50).replace(`"max_weight":50`, `"max_weight":0`)
+  expect_refusal(preview(pool, thirds()), 2, "max_weight")
 }
