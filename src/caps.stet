@@ -1,12 +1,12 @@
 // Keeps the servers in service to their caps, as far as others can take the surplus.
 import decimal
 import ./config { Config }
-import ./weights { Weights }
+import ./weights { Percent, Weights }
 import ./zones { Weight }
 
 // A server's part in one side of the pool, which is the local zone or all of the others. Its `size`
 // is its ready capacity, and its `weight` is what it would have if there were no caps.
-data Seat { size: Size = 0, weight: Weight = 0, cap: Weight = no_cap }
+data Seat { size: Size = 0, readiness: Percent = 0, weight: Weight = 0, cap: Weight = no_cap }
 
 // No share can be above this.
 const no_cap = 1_000_000_000
@@ -18,8 +18,8 @@ pub fn apply(config: Config, take uncapped: Weights) -> Weights {
   remote = seats_of(config, uncapped, is_local: false)
   if not has_surplus(local) and not has_surplus(remote) { return uncapped }
 
-  at_home = give_back(local, fit(local, add_weights(local)), add_weights(local))
-  away = give_back(remote, fit(remote, add_weights(remote)), add_weights(remote))
+  at_home = give_back(local, fit(local, add_weights(local), config.total), add_weights(local))
+  away = give_back(remote, fit(remote, add_weights(remote), config.total), add_weights(remote))
   entries = config.servers.keys().map(name => uncapped.of(name))
   capped = List.filled_by(entries.size, i => {
     if config.servers.value_at(i).drain { Int(entries[i].weight) } else { at_home[i] + away[i] }
@@ -37,6 +37,7 @@ fn seats_of(config: Config, uncapped: Weights, is_local: Bool) -> List<Seat> {
     found = uncapped.of(entry.key)
     Seat {
       size: server.capacity * found.readiness,
+      readiness: found.readiness,
       weight: found.weight,
       cap: server.max_weight else no_cap,
     }
@@ -57,13 +58,27 @@ fn is_above(limit: Int, amount: Int, size: Int, whole: Int) -> Bool {
 }
 
 // Shares out as much of the amount as a side can take.
-fn fit(seats: [Seat], amount: Weight) -> List<Int> {
-  fill(amount, seats.map(seat => Int(seat.size)), seats.map(seat => Int(seat.cap)))
+fn fit(seats: [Seat], amount: Weight, total: Weight) -> List<Int> {
+  sizes = seats.map(seat => Int(seat.size))
+  filled = fill(amount, sizes, seats.map(seat => Int(seat.cap)))
+
+  // A ramp is only gradual beside a server that's readier. If those are all held, one that has just
+  // recovered would get the whole surplus at once.
+  readiest = seats.map(seat => seat.readiness).max() else panic("a config has a server")
+  sets_pace = any i in 0..seats.size { seats[i].readiness == readiest and not filled.is_held[i] }
+  if sets_pace { return filled.weights }
+  fill(amount, sizes, seats.map(seat => seat.ramp_limit(total, readiest))).weights
 }
+
+fn Seat.ramp_limit(self, total: Weight, readiest: Percent) -> Int {
+  min(Int(@cap), max(Int(@weight), total * @readiness / readiest))
+}
+
+data Filled { weights: List<Int>, is_held: List<Bool> }
 
 // Shares the amount out by size. Whoever would be above their limit is held to it, and the others
 // share what's left. If all are held, the weights fall short of the amount.
-fn fill(amount: Weight, sizes: [Int], limits: [Int]) -> List<Int> {
+fn fill(amount: Weight, sizes: [Int], limits: [Int]) -> Filled {
   var left = Int(amount), whole = sizes.sum(), free = copy sizes, held = List.filled(sizes.size, 0)
   loop {
     // Holding one only raises the others' shares, so the order doesn't matter.
@@ -80,9 +95,10 @@ fn fill(amount: Weight, sizes: [Int], limits: [Int]) -> List<Int> {
     if whole == whole_before { break }
   }
 
-  if whole == 0 { return held }
+  is_held = List.filled_by(sizes.size, i => free[i] < sizes[i])
+  if whole == 0 { return Filled { weights: held, is_held } }
   shares = decimal.split_by_weights(left, free) else panic("someone isn't held")
-  List.filled_by(sizes.size, i => held[i] + shares[i])
+  Filled { weights: List.filled_by(sizes.size, i => held[i] + shares[i]), is_held }
 }
 
 // Makes a side's weights up to the amount. What nobody could take stays with those it came from.

@@ -59,6 +59,27 @@ test "the excess still leaves the local zone, and the other zones share a surplu
   expect ready_weights(150, [east(100), capped(west(100), 50)]) == [667, 333]
 }
 
+test "a ramping server takes all of its part of a surplus, beside a readier one that isn't held" {
+  servers = [capped(east(100), 600), east(1000), capped(east(100), 50)]
+  expect weights_of(1, servers, [100, 10, 100]) == [475, 475, 50]
+}
+
+test "servers that are as ready as the capped one take its surplus at once" {
+  servers = [east(100), east(100), capped(east(100), 50)]
+  expect weights_of(1, servers, [10, 10, 10]) == [475, 475, 50]
+}
+
+test "with only ramping servers to take a surplus, each takes what its ramp allows" {
+  servers = [east(100), east(100), capped(east(100), 50)]
+  expect weights_of(1, servers, [10, 30, 100]) == [100, 300, 600]
+  expect weights_of(1, servers, [10, 0, 50]) == [200, 0, 800]
+  expect weights_of(1, [east(300), east(10), capped(east(100), 50)], [10, 90, 100])
+    == [216, 734, 50]
+
+  // One that would have had more anyway loses nothing.
+  expect weights_of(1, [east(1000), capped(east(100), 450)], [10, 100]) == [500, 500]
+}
+
 test "the largest numbers don't overflow" {
   billion = 1_000_000_000
   servers = [capped(east(billion), billion), capped(east(billion), 1), east(billion)]

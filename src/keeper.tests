@@ -350,3 +350,14 @@ test "a draining server takes none of a surplus" {
   draining = pool(50, [east(100, drain: true), capped(east(100), 50)])
   expect run.play(draining, "++") == [855, 145]
 }
+
+test "a server that recovers is eased in, though a capped one is waiting for it" {
+  config = pool(50, [east(100), capped(east(100), 50)])
+  var run = Run {}
+  expect run.play(config, "-+ ++") == [0, 1000]
+  for step in 1..10 {
+    expect run.play(config, "++") == [100 * step, 1000 - 100 * step]
+  }
+
+  expect run.play(config, "++") == [950, 50]
+}
