@@ -18,8 +18,7 @@ pub fn apply(config: Config, take uncapped: Weights) -> Weights {
   remote = seats_of(config, uncapped, is_local: false)
   if not has_surplus(local) and not has_surplus(remote) { return uncapped }
 
-  at_home = give_back(local, fit(local, add_weights(local), config.total), add_weights(local))
-  away = give_back(remote, fit(remote, add_weights(remote), config.total), add_weights(remote))
+  (at_home, away) = settle(local, remote, config.total, spill_room(config, uncapped, local, remote))
   entries = config.servers.keys().map(name => uncapped.of(name))
   capped = List.filled_by(entries.size, i => {
     if config.servers.value_at(i).drain { Int(entries[i].weight) } else { at_home[i] + away[i] }
@@ -45,16 +44,41 @@ fn seats_of(config: Config, uncapped: Weights, is_local: Bool) -> List<Seat> {
 }
 
 fn add_weights(seats: [Seat]) -> Int { seats.sum(seat => Int(seat.weight)) }
+fn add_sizes(seats: [Seat]) -> Int { seats.sum(seat => Int(seat.size)) }
 
 fn has_surplus(seats: [Seat]) -> Bool {
   amount = add_weights(seats)
-  whole = seats.sum(seat => Int(seat.size))
+  whole = add_sizes(seats)
   seats.any(seat => is_above(seat.cap, amount, seat.size, whole))
 }
 
 // Whether `size / whole` of the amount is above the limit, before rounding.
 fn is_above(limit: Int, amount: Int, size: Int, whole: Int) -> Bool {
   i128(amount) * size > i128(limit) * whole
+}
+
+// Returns how much more weight may leave the local zone, to other zones that are ready for it.
+// There's only any while a draining local server keeps part of the excess at home.
+fn spill_room(config: Config, uncapped: Weights, local: [Seat], remote: [Seat]) -> Weight {
+  demand = 100 * config.demand
+  excess = zones.excess(config.total, demand, add_sizes(local))
+  ready_for = config.total.mul_div(min(add_sizes(remote), demand), demand, :floor)
+    else panic("a part of the total fits")
+  max(min(excess - uncapped.add_remote_weights(config), ready_for - add_weights(remote)), 0)
+}
+
+// Returns the weights of both sides. Up to `room` of what the local one can't take is offered to
+// the other.
+fn settle(local: [Seat], remote: [Seat], total: Weight, room: Weight) -> (List<Int>, List<Int>) {
+  local_amount = add_weights(local)
+  remote_amount = add_weights(remote)
+  at_home = fit(local, local_amount, total)
+  away = fit(remote, remote_amount + min(local_amount - at_home.sum(), room), total)
+  spilled = max(away.sum() - remote_amount, 0)
+  (
+    give_back(local, at_home, local_amount - spilled),
+    give_back(remote, away, remote_amount + spilled),
+  )
 }
 
 // Shares out as much of the amount as a side can take.

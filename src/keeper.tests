@@ -361,3 +361,15 @@ test "a server that recovers is eased in, though a capped one is waiting for it"
 
   expect run.play(config, "++") == [950, 50]
 }
+
+test "during a local drain, a surplus spills as far as the excess and the other zones allow" {
+  (remote, expected) = each(
+    (west(100), [[760, 50, 190], [570, 97, 333]]),
+    (west(15), [[760, 140, 100], [570, 330, 100]]),
+    (capped(west(100), 120), [[760, 120, 120], [570, 310, 120]]),
+  )
+  var run = Run {}
+  expect run.play(pool(150, [east(100), capped(east(100), 50), remote]), "+++") == [950, 50, 0]
+  draining = pool(150, [east(100, drain: true), capped(east(100), 50), remote])
+  for weights in expected { expect run.play(draining, "+++ +++") == weights }
+}
