@@ -1,6 +1,7 @@
 import ./config { Server }
+import ./model
 import ./samples { capped, east, pool, west }
-import ./weights { Percent }
+import ./weights { Entry, Percent }
 
 // The weights of a pool in which nobody is draining.
 fn weights_of(demand: Int, servers: [Server], readiness: [Percent]) -> List<Int> {
@@ -86,4 +87,42 @@ test "the largest numbers don't overflow" {
   config = Config { ..pool(billion, servers), total: billion }
   result = apply(config, weights.reweigh(config, Weights.empty(), [100, 100, 100]))
   expect result.servers.map((_, entry) => Int(entry.weight)) == [500_000_000, 1, 499_999_999]
+}
+
+type Small = Int where 1 <= it <= 300
+
+// Its readiness is 100 if none is given. If it's draining, it had `weight` before this round.
+data Drawn { is_local: Bool, capacity: Small, cap: Small?, readiness: Percent?, weight: Small? }
+
+test "any pool's weights are the model's, and a cap above a weight changes none" (
+  drawn: [Drawn; 6],
+  demand: Small,
+  total: Small,
+) {
+  set_time_limit(120s)
+  var servers = List<Server>(), last = Weights.empty()
+  for i, each_one in drawn {
+    drain = i >= 4 and each_one.weight is not none
+    server = if each_one.is_local {
+      east(each_one.capacity, drain)
+    } else {
+      west(each_one.capacity, drain)
+    }
+
+    servers.push(Server { ..server, max_weight: each_one.cap })
+    last.servers["s{i}"] = Entry { weight: each_one.weight else 0, readiness: 100 }
+  }
+
+  var readiness: List<Percent> = drawn.map(each_one => each_one.readiness else 100)
+  readiness[0] = max(readiness[0], 1)  // Weights are only worked out if somebody is ready.
+  config = Config { ..pool(demand, servers), total: total * each(1, 4) }
+  plain = weights.reweigh(config, last, readiness)
+  result = apply(config, plain)
+  for name, weight in model.capped_weights(config, plain) {
+    expect result.of(name).weight == weight
+    if config.servers[name].max_weight is not none { continue }
+    var stricter = copy config
+    stricter.servers[name].max_weight = weight + 1
+    expect apply(stricter, plain) == result
+  }
 }

@@ -4,7 +4,7 @@ import ./health { Probe }
 import ./keeper { AllDraining, Keeper, Probes }
 import ./model { Model, Outcome }
 import ./samples { east, pool, west }
-import ./weights { Weights }
+import ./weights { Entry, Weights }
 
 type Slot = Int where 0 <= it <= 4
 type Small = Int where 1 <= it <= 300
@@ -21,6 +21,7 @@ type Change =
   | flip_zone(Slot)
   | add_or_remove(Slot)
   | set_capacity(Slot, Small)
+  | set_cap(Slot, Small?)
   | set_demand(Small)
   | set_total(Small)
   | set_settings(Settings)
@@ -57,7 +58,10 @@ fn World.round(edit self, is_blackout: Bool = false) {
     return
   }
 
-  @published = @keeper.decide(config, was, Probes { by_name: probes }).weights
+  // The round is first checked as it would have gone with no caps.
+  var twin = copy @keeper, capless = copy config
+  for _, edit server in capless.servers { server.max_weight = none }
+  @published = twin.decide(capless, was, Probes { by_name: probes }).weights
   @expect_promises(config, was, outcome)
   if outcome == :held {
     expect @published == was
@@ -68,6 +72,18 @@ fn World.round(edit self, is_blackout: Bool = false) {
   } else {
     // A weight is rounded twice, for its zone and for itself.
     @expect_model(@model.ideal_weights(config, was), roundings: 2.0)
+  }
+
+  plain = copy @published
+  @published = @keeper.decide(config, was, Probes { by_name: probes }).weights
+  @expect_promises(config, was, outcome)
+  if outcome == :reweighed { @expect_caps(config, plain) } else { expect @published == plain }
+}
+
+fn World.expect_caps(self, config: Config, plain: Weights) {
+  expect @published.servers.keys() == plain.servers.keys()
+  for name, weight in model.capped_weights(config, plain) {
+    expect @published.of(name) == Entry { weight, readiness: plain.of(name).readiness }
   }
 }
 
@@ -131,6 +147,7 @@ fn World.apply(edit self, change: Change) {
       if not @is_listed.has(true) { @is_listed[slot] = true }  // An empty config is refused.
     }
     :set_capacity(slot, capacity) => config.servers["s{slot}"].capacity = capacity
+    :set_cap(slot, cap) => config.servers["s{slot}"].max_weight = cap
     :set_demand(demand) => config.demand = demand
     :set_total(total) => config.total = total
     :set_settings(settings) => {

@@ -62,10 +62,11 @@ pub fn scaled_weights(config: Config, was: Weights) -> Map<Text, F64> {
   Map.of(config.servers.keys(), name => (name, scale * F64(was.servers.get(name)?.weight else 0)))
 }
 
-// A guess adds what this pool would get if all of its servers were fully ready.
+// A guess adds what this pool would get if all of its servers were fully ready, and had no caps.
 pub fn shortfall_pool(config: Config, was: Weights) -> Config {
   var pool = Config { ..config, total: config.total - weight_left(config, was) }
   pool.servers.retain((_, server) => not server.drain)
+  for _, edit server in pool.servers { server.max_weight = none }
   pool
 }
 
@@ -152,4 +153,87 @@ fn Model.faded_weight(self, config: Config, was: Weights, name: Str) -> Int {
   if entry.readiness == 0 { return 0 }
   old_total = was.servers.values().sum(each => Int(each.weight))
   entry.weight * @readiness[name] / entry.readiness * min(config.total, old_total) / old_total
+}
+
+// Returns the exact weights that the caps make of `plain`, which has those without any.
+pub fn capped_weights(config: Config, plain: Weights) -> Map<Text, Int> {
+  var weights = Map.of(config.servers.keys(), name => (name, Int(plain.of(name).weight)))
+  ready =
+    weights.keys().filter(name => not config.servers[name].drain and size(config, plain, name) > 0)
+  local = ready.filter(name => config.servers[name].zone == config.local_zone)
+  remote = ready.filter(name => not local.has(name))
+  var local_amount = local.sum(name => weights[name])
+  var remote_amount = remote.sum(name => weights[name])
+
+  // What the local zone can't take leaves a unit at a time, while no rule is broken by it.
+  demand = 100 * config.demand
+  unmet = demand - local.sum(name => size(config, plain, name))
+  var outside = weights.keys()
+    .sum(name => if config.servers[name].zone != config.local_zone { weights[name] } else { 0 })
+  var at_home = taken(config, plain, local, local_amount)
+  while at_home.values().sum() < local_amount
+      and (outside + 1) * demand <= config.total * unmet
+      and (remote_amount + 1) * demand
+        <= config.total * remote.sum(name => size(config, plain, name))
+      and taken(config, plain, remote, remote_amount + 1).values().sum() > remote_amount {
+    local_amount -= 1
+    remote_amount += 1
+    outside += 1
+  }
+
+  away = taken(config, plain, remote, remote_amount)
+  for (side, amount) in [(at_home, local_amount), (away, remote_amount)] {
+    losses = Map.of(side.keys(), name => (name, max(weights[name] - side[name], 0)))
+    refunds = rounded(amount - side.values().sum(), losses)
+    for name, weight in side { weights[name] = weight + refunds[name] }
+  }
+
+  weights
+}
+
+fn size(config: Config, plain: Weights, name: Str) -> Int {
+  config.servers[name].capacity * plain.of(name).readiness
+}
+
+// What each of a side's servers takes of the amount.
+fn taken(config: Config, plain: Weights, side: [Text], amount: Int) -> Map<Text, Int> {
+  sizes = Map.of(side, name => (name, size(config, plain, name)))
+  var limits = Map.of(side, name => (name, Int(config.servers[name].max_weight else config.total)))
+  (weights, held) = shared(amount, sizes, limits)
+  top = side.map(name => Int(plain.of(name).readiness)).max() else return weights
+  if side.any(name => plain.of(name).readiness == top and not held.has(name)) { return weights }
+
+  for name, edit limit in limits {
+    entry = plain.of(name)
+    limit = min(limit, max(Int(entry.weight), config.total * entry.readiness / top))
+  }
+
+  shared(amount, sizes, limits).0
+}
+
+// All who'd be above their limits get those, and what's left is shared out afresh. Returns the
+// weights, and who was held.
+fn shared(
+  amount: Int,
+  sizes: Map<Text, Int>,
+  limits: Map<Text, Int>,
+) -> (Map<Text, Int>, List<Text>) {
+  over = sizes.keys().filter(name => amount * sizes[name] > limits[name] * sizes.values().sum())
+  if over.is_empty() { return (rounded(amount, sizes), []) }
+
+  var others = copy sizes
+  others.retain((name, _) => not over.has(name))
+  (rest, held) = shared(amount - over.sum(name => limits[name]), others, limits)
+  (Map.of(sizes.keys(), name => (name, rest.get(name) else limits[name])), over + held)
+}
+
+// Spare units go to those who lost the most by rounding down, and to the first on a tie.
+fn rounded(amount: Int, sizes: Map<Text, Int>) -> Map<Text, Int> {
+  if amount == 0 { return Map.of(sizes.keys(), name => (name, 0)) }
+  whole = sizes.values().sum()
+  var shares = Map.of(sizes.keys(), name => (name, amount * sizes[name] / whole))
+  losers = sizes.keys().sorted_by(name => -(amount * sizes[name] % whole))
+  spare = amount - shares.values().sum()
+  for name in losers.first_items(spare) { shares[name] += 1 }
+  shares
 }

@@ -15,7 +15,7 @@ type Percentage = Int where 1 <= it <= 100
 type Zone = east | west | north
 type Word = nothing | up | down
 
-data Server { zone: Zone, capacity: Small, drain: Bool, word: Word }
+data Server { zone: Zone, capacity: Small, drain: Bool, cap: Small?, word: Word }
 data Listing { weight: Small?, readiness: Percentage? }  // none stands for 0
 data Settings { failures: Few, passes: Few, ramp: Percentage, distrust: Percentage }
 
@@ -61,11 +61,12 @@ fn Story.total(self) -> Int {
 fn Story.pool_file(self) -> Text {
   var servers = json.object()
   for name, server in @servers() {
-    fields = json.object()
+    var fields = json.object()
       .put("zone", server.zone.name)
       .put("capacity", server.capacity)
       .put("probe_url", "{peer_address(name)}/health")
       .put("drain", server.drain)
+    if server.cap is some(cap) { fields = fields.put("max_weight", cap) }
     servers = servers.raw(name, fields.finish())
   }
 
