@@ -30,6 +30,19 @@ spec fn is_out_of_reach(config: Config, last: Weights) -> Bool {
 
 // What holds of weights that were worked out afresh, and not just held.
 spec fn weighs_rightly(config: Config, last: Weights, next: Weights) -> Bool {
+  next.side_can_carry(config, true)
+    and next.side_can_carry(config, false)
+    and next.overload_evenly(config)
+    and next.fade_from(last, config)
+    and (every name, _ in config.servers {
+      next.of(name).readiness > 0 or next.of(name).weight == 0
+    })
+    and any uncapped: Weights {
+      is_right_before_caps(config, last, uncapped) and caps.follow(config, uncapped, next)
+    }
+}
+
+spec fn is_right_before_caps(config: Config, last: Weights, next: Weights) -> Bool {
   next.follow_readiness(config)
     and next.swamp_nobody(config)
     and next.overload_evenly(config)

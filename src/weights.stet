@@ -73,6 +73,13 @@ pub spec fn Weights.side_weight(self, config: Config, is_local: Bool) -> Int {
     .sum(entry => if serves(config, entry.value, is_local) { @of(entry.key).weight } else { 0 })
 }
 
+pub spec fn Weights.draining_weight(self, config: Config, is_local: Bool) -> Int {
+  config.servers.entry_list().sum(entry => {
+    is_here = (entry.value.zone == config.local_zone) == is_local
+    if entry.value.drain and is_here { @of(entry.key).weight } else { 0 }
+  })
+}
+
 pub spec fn serves(config: Config, server: Server, is_local: Bool) -> Bool {
   not server.drain and (server.zone == config.local_zone) == is_local
 }
@@ -538,6 +545,20 @@ proof fn fair_weights_swamp_nobody(config: Config, weights: Weights) {
 proof fn total_is_pool_weight(config: Config, weights: Weights) {
   require weights.servers.keys() == config.servers.keys()
   claim weights.total() == weights.pool_weight(config)
+}
+
+pub proof fn sides_add_up(config: Config, weights: Weights) {
+  require weights.servers.keys() == config.servers.keys()
+
+  claim weights.local_capacity(config) == weights.side_capacity(config, true)
+  claim weights.remote_weight(config)
+    == weights.side_weight(config, false) + weights.draining_weight(config, false)
+  claim weights.total()
+    == weights.side_weight(config, true)
+      + weights.draining_weight(config, true)
+      + weights.remote_weight(config)
+
+  total_is_pool_weight(config, weights)
 }
 
 proof fn gains_add_up(config: Config, last: Weights, gains: Weights, next: Weights) {
