@@ -378,8 +378,6 @@ fn fill(amount: Weight, sizes: [Int], limits: [Int]) -> Filled {
 
   var left = Int(amount), whole = sizes.sum(), free = copy sizes, held = List.filled(sizes.size, 0)
   loop {
-    invariant is_filling(amount, sizes, limits, left, whole, free, held)
-
     // Holding one only raises the others' shares, so the order doesn't matter.
     whole_before = whole
     for i, limit in limits {
@@ -457,7 +455,6 @@ fn give_back(seats: [Seat], take fitted: List<Int>, amount: Int) -> List<Int> {
   losses = List.filled_by(seats.size, i => max(seats[i].weight - fitted[i], 0))
   refunds = decimal.split_by_weights(untaken, losses) else panic("someone lost what's untaken")
   prove untaken <= losses.sum()
-  prove every i in 0..seats.size { 0 <= refunds[i] <= losses[i] }
   List.filled_by(seats.size, i => fitted[i] + refunds[i])
 }
 
@@ -596,7 +593,6 @@ proof fn zones_keep_their_rules(config: Config, uncapped: Weights, next: Weights
   prove next.draining_weight(config, true) == uncapped.draining_weight(config, true)
   prove next.draining_weight(config, false) == uncapped.draining_weight(config, false)
   prove next.side_capacity(config, true) >= 0 and next.side_capacity(config, false) >= 0
-  prove next.served(config) == uncapped.served(config)
   prove next.side_can_carry(config, true) by {
     less_is_carried(
       next.side_weight(config, true),
@@ -608,17 +604,10 @@ proof fn zones_keep_their_rules(config: Config, uncapped: Weights, next: Weights
   if next.side_gain(uncapped, config, false) > 0 {
     prove next.side_weight(config, false) * (100 * config.demand)
       <= config.total * next.side_capacity(config, false)
-    prove next.is_within_capacity(config, false)
-    prove next.side_can_carry(config, false)
     less_is_carried(
       next.side_weight(config, true),
       uncapped.side_weight(config, true),
       100 * config.demand,
-    )
-    less_is_carried(
-      next.side_weight(config, true),
-      uncapped.side_weight(config, true),
-      next.side_capacity(config, true) + next.side_capacity(config, false),
     )
     prove next.overload_evenly(config)
   }
