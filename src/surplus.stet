@@ -1,0 +1,263 @@
+// Moves what is above a cap to the servers that can take it, working on a list for each side.
+import decimal
+import ./weights { Percent }
+import ./zones { Weight }
+
+// A server's part in one side of the pool, which is the local zone or all of the others. Its `size`
+// is its ready capacity, and its `weight` is what it would have if there were no caps.
+pub data Seat { size: Size = 0, readiness: Percent = 0, weight: Weight = 0, cap: Weight = 0 }
+
+pub spec fn ramped(total: Int, readiness: Int) -> Int { total * readiness / 100 }
+
+// One server has no more weight for its ready capacity than another, but for rounding.
+pub spec fn is_no_heavier(weight: Int, size: Int, other_weight: Int, other_size: Int) -> Bool {
+  weight == 0 or (weight - 1) * other_size < (other_weight + 1) * size
+}
+
+pub spec fn amount_of(seats: [Seat]) -> Int { seats.sum(seat => seat.weight) }
+
+pub spec fn size_of(seats: [Seat]) -> Int { seats.sum(seat => seat.size) }
+
+pub spec fn overflows(seats: [Seat]) -> Bool {
+  any seat in seats { amount_of(seats) * seat.size > seat.cap * size_of(seats) }
+}
+
+// A server that isn't ready has no size and no weight.
+pub spec fn are_sound(seats: [Seat]) -> Bool {
+  every seat in seats {
+    (seat.size == 0) == (seat.readiness == 0) and (seat.size > 0 or seat.weight == 0)
+  }
+}
+
+// The next few say of one side's list of weights what `caps.follow` says of the whole pool.
+pub spec fn is_within_caps(seats: [Seat], given: [Int]) -> Bool {
+  given.size == seats.size and every i in 0..seats.size { given[i] <= seats[i].cap }
+}
+
+pub spec fn is_full(seats: [Seat], given: [Int], total: Int) -> Bool {
+  given.size == seats.size and every i in 0..seats.size {
+    given[i] >= min(Int(seats[i].cap), ramped(total, seats[i].readiness))
+  }
+}
+
+spec fn seat_leads(seats: [Seat], given: [Int], leader: Int) -> Bool {
+  given.size == seats.size and 0 <= leader < seats.size and every i in 0..seats.size {
+    is_no_heavier(given[i], seats[i].size, given[leader], seats[leader].size)
+  }
+}
+
+spec fn is_side_eased(seats: [Seat], given: [Int], total: Int) -> Bool {
+  given.size == seats.size
+    and ((every i in 0..seats.size { seats[i].readiness < 100 })
+      or (any i in 0..seats.size { seats[i].readiness == 100 and seat_leads(seats, given, i) })
+      or every i in 0..seats.size {
+        given[i] <= max(Int(seats[i].weight), ramped(total, seats[i].readiness))
+      })
+}
+
+pub spec fn is_settled(seats: [Seat], given: [Int], total: Int) -> Bool {
+  is_side_eased(seats, given, total)
+    and (is_within_caps(seats, given) or is_full(seats, given, total))
+    and every i in 0..seats.size {
+      0 <= given[i] <= max(seats[i].cap, seats[i].weight)
+        and (seats[i].size > 0 or given[i] == 0)
+        and if seats[i].readiness == 100 and given[i] < min(Int(seats[i].cap), total) {
+          seat_leads(seats, given, i)
+        }
+    }
+}
+
+pub fn add_weights(seats: [Seat]) -> Int { seats.sum(seat => Int(seat.weight)) }
+pub fn add_sizes(seats: [Seat]) -> Int { seats.sum(seat => Int(seat.size)) }
+
+pub fn has_surplus(seats: [Seat]) -> Bool {
+  claim result == overflows(seats)
+
+  amount = add_weights(seats)
+  whole = add_sizes(seats)
+  seats.any(seat => is_above(seat.cap, amount, seat.size, whole))
+}
+
+// Whether `size / whole` of the amount is above the limit, before rounding.
+fn is_above(limit: Int, amount: Int, size: Int, whole: Int) -> Bool {
+  i128(amount) * size > i128(limit) * whole
+}
+
+// Returns the weights of both sides. Up to `room` of what the local one can't take is offered to
+// the other.
+pub fn settle(
+  local: [Seat],
+  remote: [Seat],
+  total: Weight,
+  room: Weight,
+) -> (List<Int>, List<Int>) {
+  proved require are_sound(local), are_sound(remote), amount_of(local) + amount_of(remote) <= total
+
+  claim is_settled(local, result.0, total) and is_settled(remote, result.1, total)
+  claim result.0.sum() + result.1.sum() == amount_of(local) + amount_of(remote)
+  claim amount_of(remote) <= result.1.sum() <= amount_of(remote) + room
+  claim is_within_caps(local, result.0)
+    or result.1.sum() == amount_of(remote) + room
+    or is_full(remote, result.1, total)
+
+  local_amount = add_weights(local)
+  remote_amount = add_weights(remote)
+  at_home = fit(local, local_amount, total)
+  away = fit(remote, remote_amount + min(local_amount - at_home.sum(), room), total)
+  spilled = max(away.sum() - remote_amount, 0)
+  (
+    give_back(local, at_home, local_amount - spilled),
+    give_back(remote, away, remote_amount + spilled),
+  )
+}
+
+// Everyone has all that they may take, and no more.
+spec fn is_stuck(seats: [Seat], given: [Int], total: Int) -> Bool {
+  is_full(seats, given, total)
+    and ((every i in 0..seats.size { seats[i].readiness < 100 }) or every i in 0..seats.size {
+      given[i] <= max(Int(seats[i].weight), ramped(total, seats[i].readiness))
+    })
+}
+
+// Shares out as much of the amount as a side can take.
+fn fit(seats: [Seat], amount: Weight, total: Weight) -> List<Int> {
+  proved require are_sound(seats), amount <= total
+
+  claim is_settled(seats, result, total) and is_within_caps(seats, result)
+  claim result.sum() == amount or (result.sum() < amount and is_stuck(seats, result, total))
+
+  sizes = seats.map(seat => Int(seat.size))
+  filled = fill(amount, sizes, seats.map(seat => Int(seat.cap)))
+
+  // A ramp is only gradual beside a server that's readier. If those are all held, one that has just
+  // recovered would get the whole surplus at once.
+  readiest = seats.map(seat => seat.readiness).max() else panic("a config has a server")
+  sets_pace = any i in 0..seats.size { seats[i].readiness == readiest and not filled.is_held[i] }
+  if sets_pace { return filled.weights }
+  fill(amount, sizes, seats.map(seat => seat.ramp_limit(total, readiest))).weights
+}
+
+fn Seat.ramp_limit(self, total: Weight, readiest: Percent) -> Int {
+  min(Int(@cap), max(Int(@weight), total * @readiness / readiest))
+}
+
+data Filled { weights: List<Int>, is_held: List<Bool> }
+
+// Shares the amount out by size. Whoever would be above their limit is held to it, and the others
+// share what's left. If all are held, the weights fall short of the amount.
+fn fill(amount: Weight, sizes: [Int], limits: [Int]) -> Filled {
+  proved require limits.size == sizes.size,
+    every i in 0..sizes.size { sizes[i] >= 0 and limits[i] >= 0 }
+
+  claim result.weights.size == sizes.size and result.is_held.size == sizes.size
+  claim result.weights.sum() <= amount
+  claim result.weights.sum() == amount
+    or every i in 0..sizes.size { sizes[i] == 0 or result.is_held[i] }
+  claim every i in 0..sizes.size {
+    0 <= result.weights[i] <= limits[i]
+      and (sizes[i] > 0 or result.weights[i] == 0)
+      and if result.is_held[i] { sizes[i] > 0 and result.weights[i] == limits[i] }
+  }
+
+  claim every i in 0..sizes.size {
+    every j in 0..sizes.size {
+      if sizes[j] > 0 and not result.is_held[j] {
+        is_no_heavier(result.weights[i], sizes[i], result.weights[j], sizes[j])
+      }
+    }
+  }
+
+  var left = Int(amount), whole = sizes.sum(), free = copy sizes, held = List.filled(sizes.size, 0)
+  loop {
+    // Holding one only raises the others' shares, so the order doesn't matter.
+    whole_before = whole
+    for i, limit in limits {
+      invariant is_filling(amount, sizes, limits, left, whole, free, held)
+      invariant whole <= whole_before
+      invariant whole < whole_before or every j in 0..i { left * free[j] <= limits[j] * whole }
+
+      if is_above(limit, left, free[i], whole) {
+        held[i] = limit
+        left -= limit
+        whole -= free[i]
+        free[i] = 0
+      }
+    }
+
+    if whole == whole_before { break }
+  }
+
+  is_held = List.filled_by(sizes.size, i => free[i] < sizes[i])
+  if whole == 0 { return Filled { weights: held, is_held } }
+  shares = decimal.split_by_weights(left, free) else panic("someone isn't held")
+  prove every i in 0..sizes.size {
+    every j in 0..sizes.size {
+      if free[j] > 0 {
+        is_no_heavier(held[i] + shares[i], sizes[i], shares[j], sizes[j])
+      }
+    }
+  } by {
+    if free[j] > 0 and sizes[i] > 0 {
+      compare_shares(left, whole, held[i] + shares[i], sizes[i], shares[j], sizes[j])
+    }
+  }
+
+  Filled { weights: List.filled_by(sizes.size, i => held[i] + shares[i]), is_held }
+}
+
+// Each server is still free, or is held to a limit that's below its share of what's left.
+spec fn is_filling(
+  amount: Int,
+  sizes: [Int],
+  limits: [Int],
+  left: Int,
+  whole: Int,
+  free: [Int],
+  held: [Int],
+) -> Bool {
+  limits.size == sizes.size
+    and free.size == sizes.size
+    and held.size == sizes.size
+    and left >= 0
+    and left + held.sum() == amount
+    and whole == free.sum()
+    and every i in 0..sizes.size {
+      (free[i] == sizes[i] and held[i] == 0)
+        or (free[i] == 0
+          and sizes[i] > 0
+          and held[i] == limits[i]
+          and limits[i] * whole <= left * sizes[i])
+    }
+}
+
+// Makes a side's weights up to the amount. What nobody could take stays with those it came from.
+fn give_back(seats: [Seat], take fitted: List<Int>, amount: Int) -> List<Int> {
+  proved require fitted.size == seats.size
+  proved require amount == fitted.sum() or fitted.sum() < amount <= amount_of(seats)
+
+  claim result.size == seats.size and result.sum() == amount
+  claim if amount == (old fitted).sum() { result == old fitted }
+  claim every i in 0..seats.size {
+    (old fitted)[i] <= result[i] <= max((old fitted)[i], Int(seats[i].weight))
+  }
+
+  untaken = amount - fitted.sum()
+  if untaken == 0 { return fitted }
+  losses = List.filled_by(seats.size, i => max(seats[i].weight - fitted[i], 0))
+  refunds = decimal.split_by_weights(untaken, losses) else panic("someone lost what's untaken")
+  prove untaken <= losses.sum()
+  List.filled_by(seats.size, i => fitted[i] + refunds[i])
+}
+
+proof fn compare_shares(
+  amount: Int,
+  whole: Int,
+  share: Int,
+  size: Int,
+  other_share: Int,
+  other_size: Int,
+) {
+  require whole > 0, size > 0, other_size > 0
+  require (share - 1) * whole < amount * size, amount * other_size < (other_share + 1) * whole
+  claim is_no_heavier(share, size, other_share, other_size)
+}
