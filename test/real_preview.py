@@ -67,5 +67,21 @@ def the_most_rounds_with_the_largest_numbers(count):
     assert lines[100:102] == ["s0 up weight=0 readiness=0 load=0% draining", f"s1 up weight={share} readiness=100 load=0%"]
 
 
+# Caps fall along the pool, so holding the last servers puts those before them above theirs.
+def every_server_but_one_is_capped(count):
+    billion = 10**9
+    caps = [2 * billion // count * (count - i) // count - 300 for i in range(1, count)]
+    servers = {"free": server("east", billion)}
+    servers |= {f"s{i}": {**server("east", billion), "max_weight": cap} for i, cap in enumerate(caps)}
+    save("pool.json", {"total": billion, "local_zone": "east", "demand": billion, "servers": servers})
+    os.mkdir("capped")
+
+    run = preview("capped")
+    assert (run.returncode, run.stderr) == (0, ""), (run.returncode, run.stderr)
+    weights = [int(change.split("=")[1]) for change in run.stdout.splitlines()[0].split()[3:]]
+    assert weights == [billion - sum(caps), *caps]
+
+
 a_read_only_folder_is_left_alone_and_nobody_is_probed()
 the_most_rounds_with_the_largest_numbers(2000)
+every_server_but_one_is_capped(2000)
