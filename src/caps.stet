@@ -217,6 +217,12 @@ fn spill_room(config: Config, uncapped: Weights, local: [Seat], remote: [Seat]) 
   excess = zones.excess(config.total, demand, surplus.add_sizes(local))
   ready_for = config.total.mul_div(min(surplus.add_sizes(remote), demand), demand, :floor)
     else panic("a part of the total fits")
+
+  // Both are rounded down, so each limit on a product is a limit on the weight itself.
+  spec unmet = max(demand - uncapped.side_capacity(config, true), 0)
+  spec offered = min(uncapped.side_capacity(config, false), demand)
+  proof is_rounded_down(excess, demand, config.total * unmet)
+  proof is_rounded_down(ready_for, demand, config.total * offered)
   max(min(excess - uncapped.add_remote_weights(config), ready_for - surplus.add_weights(remote)), 0)
 }
 
@@ -378,4 +384,9 @@ proof fn surplus_exceeds_a_cap(config: Config, uncapped: Weights, is_local: Bool
   require surplus.size_of(seats) == uncapped.side_capacity(config, is_local)
 
   claim surplus.overflows(seats) == is_exceeded_on(config, uncapped, is_local)
+}
+
+proof fn is_rounded_down(quotient: Int, divisor: Int, whole: Int) {
+  require divisor > 0, quotient * divisor <= whole < (quotient + 1) * divisor
+  claim every n: Int { (n * divisor <= whole) == (n <= quotient) }
 }
