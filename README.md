@@ -52,12 +52,32 @@ don't change. Leave weights.lock in the folder too, or a second keeper can start
 | `local_zone` | | The zone to favor |
 | `demand`, `capacity` | | The traffic to serve, and what a server can take. They're whole numbers from 1 to a billion, in any one unit |
 | `probe_url` | | A probe is a GET of this http or https URL, and passes with a 2xx status. It can't have a space, a user name, a fragment or a dot segment, and any port is from 1 to 65535 |
+| `max_weight` | none | A server's [cap](#caps), a whole number from 1 to a billion |
 | `interval_seconds` | 5 | The time from the start of one round of probes to the next |
 | `timeout_seconds` | 2 | How long a probe may take |
 | `failures_to_remove` | 3 | How many failures in a row take a server's weight away |
 | `passes_to_restore` | 2 | How many passes in a row start its ramp |
 | `ramp_percent` | 10 | How much readiness a server gains each round, or loses as it drains |
 | `distrust_percent` | 80 | The weights are held while at least this share of the probes that count fail, or none counts |
+
+## Caps
+To limit a server's weight, as while you try a new release on it, add `"max_weight": 50` to it. If
+its share would be above that cap, before rounding, it gets its cap. What's left is shared out
+afresh by ready capacity, among the other servers on its side: the local zone, or all of the others.
+The same goes for any that this puts above its own cap. So with three equal local servers and a cap
+of 50 on c, a and b have 475 each, and if b dies, a has 950, **even if that overloads it.**
+
+Adding, changing or removing a cap takes effect in the next trusted round, in one step. It doesn't
+change how readiness rises and falls. **A server can be above its cap in these cases:**
+- The weights are held, scaled down or guessed. Those ignore caps.
+- It's draining, and fades from the weight that it had.
+- The others on its side are down, draining or at their caps. The weights still add up to the total,
+  and the excess still leaves the local zone, and no more. So a cap doesn't limit the last local
+  server that's up, or a lone remote one, to less than its side has to carry.
+- Only servers that are still ramping up could take the surplus. They take it gradually.
+
+Nothing reports those cases, so preview the losses that you care about, and look at the weights and
+the loads.
 
 ## Holds
 A server is *in service* unless it's draining. A passed probe counts for any server in service, and
@@ -106,7 +126,7 @@ It prints these, with servers in the config's order:
    weights that changed. Servers that have left the config come last. The verdict is `trusted`,
    `distrusted`, or `unwritten` if every server is draining and their weights fall short of the total.
 2. Each server after the last round, ending in `draining` if it is. Its load is its share of the
-   demand, as a percentage of its full capacity, rounded down.
+   demand, as a percentage of its full capacity whatever its cap, rounded down.
 3. What those servers have outside the local zone, and the total.
 4. The problems after the last round. A shortage in an earlier round isn't reported.
    - `problem: no server is in the local zone`
@@ -124,7 +144,8 @@ It prints these, with servers in the config's order:
 
 With 1 or 2 it prints nothing on standard output, and says why on standard error. If its output is
 lost, it exits with 101, or with 141 for a closed pipe. Its time grows with the servers times the
-rounds: 2,000 servers take about 0.3 s for 200 rounds, and 8 s for 10000.
+rounds: 2,000 servers take about 0.3 s for 200 rounds, and 8 s for 10000. Caps that move weight can
+double that.
 
 ## What's proved
 These hold for any config, probe results and earlier weights. A server's *ready capacity* is its
@@ -150,12 +171,25 @@ Of all weights but those that are held, scaled down or guessed:
   If the whole pool falls short of the demand, neither gets more than its part of what the two
   carry, which leaves out what draining servers still hold. Rounding may add less than 1 to a side's
   weight.
-- Each side's weight is shared out by ready capacity, rounded up or down. So the same limit holds
-  for each server, and for one that's ramping up, though rounding may add less than 2.
+- Before the caps, each side's weight is shared out by ready capacity, rounded up or down. So the
+  same limit holds for each server, and for one that's ramping up, though rounding may add less
+  than 2.
 - A server with no readiness has no weight.
 - A draining server's weight falls at least in step with its readiness, and its part of the total
   doesn't grow. It falls no faster, but for rounding, unless the total was lowered, or it's remote
-  and the local side can take all the rest, or no server in service has any weight.
+  and the local side could take all the rest but for caps, or no server in service has any weight.
+
+Of what the caps do to those weights:
+- If no share is above its cap, nothing changes.
+- A server in service is only above its cap if each one on its side has at least its own cap, or
+  else its readiness as a percentage of the total, rounded down. If it's local, the same goes for
+  the remote side, or one more unit there would be more than the excess or than it's ready for.
+- No server is lifted above its own cap, no weight returns to the local zone, and no readiness or
+  draining server's weight changes.
+- If a fully ready server is below its cap, none on its side has more weight for its ready capacity,
+  but for rounding.
+- On a side with a fully ready server, either one of those has the most weight for its ready
+  capacity, but for rounding, or nobody is lifted above its readiness as a percentage of the total.
 
 Of each round whose probes are trusted:
 - A probe adds one to the server's count of passes or of failures in a row, and ends the other. One
@@ -197,6 +231,9 @@ The proofs are about one round at a time, and take the config as it was loaded.
   ramps and drains finish.
 - Whole histories. Generated ones change the settings, the pool and the servers' health, and every
   round is compared with a plain model.
+- The exact weights that caps give: their rounding, a ramping server's whole part of a surplus, and
+  who keeps what nobody can take. So is the rule that a cap that isn't reached changes nothing while
+  another one is. Generated pools are compared with a plain model.
 - That a guess is rounded exactly as a total of its size would be.
 - The rest of a preview: its options and refusals, who is up, where its rounds start and how many
   there are, what it prints, and that the program exits with its code. Generated previews are
