@@ -45,7 +45,8 @@
 - While a draining local server keeps part of the excess at home, a surplus that the local zone
   can't take may spill in its place, as far as the other zones are ready for it.
 - If the readiest servers of a side are all held to their caps, a surplus lifts one that's less
-  ready no higher than the total times its readiness, divided by theirs.
+  ready no higher than the total times its readiness, divided by theirs, or than the most weight
+  that one of them has for its ready capacity, whichever allows more.
 - What nobody can take stays with the servers that were above their caps, in proportion to how far
   above they were. So no cap ever pushes another server above its own.
 - Weights that are worked out again in a distrusted round follow the caps, but an edit of a cap

@@ -188,8 +188,8 @@ Of what the caps do to those weights:
   draining server's weight changes.
 - If a fully ready server is below its cap, none on its side has more weight for its ready capacity,
   but for rounding.
-- On a side with a fully ready server, either one of those has the most weight for its ready
-  capacity, but for rounding, or nobody is lifted above its readiness as a percentage of the total.
+- On a side with a fully ready server, a server is only lifted above its readiness as a percentage
+  of the total if a fully ready one has as much weight for its ready capacity, but for rounding.
 
 Of each round whose probes are trusted:
 - A probe adds one to the server's count of passes or of failures in a row, and ends the other. One

@@ -98,9 +98,8 @@ spec fn share_fairly(config: Config, next: Weights) -> Bool {
   }
 }
 
-// The harm of a surplus is a flood for a server that has just recovered. On a side with a fully
-// ready server, either one of those is loaded the most heavily, or the caps lift nobody above its
-// readiness as a percentage of the total.
+// The harm of a surplus is a flood for a server that has just recovered. On a side with fully ready
+// servers, nobody is lifted above both its readiness as a percentage of the total, and their loads.
 spec fn rush_nobody(config: Config, uncapped: Weights, next: Weights) -> Bool {
   is_eased(config, uncapped, next, true) and is_eased(config, uncapped, next, false)
 }
@@ -109,19 +108,33 @@ spec fn is_eased(config: Config, uncapped: Weights, next: Weights, is_local: Boo
   (every name, server in config.servers {
     if weights.serves(config, server, is_local) { next.of(name).readiness < 100 }
   })
-    or (any name, server in config.servers {
+    or any name, server in config.servers {
       weights.serves(config, server, is_local)
         and next.of(name).readiness == 100
-        and leads(config, next, name, server)
-    })
-    or every name, server in config.servers {
-      if weights.serves(config, server, is_local) {
-        next.of(name).weight <= max(
-          Int(uncapped.of(name).weight),
-          surplus.ramped(config.total, next.of(name).readiness),
-        )
-      }
+        and sets_pace(config, uncapped, next, name, server)
     }
+}
+
+spec fn sets_pace(
+  config: Config,
+  uncapped: Weights,
+  next: Weights,
+  pacer_name: Str,
+  pacer: Server,
+) -> Bool {
+  every name, server in config.servers {
+    if weights.serves(config, server, is_home(config, pacer)) {
+      entry = next.of(name)
+      entry.weight
+          <= max(Int(uncapped.of(name).weight), surplus.ramped(config.total, entry.readiness))
+        or surplus.is_no_heavier(
+          entry.weight,
+          next.ready_capacity(name, server),
+          next.of(pacer_name).weight,
+          next.ready_capacity(pacer_name, pacer),
+        )
+    }
+  }
 }
 
 // Returns the weights to publish in place of `uncapped`, which were worked out from readiness.

@@ -65,6 +65,28 @@ test "a ramping server takes all of its part of a surplus, beside a readier one 
   expect weights_of(1, servers, [100, 10, 100]) == [475, 475, 50]
 }
 
+test "a ramping server keeps pace with a readier one, even once that's held" {
+  servers = [capped(east(100), 474), east(1000), capped(east(100), 50)]
+  expect weights_of(1, servers, [100, 10, 100]) == [474, 474, 52]
+}
+
+test "a ramping remote server takes its part of a spilled surplus, though the readier ones fill up" {
+  servers = [
+    capped(east(26), 1),
+    capped(west(1), 1),
+    capped(west(1), 2),
+    west(17),
+    east(1, drain: true),
+    west(1, drain: true),
+  ]
+  var last = Weights.empty()
+  last.servers["s4"] = Entry { weight: 2, readiness: 100 }
+  last.servers["s5"] = Entry { weight: 1, readiness: 100 }
+  config = Config { ..pool(2, servers), total: 8 }
+  result = apply(config, weights.reweigh(config, last, [2, 100, 100, 2, 100, 100]))
+  expect result.servers.map((_, entry) => Int(entry.weight)) == [1, 1, 2, 1, 2, 1]
+}
+
 test "servers that are as ready as the capped one take its surplus at once" {
   servers = [east(100), east(100), capped(east(100), 50)]
   expect weights_of(1, servers, [10, 10, 10]) == [475, 475, 50]

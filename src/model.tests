@@ -205,7 +205,13 @@ fn taken(config: Config, plain: Weights, side: [Text], amount: Int) -> Map<Text,
 
   for name, edit limit in limits {
     entry = plain.of(name)
-    limit = min(limit, max(Int(entry.weight), config.total * entry.readiness / top))
+    var allowed = max(Int(entry.weight), config.total * entry.readiness / top)
+    for other in side.filter(each_name => plain.of(each_name).readiness == top) {
+      cap = config.servers[other].max_weight else config.total
+      allowed = max(allowed, (cap * sizes[name]).ceil_div(sizes[other]))
+    }
+
+    limit = min(limit, allowed)
   }
 
   shared(amount, sizes, limits).0

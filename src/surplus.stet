@@ -46,13 +46,18 @@ spec fn seat_leads(seats: [Seat], given: [Int], leader: Int) -> Bool {
   }
 }
 
+spec fn keeps_pace(seats: [Seat], given: [Int], total: Int, pacer: Int) -> Bool {
+  given.size == seats.size and 0 <= pacer < seats.size and every i in 0..seats.size {
+    given[i] <= max(Int(seats[i].weight), ramped(total, seats[i].readiness))
+      or is_no_heavier(given[i], seats[i].size, given[pacer], seats[pacer].size)
+  }
+}
+
 spec fn is_side_eased(seats: [Seat], given: [Int], total: Int) -> Bool {
   given.size == seats.size
-    and ((every i in 0..seats.size { seats[i].readiness < 100 })
-      or (any i in 0..seats.size { seats[i].readiness == 100 and seat_leads(seats, given, i) })
-      or every i in 0..seats.size {
-        given[i] <= max(Int(seats[i].weight), ramped(total, seats[i].readiness))
-      })
+    and ((every i in 0..seats.size { seats[i].readiness < 100 }) or any i in 0..seats.size {
+      seats[i].readiness == 100 and keeps_pace(seats, given, total, i)
+    })
 }
 
 pub spec fn is_settled(seats: [Seat], given: [Int], total: Int) -> Bool {
@@ -111,58 +116,73 @@ pub fn settle(
   )
 }
 
-// Everyone has all that they may take, and no more.
-spec fn is_stuck(seats: [Seat], given: [Int], total: Int) -> Bool {
-  is_full(seats, given, total)
-    and ((every i in 0..seats.size { seats[i].readiness < 100 }) or every i in 0..seats.size {
-      given[i] <= max(Int(seats[i].weight), ramped(total, seats[i].readiness))
-    })
-}
-
 // Shares out as much of the amount as a side can take.
 fn fit(seats: [Seat], amount: Weight, total: Weight) -> List<Int> {
   proved require are_sound(seats), amount <= total
 
   claim is_settled(seats, result, total) and is_within_caps(seats, result)
-  claim result.sum() == amount or (result.sum() < amount and is_stuck(seats, result, total))
+  claim result.sum() == amount or (result.sum() < amount and is_full(seats, result, total))
 
-  sizes = seats.map(seat => Int(seat.size))
-  filled = fill(amount, sizes, seats.map(seat => Int(seat.cap)))
-
-  // A ramp is only gradual beside a server that's readier. If those are all held, one that has just
-  // recovered would get the whole surplus at once.
-  readiest = seats.map(seat => seat.readiness).max() else panic("a config has a server")
-  sets_pace = any i in 0..seats.size { seats[i].readiness == readiest and not filled.is_held[i] }
-  if sets_pace { return filled.weights }
-  fill(amount, sizes, seats.map(seat => seat.ramp_limit(total, readiest))).weights
+  pacer = seats[find_pacer(seats)]
+  limits = seats.map(seat => seat.limit(total, pacer))
+  fill(amount, seats.map(seat => Int(seat.size)), limits)
 }
 
-fn Seat.ramp_limit(self, total: Weight, readiest: Percent) -> Int {
-  min(Int(@cap), max(Int(@weight), total * @readiness / readiest))
+// Of the readiest servers, finds the one that a growing share would bring to its cap last.
+fn find_pacer(seats: [Seat]) -> Int {
+  require seats.size > 0
+
+  claim 0 <= result < seats.size
+    and every seat in seats { seat.readiness <= seats[result].readiness }
+
+  var at = 0
+  for i, seat in seats {
+    lasts_longer = is_above(seats[at].cap, seat.cap, seats[at].size, seat.size)
+    is_as_ready = seat.readiness == seats[at].readiness
+    if seat.readiness > seats[at].readiness or (is_as_ready and lasts_longer) { at = i }
+  }
+
+  at
 }
 
-data Filled { weights: List<Int>, is_held: List<Bool> }
+// Returns the most that a server may take. With only its cap for a limit, one that has just
+// recovered could get a whole surplus at once. So it keeps pace with the readiest, or else follows
+// its ramp.
+fn Seat.limit(self, total: Weight, pacer: Seat) -> Int {
+  proved require @readiness <= pacer.readiness, (pacer.size == 0) == (pacer.readiness == 0)
+
+  claim min(Int(@cap), ramped(total, @readiness)) <= result <= @cap
+  claim if self == pacer and @size > 0 { result == @cap }
+  claim if pacer.readiness == 100 {
+    result <= max(Int(@weight), ramped(total, @readiness))
+      or (result - 1) * pacer.size < pacer.cap * @size
+  }
+
+  if pacer.size == 0 { return 0 }
+  on_ramp = max(Int(@weight), total * @readiness / pacer.readiness)
+  if is_above(@cap, pacer.cap, @size, pacer.size) { return @cap }
+  at_pace = pacer.cap.mul_div(@size, pacer.size, :ceiling) else panic("it's no more than the cap")
+  min(Int(@cap), max(on_ramp, at_pace))
+}
 
 // Shares the amount out by size. Whoever would be above their limit is held to it, and the others
 // share what's left. If all are held, the weights fall short of the amount.
-fn fill(amount: Weight, sizes: [Int], limits: [Int]) -> Filled {
+fn fill(amount: Weight, sizes: [Int], limits: [Int]) -> List<Int> {
   proved require limits.size == sizes.size,
     every i in 0..sizes.size { sizes[i] >= 0 and limits[i] >= 0 }
 
-  claim result.weights.size == sizes.size and result.is_held.size == sizes.size
-  claim result.weights.sum() <= amount
-  claim result.weights.sum() == amount
-    or every i in 0..sizes.size { sizes[i] == 0 or result.is_held[i] }
+  claim result.size == sizes.size
+  claim result.sum() <= amount
+  claim result.sum() == amount
+    or every i in 0..sizes.size { sizes[i] == 0 or result[i] == limits[i] }
   claim every i in 0..sizes.size {
-    0 <= result.weights[i] <= limits[i]
-      and (sizes[i] > 0 or result.weights[i] == 0)
-      and if result.is_held[i] { sizes[i] > 0 and result.weights[i] == limits[i] }
+    0 <= result[i] <= limits[i] and (sizes[i] > 0 or result[i] == 0)
   }
 
   claim every i in 0..sizes.size {
     every j in 0..sizes.size {
-      if sizes[j] > 0 and not result.is_held[j] {
-        is_no_heavier(result.weights[i], sizes[i], result.weights[j], sizes[j])
+      if sizes[j] > 0 and result[j] < limits[j] {
+        is_no_heavier(result[i], sizes[i], result[j], sizes[j])
       }
     }
   }
@@ -187,8 +207,7 @@ fn fill(amount: Weight, sizes: [Int], limits: [Int]) -> Filled {
     if whole == whole_before { break }
   }
 
-  is_held = List.filled_by(sizes.size, i => free[i] < sizes[i])
-  if whole == 0 { return Filled { weights: held, is_held } }
+  if whole == 0 { return held }
   shares = decimal.split_by_weights(left, free) else panic("someone isn't held")
   prove every i in 0..sizes.size {
     every j in 0..sizes.size {
@@ -202,7 +221,7 @@ fn fill(amount: Weight, sizes: [Int], limits: [Int]) -> Filled {
     }
   }
 
-  Filled { weights: List.filled_by(sizes.size, i => held[i] + shares[i]), is_held }
+  List.filled_by(sizes.size, i => held[i] + shares[i])
 }
 
 // Each server is still free, or is held to a limit that's below its share of what's left.
