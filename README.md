@@ -150,7 +150,7 @@ double that.
 ## What's proved
 These hold for any config, probe results and earlier weights. A server's *ready capacity* is its
 capacity times its readiness. A *side* is the servers in service in the local zone, or those in all
-of the other zones.
+of the other zones. A *surplus* is the part of a server's share that's above its cap.
 
 Of everything that the keeper saves:
 - The weights are whole numbers that add up to the total.
@@ -167,29 +167,37 @@ Of everything that the keeper saves:
   the excess spills, and each server has its part of its side's gain by capacity, but for rounding.
 
 Of all weights but those that are held, scaled down or guessed:
-- Neither side gets more traffic than its ready capacity, so the excess does leave the local zone.
-  If the whole pool falls short of the demand, neither gets more than its part of what the two
-  carry, which leaves out what draining servers still hold. Rounding may add less than 1 to a side's
-  weight.
-- Before the caps, each side's weight is shared out by ready capacity, rounded up or down. So the
-  same limit holds for each server, and for one that's ramping up, though rounding may add less
-  than 2.
+- Neither side gets more traffic than its ready capacity while the two together are ready for the
+  demand. So the excess does leave the local zone, but for what draining servers there still hold.
+  If they aren't ready for it, a side is only overloaded if the other is loaded as heavily. Rounding
+  may add less than 1 to a side's weight.
+- While no share is above its cap, each side's weight is shared out by ready capacity, rounded up or
+  down. So the same limits hold for each server, even one that's ramping up, though rounding may add
+  less than 2.
 - A server with no readiness has no weight.
 - A draining server's weight falls at least in step with its readiness, and its part of the total
-  doesn't grow. It falls no faster, but for rounding, unless the total was lowered, or it's remote
-  and the local side could take all the rest but for caps, or no server in service has any weight.
+  doesn't grow.
+- It only falls faster by rounding, if the total was lowered, if no server in service has any
+  weight, or if it's remote and the local side is ready for all the rest, whatever its caps.
 
 Of what the caps do to those weights:
 - If no share is above its cap, nothing changes.
-- A server in service is only above its cap if each one on its side has at least its own cap, or
-  else its readiness as a percentage of the total, rounded down. If it's local, the same goes for
-  the remote side, or one more unit there would be more than the excess or than it's ready for.
+- A server in service is only above its cap if its side is *full*. That means that each server there
+  has reached its own cap, or has its readiness as a percentage of the total: 300 of 1000 at a
+  readiness of 30, rounded down.
+- A local server is only above its cap if the remote side can take no more either. That side is
+  full, or has all that it's ready for, or the whole excess has already left.
 - No server is lifted above its own cap, no weight returns to the local zone, and no readiness or
   draining server's weight changes.
-- If a fully ready server is below its cap, none on its side has more weight for its ready capacity,
-  but for rounding.
-- On a side with a fully ready server, a server is only lifted above its readiness as a percentage
-  of the total if a fully ready one has as much weight for its ready capacity, but for rounding.
+- A fully ready server that's below its cap takes its whole part of a surplus. None on its side has
+  more weight for its ready capacity, but for rounding.
+- On a side with a fully ready server, a surplus lifts a ramping one no higher than its readiness as
+  a percentage of the total, or than the most that a fully ready one has for its ready capacity,
+  whichever allows more, but for rounding.
+
+**Once a share is above its cap, nothing proves that a server can carry its weight.** A surplus can
+overload any server, even one that's ramping up while another has room. That ramping servers share a
+surplus by ready capacity isn't proved, and isn't always so (see REVIEWS.md).
 
 Of each round whose probes are trusted:
 - A probe adds one to the server's count of passes or of failures in a row, and ends the other. One
@@ -219,7 +227,8 @@ Of a preview:
   they stay.
 - The list of problems is empty exactly when a server is in the local zone, none that's down or
   draining has weight, and those that are up and in service are ready for the demand. An empty list
-  gives the code 0, and any other 3.
+  gives the code 0, and any other 3. **So 0 doesn't mean that every cap is kept, or that no server
+  is overloaded.**
 - A load is worked out exactly and rounded down, and the gap in the demand is rounded up.
 
 The proofs are about one round at a time, and take the config as it was loaded.
