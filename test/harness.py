@@ -1,0 +1,66 @@
+# What the scripts need to run the built program, $PROGRAM, as a keeper.
+import asyncio
+import json
+import os
+import resource
+import ssl
+import subprocess
+import time
+
+
+# Writes NAME.pem, a certificate for 127.0.0.1, and returns what a listener needs to present it.
+def certificate(name):
+    command = f"""openssl req -x509 -newkey ec -pkeyopt ec_paramgen_curve:prime256v1 -nodes -days 2
+        -subj /CN={name} -addext subjectAltName=IP:127.0.0.1 -keyout {name}.key -out {name}.pem"""
+    subprocess.run(command.split(), check=True, capture_output=True)
+    context = ssl.SSLContext(ssl.PROTOCOL_TLS_SERVER)
+    context.load_cert_chain(f"{name}.pem", f"{name}.key")
+    return context
+
+
+class Keeper:
+    def __init__(self, folder, max_files=None, **config):
+        self.folder, self.max_files = folder, max_files
+        self.config = {"local_zone": "east", **config}
+
+    async def __aenter__(self):
+        os.mkdir(self.folder)
+        self.save_config()
+        limit = lambda: self.max_files and resource.setrlimit(resource.RLIMIT_NOFILE, (self.max_files,) * 2)
+        with open(f"{self.folder}/log", "w") as log:
+            self.process = await asyncio.create_subprocess_exec(
+                os.environ["PROGRAM"], f"{self.folder}/pool.json", self.folder, stderr=log, preexec_fn=limit
+            )
+        return self
+
+    async def __aexit__(self, *_):
+        self.process.terminate()
+        assert await self.process.wait() == 0, self.log()
+
+    def log(self):
+        with open(f"{self.folder}/log") as log:
+            return log.read()
+
+    def save_config(self):
+        with open(f"{self.folder}/pool.new", "w") as file:
+            json.dump(self.config, file)
+        os.rename(f"{self.folder}/pool.new", f"{self.folder}/pool.json")
+
+    # Every look at the file checks that it's whole and adds up.
+    def weights(self):
+        try:
+            with open(f"{self.folder}/weights.json") as file:
+                weights = [entry["weight"] for entry in json.load(file)["servers"].values()]
+        except FileNotFoundError:
+            return None
+        assert all(type(weight) is int for weight in weights) and sum(weights) == self.config["total"]
+        return weights
+
+    async def until(self, condition):
+        deadline = time.monotonic() + 40
+        while not condition():
+            assert time.monotonic() < deadline, (self.folder, str(self.weights())[:200], self.log()[-2000:])
+            await asyncio.sleep(0.01)
+
+    async def until_weights(self, expected):
+        await self.until(lambda: self.weights() == expected)
