@@ -19,23 +19,33 @@ def certificate(name):
 
 
 class Keeper:
-    def __init__(self, folder, max_files=None, **config):
-        self.folder, self.max_files = folder, max_files
+    # `start` has the servers' first weights. With it, they're all fully ready.
+    def __init__(self, folder, max_files=None, on_one_core=False, start=None, **config):
+        self.folder, self.max_files, self.on_one_core, self.start = folder, max_files, on_one_core, start
         self.config = {"local_zone": "east", **config}
 
     async def __aenter__(self):
         os.mkdir(self.folder)
         self.save_config()
-        limit = lambda: self.max_files and resource.setrlimit(resource.RLIMIT_NOFILE, (self.max_files,) * 2)
+        if self.start:
+            entries = {name: {"weight": self.start.get(name, 0), "readiness": 100} for name in self.config["servers"]}
+            with open(f"{self.folder}/weights.json", "w") as file:
+                json.dump({"servers": entries}, file)
         with open(f"{self.folder}/log", "w") as log:
             self.process = await asyncio.create_subprocess_exec(
-                os.environ["PROGRAM"], f"{self.folder}/pool.json", self.folder, stderr=log, preexec_fn=limit
+                os.environ["PROGRAM"], f"{self.folder}/pool.json", self.folder, stderr=log, preexec_fn=self.limit
             )
         return self
 
     async def __aexit__(self, *_):
         self.process.terminate()
         assert await self.process.wait() == 0, self.log()
+
+    def limit(self):
+        if self.max_files:
+            resource.setrlimit(resource.RLIMIT_NOFILE, (self.max_files,) * 2)
+        if self.on_one_core:
+            os.sched_setaffinity(0, [min(os.sched_getaffinity(0))])
 
     def log(self):
         with open(f"{self.folder}/log") as log:
@@ -55,6 +65,11 @@ class Keeper:
             return None
         assert all(type(weight) is int for weight in weights) and sum(weights) == self.config["total"]
         return weights
+
+    def not_fully_ready(self):
+        with open(f"{self.folder}/weights.json") as file:
+            entries = json.load(file)["servers"]
+        return {name: entry["readiness"] for name, entry in entries.items() if entry["readiness"] < 100}
 
     async def until(self, condition):
         deadline = time.monotonic() + 40

@@ -1,0 +1,79 @@
+#!/usr/bin/env python3
+# Runs the built program against https servers whose handshakes take real time. They listen on $PORT
+# and the ports after it.
+import asyncio
+import collections
+import multiprocessing
+import os
+import resource
+import socket
+
+from harness import Keeper, certificate
+
+crowd_port = int(os.environ["PORT"])
+local_port, silent_port = crowd_port + 1, crowd_port + 2
+ok = b"HTTP/1.1 200 OK\r\nContent-Length: 2\r\n\r\nok"
+probes = collections.Counter()
+
+
+async def answer(reader, writer):
+    try:
+        probes[(await reader.readuntil(b"\r\n\r\n")).split()[1][1:].decode()] += 1
+        writer.write(ok)
+    except (asyncio.IncompleteReadError, ConnectionError):
+        pass
+    writer.close()
+
+
+# The remote servers have processes of their own, so that they never hold up the local ones.
+def serve_crowd(listener, tls):
+    async def serve():
+        async with await asyncio.start_server(answer, sock=listener, ssl=tls, backlog=4096):
+            await asyncio.sleep(600)
+
+    asyncio.run(serve())
+
+
+def server(zone, port, path=""):
+    return {"zone": zone, "capacity": 100, "probe_url": f"https://127.0.0.1:{port}/{path}"}
+
+
+# Plays some rounds on one core, with a and b listed after 2,000 remote servers. Returns those two's
+# weights, and who isn't fully ready.
+async def play_large_pool(folder, b_port, rounds):
+    servers = {f"s{i}": server("west", crowd_port) for i in range(2000)}
+    servers |= {"a": server("east", local_port, folder), "b": server("east", b_port)}
+    config = {"total": 1000, "demand": 100, "interval_seconds": 0.05, "timeout_seconds": 0.5}
+    async with Keeper(folder, on_one_core=True, start={"a": 500, "b": 500}, servers=servers, **config) as keeper:
+        # A round is over once a has had the probe of the next.
+        for number in range(1, rounds + 2):
+            await keeper.until(lambda: probes[folder] >= number)
+        assert "distrusting" not in keeper.log(), f"{keeper.log().count('fails its probe')} probes failed"
+        return keeper.weights()[-2:], keeper.not_fully_ready()
+
+
+async def a_large_pool_loses_no_healthy_server():
+    outcome = await play_large_pool("healthy", local_port, rounds=8)
+    assert outcome == ([500, 500], {}), str(outcome)[:500]
+
+
+async def a_large_pool_loses_a_hung_server():
+    with socket.create_server(("127.0.0.1", silent_port)):
+        outcome = await play_large_pool("hung", silent_port, rounds=3)
+    assert outcome == ([1000, 0], {"b": 0}), str(outcome)[:500]
+
+
+async def main(tls):
+    async with await asyncio.start_server(answer, "127.0.0.1", local_port, ssl=tls):
+        await a_large_pool_loses_no_healthy_server()
+        await a_large_pool_loses_a_hung_server()
+
+
+_, most_files = resource.getrlimit(resource.RLIMIT_NOFILE)
+resource.setrlimit(resource.RLIMIT_NOFILE, (most_files, most_files))
+os.environ["SSL_CERT_FILE"] = os.path.abspath("trusted.pem")
+trusted = certificate("trusted")
+crowd = socket.create_server(("127.0.0.1", crowd_port))
+for _ in range(2):
+    multiprocessing.get_context("fork").Process(target=serve_crowd, args=(crowd, trusted), daemon=True).start()
+asyncio.run(main(trusted))
