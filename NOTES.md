@@ -29,6 +29,7 @@
     other servers can take the surplus without breaking a rule above.
 12. A cap that no share goes above changes no weight.
 13. A capped server's readiness rises and falls as any other's does.
+14. A healthy server isn't removed because the keeper was busy, within the limit in README.md.
 
 ## Other rules
 - A ramping server counts as healthy capacity only for its ramped part, so some traffic spills until

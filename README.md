@@ -60,6 +60,18 @@ don't change. Leave weights.lock in the folder too, or a second keeper can start
 | `ramp_percent` | 10 | How much readiness a server gains each round, or loses as it drains |
 | `distrust_percent` | 80 | The weights are held while at least this share of the probes that count fail, or none counts |
 
+## Large pools
+A TLS handshake takes about half a millisecond of the keeper's own time. So it probes every server
+at once only if the pool has **at most 200 servers for each second of the timeout,** which is 400 by
+default, and never more than 2,000. In a larger pool the plain http servers go first, all at once,
+and then the https ones, that many at a time. A probe's timeout starts with its turn, so a round can
+outlast the interval: 2,000 https servers take about 1 s on one core, or 10 s if they all hang.
+
+**A probe that runs out of time fails, whoever was slow.** Waiting for the keeper takes about a tenth
+of an https probe's time, so raise the timeout if servers need nearly all of it, or if the keeper
+gets much less than a core. Plain http takes the keeper about 0.1 ms a server, so keep the timeout
+above that for the whole pool.
+
 ## Caps
 To limit a server's weight, as while you try a new release on it, add `"max_weight": 50` to it. If
 its share would be above that cap, before rounding, it gets its cap. What's left is shared out
@@ -236,6 +248,7 @@ The proofs are about one round at a time, and take the config as it was loaded.
 ## What's only tested
 - Reading the config, saying why one is refused, and taking up its edits.
 - Making the probes, trying again those that couldn't be made, and matching answers to servers.
+- That a busy keeper fails no healthy server. Generated pools are probed from a simulated slow core.
 - That rounds keep coming, that each ends in an update and hands its counts to the next, and that
   ramps and drains finish.
 - Whole histories. Generated ones change the settings, the pool and the servers' health, and every
@@ -248,7 +261,7 @@ The proofs are about one round at a time, and take the config as it was loaded.
   there are, what it prints, and that the program exits with its code. Generated previews are
   compared, round by round, with a real keeper that's started on the same files.
 - Restarts, locking, a failing disk and power cuts, in a simulation.
-- Real sockets and TLS, with 2,000 slow servers, and with more servers than the process may have
-  sockets. That script needs Python and the openssl command.
+- Real sockets and TLS, with 2,000 slow servers, with 2,000 https servers on one core, and with more
+  servers than the process may have sockets. Those scripts need Python and the openssl command.
 
 Sums of capacities are checked for overflow at run time, which would take some 90 million servers.

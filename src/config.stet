@@ -115,3 +115,5 @@ pub fn Config.is_all_draining(self) -> Bool { @servers.all((_, server) => server
 pub fn Server.probe_site(self) -> web.Site? {
   web.site(try settings.parse_url(@probe_url)) catch _ { none }
 }
+
+pub fn Server.uses_tls(self) -> Bool { @probe_url.cut(':').0.equals_no_case_ascii("https") }

@@ -83,3 +83,21 @@ test "in any pool, the healthy servers pass and the hung ones fail" (
   kinds = groups.flat_map(((kind, count)) => List.filled(count, kind)) + [last]
   _ = probe_pool(kinds, Duration.from_ms(timeout))
 }
+
+test "a small pool takes one timeout, and so does any pool of plain http" {
+  kinds = each(
+    List<Kind>.filled(50, :secure_hung) + List<Kind>.filled(50, :plain_hung),
+    List<Kind>.filled(2000, :plain_hung),
+  )
+  expect probe_pool(kinds, 500ms) < 510ms
+}
+
+test "a large pool takes a timeout for its plain servers, and 5 ms more for each hung handshake" {
+  kinds = List<Kind>.filled(2000, :secure_hung) + [:plain_hung, :secure]
+  expect probe_pool(kinds, each(500ms, 2s)) < 12.1s
+}
+
+test "the shortest and the longest timeouts still get every server probed" {
+  _ = probe_pool([:secure_hung, :plain, :secure_hung], 1us)
+  _ = probe_pool([:secure, :plain], forever)
+}

@@ -9,14 +9,20 @@ import ./keeper { Probes }
 // about a second.
 const tls_recovery = 1.5s
 
+// A handshake takes about half a millisecond of a core, and its probe's time runs while it waits
+// for that. With this much of the timeout for each, the waiting takes about a tenth of it.
+const time_per_handshake = 5ms
+
+// The library ends a handshake after this long, whatever the timeout.
+const longest_handshake = 10s
+
 // Remembers who is failing, and how many couldn't be probed, so that only a change is logged.
 pub type Prober { failing: Set<Text>, left_out: Int }
 
 pub fn Prober.new() -> Prober { Prober { failing: Set(), left_out: 0 } }
 
-// Probes all the servers at once, so a round takes one timeout however many of them hang. If there
-// aren't enough sockets for that, those that were left out go again, or it would be the same ones
-// in every round.
+// Probes every server. If there aren't enough sockets, those that were left out go again, or it
+// would be the same ones in every round.
 pub fn Prober.probe_all(edit self, config: Config) -> Probes {
   @failing.retain(name => config.servers.has(name))
 
@@ -39,20 +45,37 @@ pub fn Prober.probe_all(edit self, config: Config) -> Probes {
   Probes { by_name }
 }
 
-// Probes these servers at once, and returns whether any of the probes was made.
+// Probes these servers, and returns whether any of the probes was made.
 fn Prober.probe_some(
   edit self,
   config: Config,
   names: [Text],
   edit by_name: Map<Text, Probe>,
 ) -> Bool {
-  results = tasks.map(names, name => ask(config.servers[name], config.timeout))
-  for i, result in results {
-    by_name[names[i]] = judge(result)
-    @log_change(names[i], result)
+  results = ask_all(config, names)
+  for (name, result) in results {
+    by_name[name] = judge(result)
+    @log_change(name, result)
   }
 
-  results.any(result => judge(result) != :unknown)
+  results.any(((_, result)) => judge(result) != :unknown)
+}
+
+// Asks all at once if it can, which takes one timeout however many hang. But no handshake may wait
+// behind a crowd of other probes, of either kind, or a healthy server would run out of time.
+fn ask_all(config: Config, names: [Text]) -> List<(Text, web.SendResult)> {
+  most = max(min(config.timeout, longest_handshake).ms() / time_per_handshake.ms(), 1)
+  if names.size <= most { return ask_group(config, names, most) }
+
+  plain = names.filter(name => not config.servers[name].uses_tls())
+  secure = names.filter(name => config.servers[name].uses_tls())
+  ask_group(config, plain, tasks.unlimited) + ask_group(config, secure, most)
+}
+
+fn ask_group(config: Config, names: [Text], at_once: Int) -> List<(Text, web.SendResult)> {
+  tasks.map(names, max_tasks: at_once, name => {
+    (copy name, ask(config.servers[name], config.timeout))
+  })
 }
 
 // Only the status matters. The call has a new connection, which shows that the server still
