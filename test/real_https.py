@@ -3,15 +3,18 @@
 # and the ports after it.
 import asyncio
 import collections
+import contextlib
 import multiprocessing
 import os
 import resource
 import socket
+import threading
+import time
 
 from harness import Keeper, certificate
 
 crowd_port = int(os.environ["PORT"])
-local_port, silent_port = crowd_port + 1, crowd_port + 2
+local_port, silent_port, tardy_port = crowd_port + 1, crowd_port + 2, crowd_port + 3
 ok = b"HTTP/1.1 200 OK\r\nContent-Length: 2\r\n\r\nok"
 probes = collections.Counter()
 
@@ -32,6 +35,18 @@ def serve_crowd(listener, tls):
             await asyncio.sleep(600)
 
     asyncio.run(serve())
+
+
+# This server leaves each connection waiting for 12 s before its handshake.
+def serve_tardily(listener, tls):
+    def serve(connection):
+        time.sleep(12)
+        with contextlib.suppress(OSError), tls.wrap_socket(connection, server_side=True) as secured:
+            secured.recv(4096)
+            secured.sendall(ok)
+
+    while True:
+        threading.Thread(target=serve, args=(listener.accept()[0],), daemon=True).start()
 
 
 def server(zone, port, path=""):
@@ -63,8 +78,20 @@ async def a_large_pool_loses_a_hung_server():
     assert outcome == ([1000, 0], {"b": 0}), str(outcome)[:500]
 
 
+async def a_handshake_may_use_the_whole_timeout(timeout, expected):
+    servers = {"p": server("east", local_port), "t": server("east", tardy_port)}
+    config = {"total": 1000, "demand": 100, "timeout_seconds": timeout, "failures_to_remove": 1}
+    async with Keeper(f"tardy{timeout}", start={"p": 500, "t": 500}, servers=servers, **config) as keeper:
+        await keeper.until(lambda: "following the probes" in keeper.log())
+        assert keeper.weights() == expected, keeper.log()
+
+
 async def main(tls):
     async with await asyncio.start_server(answer, "127.0.0.1", local_port, ssl=tls):
+        await asyncio.gather(
+            a_handshake_may_use_the_whole_timeout(30, [500, 500]),
+            a_handshake_may_use_the_whole_timeout(5, [1000, 0]),
+        )
         await a_large_pool_loses_no_healthy_server()
         await a_large_pool_loses_a_hung_server()
 
@@ -73,7 +100,7 @@ _, most_files = resource.getrlimit(resource.RLIMIT_NOFILE)
 resource.setrlimit(resource.RLIMIT_NOFILE, (most_files, most_files))
 os.environ["SSL_CERT_FILE"] = os.path.abspath("trusted.pem")
 trusted = certificate("trusted")
-crowd = socket.create_server(("127.0.0.1", crowd_port))
-for _ in range(2):
-    multiprocessing.get_context("fork").Process(target=serve_crowd, args=(crowd, trusted), daemon=True).start()
+crowd, tardy = [socket.create_server(("127.0.0.1", port)) for port in [crowd_port, tardy_port]]
+for serve, listener in [(serve_crowd, crowd), (serve_crowd, crowd), (serve_tardily, tardy)]:
+    multiprocessing.get_context("fork").Process(target=serve, args=(listener, trusted), daemon=True).start()
 asyncio.run(main(trusted))
