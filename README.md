@@ -54,7 +54,7 @@ don't change. Leave weights.lock in the folder too, or a second keeper can start
 | `probe_url` | | A probe is a GET of this http or https URL, and passes with a 2xx status. It can't have a space, a user name, a fragment or a dot segment, and any port is from 1 to 65535 |
 | `max_weight` | none | A server's [cap](#caps), a whole number from 1 to a billion |
 | `interval_seconds` | 5 | The time from the start of one round of probes to the next |
-| `timeout_seconds` | 2 | How long a probe may take |
+| `timeout_seconds` | 2 | How long a probe may take. A TLS handshake may use all of that, up to 25 s |
 | `failures_to_remove` | 3 | How many failures in a row take a server's weight away |
 | `passes_to_restore` | 2 | How many passes in a row start its ramp |
 | `ramp_percent` | 10 | How much readiness a server gains each round, or loses as it drains |
@@ -63,7 +63,7 @@ don't change. Leave weights.lock in the folder too, or a second keeper can start
 ## Large pools
 A TLS handshake takes about half a millisecond of the keeper's own time. So it probes every server
 at once only if the pool has **at most 200 servers for each second of the timeout,** which is 400 by
-default, and never more than 2,000. In a larger pool the plain http servers go first, all at once,
+default, and never more than 5,000. In a larger pool the plain http servers go first, all at once,
 and then the https ones, that many at a time. A probe's timeout starts with its turn, so a round can
 outlast the interval: 2,000 https servers take about 1 s on one core, or 10 s if they all hang.
 
@@ -261,7 +261,8 @@ The proofs are about one round at a time, and take the config as it was loaded.
   there are, what it prints, and that the program exits with its code. Generated previews are
   compared, round by round, with a real keeper that's started on the same files.
 - Restarts, locking, a failing disk and power cuts, in a simulation.
-- Real sockets and TLS, with 2,000 slow servers, with 2,000 https servers on one core, and with more
-  servers than the process may have sockets. Those scripts need Python and the openssl command.
+- Real sockets and TLS, with 2,000 slow servers, with 2,000 https servers on one core, with a
+  handshake of 12 s, and with more servers than the process may have sockets. Those scripts need
+  Python and the openssl command.
 
 Sums of capacities are checked for overflow at run time, which would take some 90 million servers.

@@ -14,7 +14,7 @@ const tls_recovery = 1.5s
 const time_per_handshake = 5ms
 
 // The library ends a handshake after this long, whatever the timeout.
-const longest_handshake = 10s
+const longest_handshake = 25s
 
 // Remembers who is failing, and how many couldn't be probed, so that only a change is logged.
 pub type Prober { failing: Set<Text>, left_out: Int }
@@ -82,7 +82,8 @@ fn ask_group(config: Config, names: [Text], at_once: Int) -> List<(Text, web.Sen
 // accepts them.
 fn ask(server: Server, timeout: Duration) -> web.SendResult {
   site = server.probe_site() else panic("the URL was checked when the config was read")
-  web.Client { site, timeout }.send("/", web.Request { status_only: true, max_body: 0 })
+  network = web.Network { connect_timeout: timeout }  // Otherwise a handshake has only 10 s.
+  web.Client { site, timeout, network }.send("/", web.Request { status_only: true, max_body: 0 })
 }
 
 fn judge(answer: web.SendResult) -> Probe {
