@@ -205,6 +205,36 @@ test "failures at the edges of a blackout don't add up to a removal" {
   expect run.play(five(), "+++++ +++-- +++-- ----- +++-- +++++") == [200, 200, 200, 200, 200]
 }
 
+test "a dead server is removed, though its neighbor's flaky probes cause holds" {
+  config = pool(150, [east(100), east(100)])
+  var run = Run {}
+  expect run.play(config, "++") == [500, 500]
+  for marks in ["-+", "-+", "--"] { expect run.play(config, marks) == [500, 500] }
+  expect run.play(config, "-+") == [0, 1000]
+}
+
+test "a pass in a distrusted round ends a count of failures" {
+  config = Config { ..five(), demand: 150 }
+  var run = Run {}
+  expect run.play(config, "+++++ -++++ -++++ +---- -++++ -++++") == [200, 200, 200, 200, 200]
+  expect run.play(config, "-++++") == [0, 250, 250, 250, 250]
+}
+
+test "a distrusted round starts a count of passes over, even for a server that passes in it" {
+  config = pool(150, [east(100), east(100), east(100), east(100), east(100)])
+  var run = Run {}
+  expect run.play(config, "-++++ +++++ +---- +++++") == [0, 250, 250, 250, 250]
+  expect run.play(config, "+++++")[0] > 0
+}
+
+test "a restart starts a count of failures over" {
+  var run = Run {}
+  _ = run.play(five(), "+++++ -++++ -++++ -----")
+  run.keeper = Keeper.new()
+  expect run.play(five(), "-++++ -++++") == [200, 200, 200, 200, 200]
+  expect run.play(five(), "-++++") == [0, 250, 250, 250, 250]
+}
+
 test "a ramp and a drain both wait during a hold" {
   var run = Run {}
   expect run.play(pool(50, [east(100), east(100), east(100)]), "++- +++ +++") == [476, 476, 48]
