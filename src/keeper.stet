@@ -153,6 +153,13 @@ spec fn Keeper.has_counted(self, earlier: Keeper, config: Config, probes: Probes
   }
 }
 
+// The harm of a lost count is a dead server that's never removed. Only its own pass may lower it.
+spec fn Keeper.forgets_no_failure(self, earlier: Keeper, config: Config, probes: Probes) -> Bool {
+  every name, _ in config.servers {
+    probes.of(name) == :passed or @streak(name).failures >= earlier.streak(name).failures
+  }
+}
+
 spec fn looks_dead(config: Config, last: Weights, probes: Probes) -> Bool {
   failed = config.servers.count((name, server) => {
     not server.drain and last.of(name).readiness > 0 and probes.of(name) == :failed
@@ -240,6 +247,7 @@ pub fn Keeper.decide(edit self, config: Config, last: Weights, probes: Probes) -
   claim fails == is_out_of_reach(config, last)
   claim if succeeds { keeps_promises(config, last, result.weights) }
   claim if succeeds { ramps_gradually(config, last, probes, result.weights) }
+  claim @forgets_no_failure(old self, config, probes)
   claim if succeeds {
     (result.basis == :probes) == not looks_dead(config, last, probes)
   }

@@ -1,3 +1,4 @@
+import ./config { PositivePercent }
 import ./samples { capped, east, pool, west }
 
 // A keeper, and what it has published.
@@ -211,6 +212,35 @@ test "a dead server is removed, though its neighbor's flaky probes cause holds" 
   expect run.play(config, "++") == [500, 500]
   for marks in ["-+", "-+", "--"] { expect run.play(config, marks) == [500, 500] }
   expect run.play(config, "-+") == [0, 1000]
+}
+
+type Few = Int where 1 <= it <= 5
+
+// The first server never passes. It may go unprobed, and the total may be edited.
+data Round { is_probed: Bool, others: [Probe; 3], is_total_halved: Bool }
+
+test "a server that never passes goes at its last allowed trusted failure, whatever comes between" (
+  rounds: List<Round>,
+  failures_to_remove: Few,
+  distrust_percent: PositivePercent,
+) {
+  var config = Config {
+    ..pool(100, List.filled(4, east(100))),
+    failures_to_remove,
+    distrust_percent,
+  }
+
+  var run = Run {}, failures = 0
+  _ = run.play(config, "++++")
+  for round in rounds {
+    config.total = if round.is_total_halved { 500 } else { 1000 }
+    var probes = probes_of(if round.is_probed { "-" } else { "?" })
+    for i, probe in round.others { probes.by_name["s{i + 1}"] = probe }
+    decision = run.keeper.decide(config, run.published, probes)
+    if decision.basis == :probes and round.is_probed { failures += 1 }
+    run.published = decision.weights
+    expect (run.published.of("s0").weight == 0) == (failures >= failures_to_remove)
+  }
 }
 
 test "a pass in a distrusted round ends a count of failures" {
