@@ -30,6 +30,8 @@
 12. A cap that no share goes above changes no weight.
 13. A capped server's readiness rises and falls as any other's does.
 14. A healthy server isn't removed because the keeper was busy, within the limit in README.md.
+15. In one run, a server that never passes is removed after `failures_to_remove` failures in trusted
+    rounds, whatever holds come between.
 
 ## Other rules
 - A ramping server counts as healthy capacity only for its ramped part, so some traffic spills until
@@ -65,8 +67,7 @@
 - If every server is draining, the weights are held, even for a server that dies, and scaled down if
   the total is lowered. If they fall short of the total, rules 1 and 2 can't both be kept. Then
   nothing is written, not even a file that's missing, and the log says why.
-- A failed probe pauses a ramp. A hold pauses it too, and starts the counts of passes and failures
-  over, as does a restart.
+- A failed probe pauses a ramp, and so does a hold.
 - A round in which the total can't be met, or weights.json can't be read, adds nothing to the
   counts of passes and failures, and doesn't start them over.
 - A draining server's weight falls in step with its readiness. It falls sooner if the server dies,

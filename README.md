@@ -101,6 +101,10 @@ A hold never times out, and ramps and drains wait during it. If the sudden loss 
 hold by editing the config: drain the dead servers, remove them, or raise `distrust_percent` above
 the share that fails. Each of those needs a server in service that passes. A restart doesn't end it.
 
+A distrusted round adds nothing to a server's count of failures, and only ends it if that server
+passes. So failures on both sides of a hold add up to a removal. Counts of passes start over, and a
+restart starts both over.
+
 If no server in service has any readiness and the weights fall short of the total, as at a first
 start where no probe passes, the keeper guesses. Every server keeps its weight, and those in service
 share the shortfall as if they were the whole pool and fully ready. So a server can have weight with
@@ -213,13 +217,18 @@ surplus by ready capacity isn't proved, and isn't always so (see REVIEWS.md).
 
 Of each round whose probes are trusted:
 - A probe adds one to the server's count of passes or of failures in a row, and ends the other. One
-  that wasn't made changes neither count. A distrusted round starts both over.
+  that wasn't made changes neither count.
 - A server that has failed `failures_to_remove` times in a row has no readiness and no weight.
 - A server in service that passes never loses readiness. If it has some, or has passed
   `passes_to_restore` times in a row, it gains exactly `ramp_percent`, up to 100. But if no
   server in service is still ready, one pass is enough, and takes it straight to 100 unless a
   draining server has weight.
 - A draining server loses `ramp_percent`, down to 0. Any other keeps the readiness that it had.
+
+Of the counts in other rounds:
+- A distrusted round ends every count of passes. It ends a count of failures if that server passes,
+  and otherwise leaves it as it was.
+- No round of any kind lowers the count of failures of a server in the config that doesn't pass.
 
 Of the way from a probe to the file:
 - An answer counts as a pass exactly when it has a 2xx status. It counts as not made exactly when
@@ -252,7 +261,7 @@ The proofs are about one round at a time, and take the config as it was loaded.
 - That rounds keep coming, that each ends in an update and hands its counts to the next, and that
   ramps and drains finish.
 - Whole histories. Generated ones change the settings, the pool and the servers' health, and every
-  round is compared with a plain model.
+  round is compared with a plain model. Others check when a server that never passes is removed.
 - The exact weights that caps give: their rounding, a ramping server's whole part of a surplus, and
   who keeps what nobody can take. So is the rule that a cap that isn't reached changes nothing while
   another one is. Generated pools are compared with a plain model.

@@ -153,6 +153,15 @@ spec fn Keeper.has_counted(self, earlier: Keeper, config: Config, probes: Probes
   }
 }
 
+// This keeper's streaks are those of `earlier`, after a round that's distrusted.
+spec fn Keeper.has_doubted(self, earlier: Keeper, config: Config, probes: Probes) -> Bool {
+  every name, _ in config.servers {
+    @streak(name).passes == 0
+      and @streak(name).failures
+        == if probes.of(name) == :passed { 0 } else { earlier.streak(name).failures }
+  }
+}
+
 // The harm of a lost count is a dead server that's never removed. Only its own pass may lower it.
 spec fn Keeper.forgets_no_failure(self, earlier: Keeper, config: Config, probes: Probes) -> Bool {
   every name, _ in config.servers {
@@ -276,7 +285,7 @@ pub fn Keeper.decide(edit self, config: Config, last: Weights, probes: Probes) -
   }
 
   claim if succeeds and looks_dead(config, last, probes) {
-    @streaks.is_empty() and learns_nothing(config, last, result.weights)
+    @has_doubted(old self, config, probes) and learns_nothing(config, last, result.weights)
   }
 
   has_enough_weight = last.add_pool_weights(config) >= config.total
@@ -285,8 +294,7 @@ pub fn Keeper.decide(edit self, config: Config, last: Weights, probes: Probes) -
     return Decision { weights: @follow(config, last, probes), basis: :probes }
   }
 
-  // The failures just before this round were probably the start of the same fault.
-  @streaks.clear()
+  @doubt(config, probes)
   if last.can_stay(config) { return Decision { weights: last, basis: :held } }
   if is_anyone_ready(config, last) {
     Decision { weights: refit(config, last), basis: :refitted }
@@ -295,6 +303,15 @@ pub fn Keeper.decide(edit self, config: Config, last: Weights, probes: Probes) -
   } else {
     Decision { weights: weights.guess_shortfall(config, last), basis: :guessed }
   }
+}
+
+// A distrusted round adds to no count. Earlier failures stand unless their server passes, or holds
+// that keep coming would keep a dead server in the pool.
+fn Keeper.doubt(edit self, config: Config, probes: Probes) {
+  claim @has_doubted(old self, config, probes)
+
+  @streaks.retain((name, _) => config.servers.has(name) and probes.of(name) != :passed)
+  for _, edit streak in @streaks { streak.passes = 0 }
 }
 
 fn is_anyone_ready(config: Config, last: Weights) -> Bool {

@@ -201,9 +201,10 @@ test "at a first start with four of five dead, the one that passes gets everythi
   expect run.readiness() == [100, 0, 0, 0, 0]
 }
 
-test "failures at the edges of a blackout don't add up to a removal" {
+test "failures at the edges of a blackout add up to a removal, and those during it don't" {
   var run = Run {}
-  expect run.play(five(), "+++++ +++-- +++-- ----- +++-- +++++") == [200, 200, 200, 200, 200]
+  expect run.play(five(), "+++++ +++-- ----- ----- ----- +++--") == [200, 200, 200, 200, 200]
+  expect run.play(five(), "----- +++--") == [334, 333, 333, 0, 0]
 }
 
 test "a dead server is removed, though its neighbor's flaky probes cause holds" {

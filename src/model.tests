@@ -5,7 +5,7 @@ import ./weights { Weights }
 
 pub type Model {
   pub readonly readiness: Map<Text, Int>,
-  results: Map<Text, List<Probe>>,  // each server's trusted probes since the last hold or restart
+  results: Map<Text, List<Probe>>,  // each server's trusted probes that still count
 }
 
 pub fn Model.new() -> Model { Model { readiness: Map(), results: Map() } }
@@ -23,13 +23,17 @@ pub fn Model.round(edit self, config: Config, was: Weights, probes: Map<Text, Pr
   failed = in_service.count(name => probes[name] == :failed and before[name] > 0)
   counted = failed + in_service.count(name => probes[name] == :passed)
   is_trusted = counted > 0 and failed * 100 / counted < config.distrust_percent
+  @results.retain((name, _) => config.servers.has(name))
   if not is_trusted {
-    @results.clear()
+    // Only a run of failures outlasts this round, and only if its server doesn't pass.
+    for name, edit results in @results {
+      if probes[name] == :passed or results.last() == :passed { results.clear() }
+    }
+
     if breaks_no_rule(config, was) { return :held }
   }
 
   @readiness = before
-  @results.retain((name, _) => config.servers.has(name))
   if is_trusted {
     for name, probe in probes { @take_probe(config, name, probe) }
   } else if in_service.all(name => before[name] == 0) {
