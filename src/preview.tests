@@ -447,6 +447,53 @@ test "held weights stay above a cap" {
   expect_report(preview(trial(50), thirds(), "--down-zone east"), 3, report)
 }
 
+fn small_and_big(settings: [(Str, Int)] = []) -> Text {
+  pool_file(100, [("c", capped(east(100), 50)), ("small", east(20)), ("big", east(1000))], settings)
+}
+
+test "servers that ramp up together share a surplus by their ready capacity" {
+  report = """
+    round 1 trusted
+    round 2 trusted c=50 small=19 big=931
+    c up weight=50 readiness=100 load=5%
+    small up weight=19 readiness=30 load=9%
+    big up weight=931 readiness=30 load=9%
+    spilled 0 of 1000
+    """
+  start = weights_file([("c", 1000, 100)])
+  expect_report(preview(small_and_big(), start, "--rounds 4"), 0, report)
+}
+
+test "a small server that's further up its ramp gets no more than its part of a surplus" {
+  report = """
+    round 1 trusted c=50 small=145 big=805
+    c up weight=50 readiness=100 load=5%
+    small up weight=145 readiness=90 load=72%
+    big up weight=805 readiness=10 load=8%
+    spilled 0 of 1000
+    """
+  pool = small_and_big([("passes_to_restore", 1)])
+  start = weights_file([("c", 200, 100), ("small", 800, 80), ("big", 0, 0)])
+  expect_report(preview(pool, start, "--up big --rounds 1"), 0, report)
+}
+
+test "a surplus lifts a ramping server as far as it's ready for" {
+  report = """
+    round 1 trusted
+    round 2 trusted a=166 c=834
+    round 3 trusted a=333 c=667
+    round 4 trusted a=500 c=500
+    round 5 trusted a=666 c=334
+    round 6 trusted a=833 c=167
+    round 7 trusted a=950 c=50
+    a up weight=950 readiness=100 load=57%
+    c up weight=50 readiness=100 load=3%
+    spilled 0 of 1000
+    """
+  pool = pool_file(60, [("a", east(100)), ("c", capped(east(100), 50))])
+  expect_report(preview(pool, weights_file([("a", 0, 0), ("c", 1000, 100)]), "--up a"), 0, report)
+}
+
 test "a preview refuses a cap of 0" {
   pool = trial(50).replace(`"max_weight":50`, `"max_weight":0`)
   expect_refusal(preview(pool, thirds()), 2, "max_weight")
