@@ -87,11 +87,12 @@ spec fn leads(config: Config, next: Weights, leader_name: Str, leader: Server) -
   }
 }
 
-// A server that's fully ready and below its cap has its whole part of a surplus.
+// The harm of an uneven surplus is one server flooded while another has room. So any that's ready
+// and below its cap has its whole part.
 spec fn share_fairly(config: Config, next: Weights) -> Bool {
   every name, server in config.servers {
     if not server.drain
-        and next.of(name).readiness == 100
+        and next.of(name).readiness > 0
         and next.of(name).weight < min(cap_of(config, server), Int(config.total)) {
       leads(config, next, name, server)
     }
@@ -288,7 +289,7 @@ proof fn side_is_settled(
 
   claim every name, server in config.servers {
     if weights.serves(config, server, is_local)
-        and next.of(name).readiness == 100
+        and next.of(name).readiness > 0
         and next.of(name).weight < min(cap_of(config, server), Int(config.total)) {
       leads(config, next, name, server)
     }

@@ -66,7 +66,7 @@ pub spec fn is_settled(seats: [Seat], given: [Int], total: Int) -> Bool {
     and every i in 0..seats.size {
       0 <= given[i] <= max(seats[i].cap, seats[i].weight)
         and (seats[i].size > 0 or given[i] == 0)
-        and if seats[i].readiness == 100 and given[i] < min(Int(seats[i].cap), total) {
+        and if seats[i].readiness > 0 and given[i] < min(Int(seats[i].cap), total) {
           seat_leads(seats, given, i)
         }
     }
