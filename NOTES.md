@@ -4,8 +4,6 @@
 - Should a cap move weight between the zones? The ticket on caps doesn't mention zones, so rule 3
   outranks it. A local server goes above its cap before more than the excess leaves. A remote one
   goes above its cap before the excess comes back to a local zone that's already full.
-- Should a server that's ramping up take a whole surplus at once? Rule 5 outranks the ticket here,
-  so if it's the only one that could, the capped server comes down to its cap as the ramp goes on.
 - Should the log or a preview's problems say when a cap can't be kept, or when keeping it overloads
   another server? The ticket asks for neither, so only the weights and the preview's loads show it.
 
@@ -17,7 +15,7 @@
 4. When nearly everything looks dead at once, which means suddenly, the last good weights stay. The
    failed probes of a server that had no readiness never count toward a hold.
 5. While the probes are trusted, a dead server gets no traffic, and a recovered one gets its traffic
-   back gradually.
+   back gradually. Taking as much of a surplus as it's ready for counts as gradual.
 6. The load balancer never reads half a file, and a crash or a restart breaks none of these rules.
    A power cut can only bring back the weights of the last save that finished.
 7. A server is never blamed for a probe that the keeper couldn't make.
@@ -32,6 +30,8 @@
 14. A healthy server isn't removed because the keeper was busy, within the limit in README.md.
 15. In one run, a server that never passes is removed after `failures_to_remove` failures in trusted
     rounds, whatever holds come between.
+16. A surplus never loads a server more heavily, for its ready capacity, than another on its side
+    that's ready and below its cap, but for rounding.
 
 ## Other rules
 - A ramping server counts as healthy capacity only for its ramped part, so some traffic spills until
@@ -47,9 +47,8 @@
   the others, even if it overloads them.
 - While a draining local server keeps part of the excess at home, a surplus that the local zone
   can't take may spill in its place, as far as the other zones are ready for it.
-- If the readiest servers of a side are all held to their caps, a surplus lifts one that's less
-  ready no higher than the total times its readiness, divided by theirs, or than the most weight
-  that one of them has for its ready capacity, whichever allows more.
+- If the readiest servers of a side are all held to their caps, one that's less ready keeps pace
+  with whichever of them has the highest cap for its ready capacity, rounded up.
 - What nobody can take stays with the servers that were above their caps, in proportion to how far
   above they were. So no cap ever pushes another server above its own.
 - Weights that are worked out again in a distrusted round follow the caps, but an edit of a cap

@@ -79,6 +79,11 @@ afresh by ready capacity, among the other servers on its side: the local zone, o
 The same goes for any that this puts above its own cap. So with three equal local servers and a cap
 of 50 on c, a and b have 475 each, and if b dies, a has 950, **even if that overloads it.**
 
+A server that's less ready than the readiest on its side keeps pace with those, and keeps what it
+would have without caps. Beyond that, a surplus lifts it only as far as it's *ready for*: the total
+times its ready capacity, divided by the demand, rounded down. So a large server may take a whole
+surplus at its first step.
+
 Adding, changing or removing a cap takes effect in the next trusted round, in one step. It doesn't
 change how readiness rises and falls. **A server can be above its cap in these cases:**
 - The weights are held, scaled down or guessed. Those ignore caps.
@@ -86,7 +91,7 @@ change how readiness rises and falls. **A server can be above its cap in these c
 - The others on its side are down, draining or at their caps. The weights still add up to the total,
   and the excess still leaves the local zone, and no more. So a cap doesn't limit the last local
   server that's up, or a lone remote one, to less than its side has to carry.
-- Only servers that are still ramping up could take the surplus. They take it gradually.
+- Only servers that are still ramping up could take the surplus, and they aren't ready for it yet.
 
 Nothing reports those cases, so preview the losses that you care about, and look at the weights and
 the loads.
@@ -199,21 +204,18 @@ Of all weights but those that are held, scaled down or guessed:
 Of what the caps do to those weights:
 - If no share is above its cap, nothing changes.
 - A server in service is only above its cap if its side is *full*. That means that each server there
-  has reached its own cap, or has its readiness as a percentage of the total: 300 of 1000 at a
-  readiness of 30, rounded down.
+  has reached its own cap, or has both what it would have without caps and what it's ready for.
 - A local server is only above its cap if the remote side can take no more either. That side is
   full, or has all that it's ready for, or the whole excess has already left.
 - No server is lifted above its own cap, no weight returns to the local zone, and no readiness or
   draining server's weight changes.
-- A fully ready server that's below its cap takes its whole part of a surplus. None on its side has
-  more weight for its ready capacity, but for rounding.
-- On a side with a fully ready server, a surplus lifts a ramping one no higher than its readiness as
-  a percentage of the total, or than the most that a fully ready one has for its ready capacity,
-  whichever allows more, but for rounding.
+- A server that has any readiness and is below its cap takes its whole part of a surplus. None on
+  its side has more weight for its ready capacity, but for rounding.
+- A surplus lifts a server no higher than what it's ready for, or than one of the readiest on its
+  side has for its ready capacity, whichever allows more, but for rounding.
 
 **Once a share is above its cap, nothing proves that a server can carry its weight.** A surplus can
-overload any server, even one that's ramping up while another has room. That ramping servers share a
-surplus by ready capacity isn't proved, and isn't always so (see REVIEWS.md).
+overload the readiest servers of a side, and ramping ones along with them.
 
 Of each round whose probes are trusted:
 - A probe adds one to the server's count of passes or of failures in a row, and ends the other. One
@@ -262,9 +264,9 @@ The proofs are about one round at a time, and take the config as it was loaded.
   ramps and drains finish.
 - Whole histories. Generated ones change the settings, the pool and the servers' health, and every
   round is compared with a plain model. Others check when a server that never passes is removed.
-- The exact weights that caps give: their rounding, a ramping server's whole part of a surplus, and
-  who keeps what nobody can take. So is the rule that a cap that isn't reached changes nothing while
-  another one is. Generated pools are compared with a plain model.
+- The exact weights that caps give: their rounding, and who keeps what nobody can take. So is the
+  rule that a cap that isn't reached changes nothing while another one is. Generated pools are
+  compared with a plain model.
 - That a guess is rounded exactly as a total of its size would be.
 - The rest of a preview: its options and refusals, who is up, where its rounds start and how many
   there are, what it prints, and that the program exits with its code. Generated previews are

@@ -1,13 +1,13 @@
 // Keeps the servers in service to their caps, as far as others can take the surplus.
 import ./config { Config, Server }
-import ./surplus { Seat }
+import ./surplus { Seat, Traffic }
 import ./weights { Weights }
 import ./zones { Weight }
 
 // What the caps may make of weights that were worked out without them.
 pub spec fn follow(config: Config, uncapped: Weights, next: Weights) -> Bool {
   change_only_shares(config, uncapped, next)
-    and are_kept(config, next)
+    and are_kept(config, uncapped, next)
     and share_fairly(config, next)
     and rush_nobody(config, uncapped, next)
     and (any_is_exceeded(config, uncapped) or identical(next, uncapped))
@@ -41,12 +41,17 @@ spec fn change_only_shares(config: Config, uncapped: Weights, next: Weights) -> 
     }
 }
 
-// Each server of a side has its cap, or as large a percentage of the total as it's ready for.
-spec fn is_side_full(config: Config, next: Weights, is_local: Bool) -> Bool {
+// What a server would have without caps, or what it's ready for if that's more.
+spec fn allowance(config: Config, uncapped: Weights, name: Str, server: Server) -> Int {
+  ready_for = config.total * uncapped.ready_capacity(name, server) / (100 * config.demand)
+  max(Int(uncapped.of(name).weight), ready_for)
+}
+
+// Each server of a side has its cap, or its allowance.
+spec fn is_side_full(config: Config, uncapped: Weights, next: Weights, is_local: Bool) -> Bool {
   every name, server in config.servers {
     if weights.serves(config, server, is_local) {
-      next.of(name).weight
-        >= min(cap_of(config, server), surplus.ramped(config.total, next.of(name).readiness))
+      next.of(name).weight >= min(cap_of(config, server), allowance(config, uncapped, name, server))
     }
   }
 }
@@ -62,12 +67,12 @@ spec fn can_spill(config: Config, from: Weights, more: Int) -> Bool {
 }
 
 // A server in service is only above its cap if nobody can take the surplus.
-spec fn are_kept(config: Config, next: Weights) -> Bool {
+spec fn are_kept(config: Config, uncapped: Weights, next: Weights) -> Bool {
   every name, server in config.servers {
     if not server.drain and next.of(name).weight > cap_of(config, server) {
-      is_side_full(config, next, is_home(config, server))
+      is_side_full(config, uncapped, next, is_home(config, server))
         and if is_home(config, server) {
-          not can_spill(config, next, 1) or is_side_full(config, next, false)
+          not can_spill(config, next, 1) or is_side_full(config, uncapped, next, false)
         }
     }
   }
@@ -93,26 +98,26 @@ spec fn share_fairly(config: Config, next: Weights) -> Bool {
   every name, server in config.servers {
     if not server.drain
         and next.of(name).readiness > 0
-        and next.of(name).weight < min(cap_of(config, server), Int(config.total)) {
+        and next.of(name).weight < cap_of(config, server) {
       leads(config, next, name, server)
     }
   }
 }
 
-// The harm of a surplus is a flood for a server that has just recovered. On a side with fully ready
-// servers, nobody is lifted above both its readiness as a percentage of the total, and their loads.
+// The harm of a surplus is a flood for a server that has just recovered. Nobody is lifted above
+// both its allowance and the load of one of the readiest on its side.
 spec fn rush_nobody(config: Config, uncapped: Weights, next: Weights) -> Bool {
   is_eased(config, uncapped, next, true) and is_eased(config, uncapped, next, false)
 }
 
 spec fn is_eased(config: Config, uncapped: Weights, next: Weights, is_local: Bool) -> Bool {
   (every name, server in config.servers {
-    if weights.serves(config, server, is_local) { next.of(name).readiness < 100 }
+    if weights.serves(config, server, is_local) {
+      next.of(name).weight <= allowance(config, uncapped, name, server)
+    }
   })
     or any name, server in config.servers {
-      weights.serves(config, server, is_local)
-        and next.of(name).readiness == 100
-        and sets_pace(config, uncapped, next, name, server)
+      weights.serves(config, server, is_local) and sets_pace(config, uncapped, next, name, server)
     }
 }
 
@@ -126,14 +131,14 @@ spec fn sets_pace(
   every name, server in config.servers {
     if weights.serves(config, server, is_home(config, pacer)) {
       entry = next.of(name)
-      entry.weight
-          <= max(Int(uncapped.of(name).weight), surplus.ramped(config.total, entry.readiness))
-        or surplus.is_no_heavier(
-          entry.weight,
-          next.ready_capacity(name, server),
-          next.of(pacer_name).weight,
-          next.ready_capacity(pacer_name, pacer),
-        )
+      entry.readiness <= next.of(pacer_name).readiness
+        and (entry.weight <= allowance(config, uncapped, name, server)
+          or surplus.is_no_heavier(
+            entry.weight,
+            next.ready_capacity(name, server),
+            next.of(pacer_name).weight,
+            next.ready_capacity(pacer_name, pacer),
+          ))
     }
   }
 }
@@ -158,7 +163,7 @@ pub fn apply(config: Config, take uncapped: Weights) -> Weights {
 
   room = spill_room(config, uncapped, local, remote)
   proof weights.sides_add_up(config, uncapped)
-  (at_home, away) = surplus.settle(local, remote, config.total, room)
+  (at_home, away) = surplus.settle(local, remote, traffic_of(config), room)
   entries = config.servers.keys().map(name => uncapped.of(name))
   capped = List.filled_by(entries.size, i => {
     if config.servers.value_at(i).drain { Int(entries[i].weight) } else { at_home[i] + away[i] }
@@ -175,11 +180,15 @@ pub fn apply(config: Config, take uncapped: Weights) -> Weights {
   proof zones_keep_their_rules(config, uncapped, next, room)
   prove surplus.is_within_caps(local, at_home)
     or not can_spill(config, next, 1)
-    or is_side_full(config, next, false)
+    or is_side_full(config, uncapped, next, false)
   prove change_only_shares(config, uncapped, next)
-  prove are_kept(config, next)
+  prove are_kept(config, uncapped, next)
   prove share_fairly(config, next)
   next
+}
+
+fn traffic_of(config: Config) -> Traffic {
+  Traffic { total: config.total, demand: 100 * config.demand }
 }
 
 spec fn are_seats_of(config: Config, uncapped: Weights, is_local: Bool, seats: [Seat]) -> Bool {
@@ -204,7 +213,7 @@ fn seats_of(config: Config, uncapped: Weights, is_local: Bool) -> List<Seat> {
   claim surplus.amount_of(result) == uncapped.side_weight(config, is_local)
   claim surplus.size_of(result) == uncapped.side_capacity(config, is_local)
 
-  config.servers.entry_list().map(entry => {
+  seats = config.servers.entry_list().map(entry => {
     server = entry.value
     if server.drain or (server.zone == config.local_zone) != is_local { return Seat {} }
     found = uncapped.of(entry.key)
@@ -215,6 +224,13 @@ fn seats_of(config: Config, uncapped: Weights, is_local: Bool) -> List<Seat> {
       cap: server.max_weight else config.total,  // No share is above the total.
     }
   })
+
+  proof surplus.fair_seats_are_level(
+    seats,
+    uncapped.side_weight(config, is_local),
+    uncapped.side_capacity(config, is_local),
+  )
+  seats
 }
 
 // Returns how much more weight may leave the local zone, to other zones that are ready for it.
@@ -272,11 +288,14 @@ proof fn side_is_settled(
   given: [Int],
 ) {
   require is_side(config, uncapped, next, is_local, seats, given),
-    surplus.is_settled(seats, given, config.total)
+    surplus.is_settled(seats, given, traffic_of(config))
 
   claim next.side_weight(config, is_local) == given.sum()
   claim next.side_capacity(config, is_local) == uncapped.side_capacity(config, is_local)
-  claim if surplus.is_full(seats, given, config.total) { is_side_full(config, next, is_local) }
+  claim if surplus.is_full(seats, given, traffic_of(config)) {
+    is_side_full(config, uncapped, next, is_local)
+  }
+
   claim is_eased(config, uncapped, next, is_local)
   claim every name, server in config.servers {
     if weights.serves(config, server, is_local) {
@@ -290,7 +309,7 @@ proof fn side_is_settled(
   claim every name, server in config.servers {
     if weights.serves(config, server, is_local)
         and next.of(name).readiness > 0
-        and next.of(name).weight < min(cap_of(config, server), Int(config.total)) {
+        and next.of(name).weight < cap_of(config, server) {
       leads(config, next, name, server)
     }
   }

@@ -62,12 +62,15 @@ test "the excess still leaves the local zone, and the other zones share a surplu
 
 test "a ramping server takes all of its part of a surplus, beside a readier one that isn't held" {
   servers = [capped(east(100), 600), east(1000), capped(east(100), 50)]
-  expect weights_of(1, servers, [100, 10, 100]) == [475, 475, 50]
+  expect weights_of(each(1, 250), servers, [100, 10, 100]) == [475, 475, 50]
 }
 
 test "a ramping server keeps pace with a readier one, even once that's held" {
   servers = [capped(east(100), 474), east(1000), capped(east(100), 50)]
-  expect weights_of(1, servers, [100, 10, 100]) == [474, 474, 52]
+  expect weights_of(250, servers, [100, 10, 100]) == [474, 474, 52]
+
+  // It goes further if it's ready for more.
+  expect weights_of(210, servers, [100, 10, 100]) == [474, 476, 50]
 }
 
 test "a ramping remote server takes its part of a spilled surplus, though the readier ones fill up" {
@@ -89,24 +92,34 @@ test "a ramping remote server takes its part of a spilled surplus, though the re
 
 test "servers that are as ready as the capped one take its surplus at once" {
   servers = [east(100), east(100), capped(east(100), 50)]
-  expect weights_of(1, servers, [10, 10, 10]) == [475, 475, 50]
+  expect weights_of(each(1, 250), servers, [10, 10, 10]) == [475, 475, 50]
 }
 
-test "with only ramping servers to take a surplus, each takes what its ramp allows" {
+test "with only ramping servers to take a surplus, each takes what it's ready for" {
   servers = [east(100), east(100), capped(east(100), 50)]
-  expect weights_of(1, servers, [10, 30, 100]) == [100, 300, 600]
-  expect weights_of(1, servers, [10, 0, 50]) == [200, 0, 800]
-  expect weights_of(1, [east(300), east(10), capped(east(100), 50)], [10, 90, 100])
-    == [216, 734, 50]
+  expect weights_of(100, servers, [10, 30, 100]) == [100, 300, 600]
+  expect weights_of(50, servers, [10, 0, 50]) == [200, 0, 800]
+  expect weights_of(100, [east(300), east(10), capped(east(100), 50)], [10, 90, 100])
+    == [300, 90, 610]
 
   // One that would have had more anyway loses nothing.
-  expect weights_of(1, [east(1000), capped(east(100), 450)], [10, 100]) == [500, 500]
+  expect weights_of(250, [east(1000), capped(east(100), 450)], [10, 100]) == [500, 500]
+}
+
+test "a large server that's ready for everything takes a whole surplus at its first step" {
+  expect weights_of(100, [east(1000), capped(east(100), 50)], [10, 100]) == [950, 50]
+}
+
+test "many servers that aren't ready for a surplus don't take it between them" {
+  servers = List.filled(10, east(100)) + [capped(east(100), 50)]
+  readiness = List<Percent>.filled(10, 10) + [100]
+  expect weights_of(900, servers, readiness) == List.filled(10, 50) + [500]
 }
 
 test "the largest numbers don't overflow" {
   billion = 1_000_000_000
   servers = [capped(east(billion), billion), capped(east(billion), 1), east(billion)]
-  config = Config { ..pool(billion, servers), total: billion }
+  config = Config { ..pool(each(1, billion), servers), total: billion }
   result = apply(config, weights.reweigh(config, Weights.empty(), [100, 100, 100]))
   expect result.servers.map((_, entry) => Int(entry.weight)) == [500_000_000, 1, 499_999_999]
 }

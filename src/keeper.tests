@@ -413,7 +413,7 @@ test "a draining server takes none of a surplus" {
 }
 
 test "a server that recovers is eased in, though a capped one is waiting for it" {
-  config = pool(50, [east(100), capped(east(100), 50)])
+  config = pool(100, [east(100), capped(east(100), 50)])
   var run = Run {}
   expect run.play(config, "-+ ++") == [0, 1000]
   for step in 1..10 {

@@ -208,8 +208,8 @@ fn taken(config: Config, plain: Weights, side: [Text], amount: Int) -> Map<Text,
   if side.any(name => plain.of(name).readiness == top and not held.has(name)) { return weights }
 
   for name, edit limit in limits {
-    entry = plain.of(name)
-    var allowed = max(Int(entry.weight), config.total * entry.readiness / top)
+    ready_for = config.total * sizes[name] / (100 * config.demand)
+    var allowed = max(Int(plain.of(name).weight), ready_for)
     for other in side.filter(each_name => plain.of(each_name).readiness == top) {
       cap = config.servers[other].max_weight else config.total
       allowed = max(allowed, (cap * sizes[name]).ceil_div(sizes[other]))

@@ -1,5 +1,6 @@
 // Moves what is above a cap to the servers that can take it, working on a list for each side.
 import decimal
+import ./shares { is_fair }
 import ./weights { Percent }
 import ./zones { Weight }
 
@@ -7,7 +8,12 @@ import ./zones { Weight }
 // is its ready capacity, and its `weight` is what it would have if there were no caps.
 pub data Seat { size: Size = 0, readiness: Percent = 0, weight: Weight = 0, cap: Weight = 0 }
 
-pub spec fn ramped(total: Int, readiness: Int) -> Int { total * readiness / 100 }
+// The total weight, and the demand that it stands for, in the unit of a seat's size.
+pub data Traffic { total: Weight, demand: Demand }
+pub type Demand = Int where it > 0
+
+// The most weight that this much ready capacity is ready for.
+pub spec fn Traffic.ready_for(self, size: Int) -> Int { @total * size / @demand }
 
 // One server has no more weight for its ready capacity than another, but for rounding.
 pub spec fn is_no_heavier(weight: Int, size: Int, other_weight: Int, other_size: Int) -> Bool {
@@ -22,11 +28,24 @@ pub spec fn overflows(seats: [Seat]) -> Bool {
   any seat in seats { amount_of(seats) * seat.size > seat.cap * size_of(seats) }
 }
 
-// A server that isn't ready has no size and no weight.
+// A server that isn't ready has no size and no weight, and the others' weights go by their sizes.
 pub spec fn are_sound(seats: [Seat]) -> Bool {
-  every seat in seats {
+  (every seat in seats {
     (seat.size == 0) == (seat.readiness == 0) and (seat.size > 0 or seat.weight == 0)
+  }) and are_level(seats)
+}
+
+pub spec fn are_level(seats: [Seat]) -> Bool {
+  every seat in seats {
+    every other in seats {
+      other.size == 0 or is_no_heavier(seat.weight, seat.size, other.weight, other.size)
+    }
   }
+}
+
+// What a server may have whatever the others get.
+pub spec fn allowance(traffic: Traffic, uncapped: Int, size: Int) -> Int {
+  max(uncapped, traffic.ready_for(size))
 }
 
 // The next few say of one side's list of weights what `caps.follow` says of the whole pool.
@@ -34,9 +53,9 @@ pub spec fn is_within_caps(seats: [Seat], given: [Int]) -> Bool {
   given.size == seats.size and every i in 0..seats.size { given[i] <= seats[i].cap }
 }
 
-pub spec fn is_full(seats: [Seat], given: [Int], total: Int) -> Bool {
+pub spec fn is_full(seats: [Seat], given: [Int], traffic: Traffic) -> Bool {
   given.size == seats.size and every i in 0..seats.size {
-    given[i] >= min(Int(seats[i].cap), ramped(total, seats[i].readiness))
+    given[i] >= min(Int(seats[i].cap), allowance(traffic, seats[i].weight, seats[i].size))
   }
 }
 
@@ -46,29 +65,28 @@ spec fn seat_leads(seats: [Seat], given: [Int], leader: Int) -> Bool {
   }
 }
 
-spec fn keeps_pace(seats: [Seat], given: [Int], total: Int, pacer: Int) -> Bool {
+spec fn keeps_pace(seats: [Seat], given: [Int], traffic: Traffic, pacer: Int) -> Bool {
   given.size == seats.size and 0 <= pacer < seats.size and every i in 0..seats.size {
-    given[i] <= max(Int(seats[i].weight), ramped(total, seats[i].readiness))
+    given[i] <= allowance(traffic, seats[i].weight, seats[i].size)
       or is_no_heavier(given[i], seats[i].size, given[pacer], seats[pacer].size)
   }
 }
 
-spec fn is_side_eased(seats: [Seat], given: [Int], total: Int) -> Bool {
+spec fn is_side_eased(seats: [Seat], given: [Int], traffic: Traffic) -> Bool {
   given.size == seats.size
-    and ((every i in 0..seats.size { seats[i].readiness < 100 }) or any i in 0..seats.size {
-      seats[i].readiness == 100 and keeps_pace(seats, given, total, i)
+    and ((every i in 0..seats.size { seats[i].readiness == 0 }) or any i in 0..seats.size {
+      (every seat in seats { seat.readiness <= seats[i].readiness })
+        and keeps_pace(seats, given, traffic, i)
     })
 }
 
-pub spec fn is_settled(seats: [Seat], given: [Int], total: Int) -> Bool {
-  is_side_eased(seats, given, total)
-    and (is_within_caps(seats, given) or is_full(seats, given, total))
+pub spec fn is_settled(seats: [Seat], given: [Int], traffic: Traffic) -> Bool {
+  is_side_eased(seats, given, traffic)
+    and (is_within_caps(seats, given) or is_full(seats, given, traffic))
     and every i in 0..seats.size {
       0 <= given[i] <= max(seats[i].cap, seats[i].weight)
         and (seats[i].size > 0 or given[i] == 0)
-        and if seats[i].readiness > 0 and given[i] < min(Int(seats[i].cap), total) {
-          seat_leads(seats, given, i)
-        }
+        and if seats[i].readiness > 0 and given[i] < seats[i].cap { seat_leads(seats, given, i) }
     }
 }
 
@@ -93,22 +111,24 @@ fn is_above(limit: Int, amount: Int, size: Int, whole: Int) -> Bool {
 pub fn settle(
   local: [Seat],
   remote: [Seat],
-  total: Weight,
+  traffic: Traffic,
   room: Weight,
 ) -> (List<Int>, List<Int>) {
-  proved require are_sound(local), are_sound(remote), amount_of(local) + amount_of(remote) <= total
+  proved require are_sound(local),
+    are_sound(remote),
+    amount_of(local) + amount_of(remote) <= traffic.total
 
-  claim is_settled(local, result.0, total) and is_settled(remote, result.1, total)
+  claim is_settled(local, result.0, traffic) and is_settled(remote, result.1, traffic)
   claim result.0.sum() + result.1.sum() == amount_of(local) + amount_of(remote)
   claim amount_of(remote) <= result.1.sum() <= amount_of(remote) + room
   claim is_within_caps(local, result.0)
     or result.1.sum() == amount_of(remote) + room
-    or is_full(remote, result.1, total)
+    or is_full(remote, result.1, traffic)
 
   local_amount = add_weights(local)
   remote_amount = add_weights(remote)
-  at_home = fit(local, local_amount, total)
-  away = fit(remote, remote_amount + min(local_amount - at_home.sum(), room), total)
+  at_home = fit(local, local_amount, traffic)
+  away = fit(remote, remote_amount + min(local_amount - at_home.sum(), room), traffic)
   spilled = max(away.sum() - remote_amount, 0)
   (
     give_back(local, at_home, local_amount - spilled),
@@ -117,15 +137,37 @@ pub fn settle(
 }
 
 // Shares out as much of the amount as a side can take.
-fn fit(seats: [Seat], amount: Weight, total: Weight) -> List<Int> {
-  proved require are_sound(seats), amount <= total
+fn fit(seats: [Seat], amount: Weight, traffic: Traffic) -> List<Int> {
+  proved require are_sound(seats)
 
-  claim is_settled(seats, result, total) and is_within_caps(seats, result)
-  claim result.sum() == amount or (result.sum() < amount and is_full(seats, result, total))
+  claim is_settled(seats, result, traffic) and is_within_caps(seats, result)
+  claim result.sum() == amount or (result.sum() < amount and is_full(seats, result, traffic))
 
-  pacer = seats[find_pacer(seats)]
-  limits = seats.map(seat => seat.limit(total, pacer))
-  fill(amount, seats.map(seat => Int(seat.size)), limits)
+  at = find_pacer(seats)
+  pacer = seats[at]
+  limits = seats.map(seat => seat.limit(traffic, pacer))
+  given = fill(amount, seats.map(seat => Int(seat.size)), limits)
+
+  prove every j in 0..seats.size {
+    every i in 0..seats.size {
+      if seats[j].size > 0 and given[j] < seats[j].cap {
+        is_no_heavier(given[i], seats[i].size, given[j], seats[j].size)
+      }
+    }
+  } by {
+    if seats[j].size > 0 and given[j] == limits[j] and given[j] < seats[j].cap {
+      limits_are_level(traffic, pacer, seats[i], given[i], seats[j], given[j])
+    }
+  }
+
+  prove pacer.size == 0 or keeps_pace(seats, given, traffic, at) by {
+    if pacer.size > 0 {
+      prove every i in 0..seats.size { seats[i].is_within_limit(traffic, pacer, given[i]) }
+    }
+  }
+
+  prove is_side_eased(seats, given, traffic)
+  given
 }
 
 // Of the readiest servers, finds the one that a growing share would bring to its cap last.
@@ -146,23 +188,32 @@ fn find_pacer(seats: [Seat]) -> Int {
 }
 
 // Returns the most that a server may take. With only its cap for a limit, one that has just
-// recovered could get a whole surplus at once. So it keeps pace with the readiest, or else follows
-// its ramp.
-fn Seat.limit(self, total: Weight, pacer: Seat) -> Int {
-  proved require @readiness <= pacer.readiness, (pacer.size == 0) == (pacer.readiness == 0)
+// recovered could get a whole surplus at once. So it keeps pace with the readiest, or else takes
+// what it's ready for. Every limit but the cap goes by size, or a small server could be flooded
+// while a large one is held back.
+fn Seat.limit(self, traffic: Traffic, pacer: Seat) -> Int {
+  proved require @size == 0 or pacer.size > 0, @size > 0 or @weight == 0
 
-  claim min(Int(@cap), ramped(total, @readiness)) <= result <= @cap
-  claim if self == pacer and @size > 0 { result == @cap }
-  claim if pacer.readiness == 100 {
-    result <= max(Int(@weight), ramped(total, @readiness))
-      or (result - 1) * pacer.size < pacer.cap * @size
+  claim min(Int(@cap), allowance(traffic, @weight, @size)) <= result <= @cap
+  claim result == @cap or result * pacer.size >= pacer.cap * @size
+  claim every weight: Int {
+    if weight <= result { @is_within_limit(traffic, pacer, weight) }
   }
 
   if pacer.size == 0 { return 0 }
-  on_ramp = max(Int(@weight), total * @readiness / pacer.readiness)
-  if is_above(@cap, pacer.cap, @size, pacer.size) { return @cap }
-  at_pace = pacer.cap.mul_div(@size, pacer.size, :ceiling) else panic("it's no more than the cap")
-  min(Int(@cap), max(on_ramp, at_pace))
+  ready_for = @part(traffic.total, traffic.demand, :floor)
+  at_pace = @part(pacer.cap, pacer.size, :ceiling)
+  min(Int(@cap), max(Int(@weight), max(ready_for, at_pace)))
+}
+
+spec fn Seat.is_within_limit(self, traffic: Traffic, pacer: Seat, weight: Int) -> Bool {
+  weight <= allowance(traffic, @weight, @size) or (weight - 1) * pacer.size < pacer.cap * @size
+}
+
+// Returns `size / whole` of the amount, up to the cap.
+fn Seat.part(self, amount: Weight, whole: Int, rounding: Round) -> Int {
+  if is_above(@cap, amount, @size, whole) { return @cap }
+  amount.mul_div(@size, whole, rounding) else panic("it's no more than the cap")
 }
 
 // Shares the amount out by size. Whoever would be above their limit is held to it, and the others
@@ -279,4 +330,47 @@ proof fn compare_shares(
   require whole > 0, size > 0, other_size > 0
   require (share - 1) * whole < amount * size, amount * other_size < (other_share + 1) * whole
   claim is_no_heavier(share, size, other_share, other_size)
+}
+
+pub proof fn fair_seats_are_level(seats: [Seat], amount: Int, whole: Int) {
+  require whole == size_of(seats),
+    every seat in seats { is_fair(seat.weight, amount, seat.size, whole) }
+  claim are_level(seats)
+
+  prove every seat in seats {
+    every other in seats {
+      other.size == 0 or is_no_heavier(seat.weight, seat.size, other.weight, other.size)
+    }
+  } by {
+    if seat.size > 0 and other.size > 0 {
+      compare_shares(amount, whole, seat.weight, seat.size, other.weight, other.size)
+    }
+  }
+}
+
+// A server that's held to a limit below its cap is loaded as heavily as any that's within its own.
+proof fn limits_are_level(
+  traffic: Traffic,
+  pacer: Seat,
+  seat: Seat,
+  weight: Int,
+  held: Seat,
+  limit: Int,
+) {
+  require pacer.size > 0, held.size > 0, weight >= 0, seat.size > 0 or weight == 0
+  require is_no_heavier(seat.weight, seat.size, held.weight, held.size)
+  require seat.is_within_limit(traffic, pacer, weight)
+  require limit >= allowance(traffic, held.weight, held.size),
+    limit * pacer.size >= pacer.cap * held.size
+  claim is_no_heavier(weight, seat.size, limit, held.size)
+
+  if weight == 0 { return }
+  if weight <= seat.weight {
+    prove (weight - 1) * held.size <= (seat.weight - 1) * held.size
+    prove (held.weight + 1) * seat.size <= (limit + 1) * seat.size
+  } else if weight <= traffic.ready_for(seat.size) {
+    compare_shares(traffic.total, traffic.demand, weight, seat.size, limit, held.size)
+  } else {
+    compare_shares(pacer.cap, pacer.size, weight, seat.size, limit, held.size)
+  }
 }
