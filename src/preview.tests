@@ -494,6 +494,86 @@ test "a surplus lifts a ramping server as far as it's ready for" {
   expect_report(preview(pool, weights_file([("a", 0, 0), ("c", 1000, 100)]), "--up a"), 0, report)
 }
 
+test "a server that a cap overloads is a problem" {
+  pool = pool_file(150, [
+    ("a", east(100)),
+    ("b", east(100)),
+    ("c", capped(east(100), 50)),
+    ("r", west(1000)),
+  ])
+  start = weights_file([("a", 475, 100), ("b", 475, 100), ("c", 50, 100), ("r", 0, 100)])
+  report = """
+    round 1 trusted
+    round 3 trusted a=950 b=0
+    a up weight=950 readiness=100 load=142%
+    b down weight=0 readiness=0 load=0%
+    c up weight=50 readiness=100 load=7%
+    r up weight=0 readiness=100 load=0%
+    spilled 0 of 1000
+    problem: a is overloaded
+    """
+  expect_report(preview(pool, start, "--down b"), 3, report)
+}
+
+test "a cap that isn't kept is a problem, and a load that's printed as 100% isn't" {
+  pool = pool_file(150, [("a", east(100)), ("c", capped(east(100), 50)), ("r", west(1000))])
+  start = weights_file([("a", 950, 100), ("c", 50, 100), ("r", 0, 100)])
+  report = """
+    round 1 trusted
+    round 3 trusted a=0 c=667 r=333
+    a down weight=0 readiness=0 load=0%
+    c up weight=667 readiness=100 load=100%
+    r up weight=333 readiness=100 load=4%
+    spilled 333 of 1000
+    problem: c is above its cap
+    """
+  expect_report(preview(pool, start, "--down a"), 3, report)
+}
+
+test "servers above their caps are reported before those that are overloaded" {
+  pool =
+    pool_file(150, [("a", capped(east(100), 900)), ("b", east(100)), ("c", capped(east(100), 50))])
+  report = """
+    round 1 trusted
+    round 3 trusted a=900 b=0 c=100
+    a up weight=900 readiness=100 load=135%
+    b down weight=0 readiness=0 load=0%
+    c up weight=100 readiness=100 load=15%
+    spilled 0 of 1000
+    problem: c is above its cap
+    problem: a is overloaded
+    """
+  expect_report(preview(pool, on_trial(), "--down b"), 3, report)
+}
+
+test "a shortage stands in for the overloads, but not for a cap that isn't kept" {
+  servers: List<(Str, Server)> = [("c", capped(east(100), 50)), ("x", east(100)), ("y", east(100))]
+  pool = pool_file(250, servers, [("ramp_percent", 50)])
+  report = """
+    round 1 trusted
+    round 2 trusted c=500 x=250 y=250
+    c up weight=500 readiness=100 load=125%
+    x up weight=250 readiness=50 load=62%
+    y up weight=250 readiness=50 load=62%
+    spilled 0 of 1000
+    problem: short of the demand by 50
+    problem: c is above its cap
+    """
+  expect_report(preview(pool, weights_file([("c", 1000, 100)]), "--rounds 2"), 3, report)
+}
+
+test "a server that rounding overloads is a problem, though there's no cap" {
+  report = """
+    round 1 trusted a=2 b=1
+    a up weight=2 readiness=100 load=133%
+    b up weight=1 readiness=100 load=66%
+    spilled 0 of 3
+    problem: a is overloaded
+    """
+  pool = pool_file(200, [("a", east(100)), ("b", east(100))], total: 3)
+  expect_report(preview(pool, none), 3, report)
+}
+
 test "a preview refuses a cap of 0" {
   pool = trial(50).replace(`"max_weight":50`, `"max_weight":0`)
   expect_refusal(preview(pool, thirds()), 2, "max_weight")
