@@ -114,8 +114,16 @@ spec fn Preview.is_safe(self) -> Bool {
   @usable_capacity() >= 100 * @config.demand
     and (any _, server in @config.servers { server.zone == @config.local_zone })
     and every name, server in @config.servers {
-      @weights.of(name).weight == 0 or (@probes.of(name) == :passed and not server.drain)
+      weight = @weights.of(name).weight
+      weight == 0 or (@probes.of(name) == :passed and may_have(@config, server, weight))
     }
+}
+
+// The server is in service and within any cap, and its load rounds down to at most 100%.
+spec fn may_have(config: Config, server: Server, weight: Int) -> Bool {
+  not server.drain
+    and (if server.max_weight is some(cap) { weight <= cap })
+    and 100 * weight * config.demand < 101 * config.total * server.capacity
 }
 
 fn Preview.problems(self) -> List<Text> {

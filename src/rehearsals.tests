@@ -128,7 +128,7 @@ fn Story.round_lines(self, files: [Weights]) -> List<Text> {
 
 fn Story.report(self, files: [Weights]) -> CommandResult {
   var lines = @round_lines(files), down = List<Text>(), draining = List<Text>()
-  var spilled = 0, unmet = 100 * @demand
+  var above_cap = List<Text>(), overloaded = List<Text>(), spilled = 0, unmet = 100 * @demand
   for name, server in @servers() {
     entry = files[files.size - 1].of(name)
     load = entry.weight * @demand * 100 / @total() / server.capacity
@@ -141,6 +141,12 @@ fn Story.report(self, files: [Weights]) -> CommandResult {
     if entry.weight == 0 { continue }
     if state == "down" { down.push("problem: {name} is down and has weight") }
     if server.drain { draining.push("problem: {name} is draining and has weight") }
+    if state == "down" or server.drain { continue }
+    if entry.weight > (server.cap else entry.weight) {
+      above_cap.push("problem: {name} is above its cap")
+    }
+
+    if load > 100 { overloaded.push("problem: {name} is overloaded") }
   }
 
   lines.push("spilled {spilled} of {@total()}")
@@ -151,7 +157,10 @@ fn Story.report(self, files: [Weights]) -> CommandResult {
   lines.append(down + draining)
   if unmet > 0 {
     lines.push("problem: short of the demand by {(unmet + 99) / 100}")
+    overloaded.clear()
   }
+
+  lines.append(above_cap + overloaded)
 
   stdout = lines.join("\n") + "\n"
   CommandResult { exit_code: if stdout.contains("problem") { 3 } else { 0 }, stdout }
