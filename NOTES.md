@@ -1,11 +1,7 @@
 # Notes
 
 ## Open questions about the spec
-- Should a cap move weight between the zones? The ticket on caps doesn't mention zones, so rule 3
-  outranks it. A local server goes above its cap before more than the excess leaves. A remote one
-  goes above its cap before the excess comes back to a local zone that's already full.
-- Should the log or a preview's problems say when a cap can't be kept, or when keeping it overloads
-  another server? The ticket asks for neither, so only the weights and the preview's loads show it.
+None.
 
 ## Rules that must always hold
 1. The published weights are whole numbers that add up to the configured total.
@@ -43,6 +39,8 @@
   rounding, and to the first in the config on a tie.
 - A capped server counts as healthy capacity for all that it's ready for, whatever its cap. That
   goes for a preview's shortage too.
+- Rule 3 outranks a cap. A local server goes above its cap before more than the excess leaves. A
+  remote one goes above its cap before the excess comes back to a local zone that's already full.
 - A surplus goes to the ready servers in service on the same side, which is the local zone or all of
   the others, even if it overloads them.
 - While a draining local server keeps part of the excess at home, a surplus that the local zone

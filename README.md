@@ -93,8 +93,8 @@ change how readiness rises and falls. **A server can be above its cap in these c
   server that's up, or a lone remote one, to less than its side has to carry.
 - Only servers that are still ramping up could take the surplus, and they aren't ready for it yet.
 
-Nothing reports those cases, so preview the losses that you care about, and look at the weights and
-the loads.
+The log doesn't report those cases, so preview the losses that you care about. A preview reports a
+server that ends above its cap, or overloaded.
 
 ## Holds
 A server is *in service* unless it's draining. A passed probe counts for any server in service, and
@@ -155,6 +155,9 @@ It prints these, with servers in the config's order:
    - `problem: NAME is draining and has weight`
    - `problem: short of the demand by N`, if the servers that are up and in service, in all zones,
      aren't ready for all of it. N is rounded up.
+   - `problem: NAME is above its cap`, for a server that's up and in service, whatever the reason.
+   - `problem: NAME is overloaded`, if such a server's printed load is above 100%, with or without
+     caps. These are left out when a shortage is reported.
 
 | Exit code | Meaning |
 |-|-|
@@ -249,9 +252,8 @@ Of a preview:
   counts, and takes exactly the weights and readiness that were decided. If there's no decision,
   they stay.
 - The list of problems is empty exactly when a server is in the local zone, none that's down or
-  draining has weight, and those that are up and in service are ready for the demand. An empty list
-  gives the code 0, and any other 3. **So 0 doesn't mean that every cap is kept, or that no server
-  is overloaded.**
+  draining has weight, those that are up and in service are ready for the demand, and none is above
+  its cap or has a load above 100%. An empty list gives the code 0, and any other 3.
 - A load is worked out exactly and rounded down, and the gap in the demand is rounded up.
 
 The proofs are about one round at a time, and take the config as it was loaded.

@@ -113,17 +113,32 @@ spec fn Preview.usable_capacity(self) -> Int {
 spec fn Preview.is_safe(self) -> Bool {
   @usable_capacity() >= 100 * @config.demand
     and (any _, server in @config.servers { server.zone == @config.local_zone })
+    and @keeps_caps()
+    and @overloads_nobody()
     and every name, server in @config.servers {
-      weight = @weights.of(name).weight
-      weight == 0 or (@probes.of(name) == :passed and may_have(@config, server, weight))
+      @weights.of(name).weight == 0 or @is_working(name, server)
     }
 }
 
-// The server is in service and within any cap, and its load rounds down to at most 100%.
-spec fn may_have(config: Config, server: Server, weight: Int) -> Bool {
-  not server.drain
-    and (if server.max_weight is some(cap) { weight <= cap })
-    and 100 * weight * config.demand < 101 * config.total * server.capacity
+spec fn Preview.is_working(self, name: Str, server: Server) -> Bool {
+  @probes.of(name) == :passed and not server.drain
+}
+
+spec fn Preview.keeps_caps(self) -> Bool {
+  every name, server in @config.servers {
+    if @is_working(name, server) and server.max_weight is some(cap) {
+      @weights.of(name).weight <= cap
+    }
+  }
+}
+
+// Every load rounds down to at most 100%.
+spec fn Preview.overloads_nobody(self) -> Bool {
+  every name, server in @config.servers {
+    if @is_working(name, server) {
+      100 * @weights.of(name).weight * @config.demand < 101 * @config.total * server.capacity
+    }
+  }
 }
 
 fn Preview.problems(self) -> List<Text> {
@@ -142,7 +157,39 @@ fn Preview.problems(self) -> List<Text> {
 
   gap = @unmet_demand()
   if gap > 0 { problems.push("short of the demand by {gap}") }
+  problems.append(@above_their_caps().map(name => "{name} is above its cap"))
+
+  // A shortage already explains any overload.
+  if gap == 0 {
+    problems.append(@overloaded().map(name => "{name} is overloaded"))
+  }
+
   problems
+}
+
+fn Preview.is_usable(self, name: Str, server: Server) -> Bool { @is_up(name) and not server.drain }
+
+fn Preview.above_their_caps(self) -> List<Text> {
+  claim result.is_empty() == @keeps_caps()
+
+  @config.servers.entry_list()
+    .filter(entry => {
+      @is_usable(entry.key, entry.value)
+        and entry.value.max_weight is some(cap)
+        and @weights.of(entry.key).weight > cap
+    })
+    .map(entry => entry.key)
+}
+
+fn Preview.overloaded(self) -> List<Text> {
+  claim result.is_empty() == @overloads_nobody()
+
+  @config.servers.entry_list()
+    .filter(entry => {
+      @is_usable(entry.key, entry.value)
+        and load_percent(@config, entry.value, @weights.of(entry.key).weight) > 100
+    })
+    .map(entry => entry.key)
 }
 
 // What the servers that are up and in service aren't ready for, rounded up.
@@ -150,7 +197,7 @@ fn Preview.unmet_demand(self) -> Int {
   claim 100 * (result - 1) < max(100 * @config.demand - @usable_capacity(), 0) <= 100 * result
 
   hundredths = @config.servers.entry_list().sum(entry => {
-    is_usable = @is_up(entry.key) and not entry.value.drain
+    is_usable = @is_usable(entry.key, entry.value)
     if is_usable { entry.value.capacity * @weights.of(entry.key).readiness } else { 0 }
   })
 
