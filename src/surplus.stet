@@ -336,16 +336,6 @@ pub proof fn fair_seats_are_level(seats: [Seat], amount: Int, whole: Int) {
   require whole == size_of(seats),
     every seat in seats { is_fair(seat.weight, amount, seat.size, whole) }
   claim are_level(seats)
-
-  prove every seat in seats {
-    every other in seats {
-      other.size == 0 or is_no_heavier(seat.weight, seat.size, other.weight, other.size)
-    }
-  } by {
-    if seat.size > 0 and other.size > 0 {
-      compare_shares(amount, whole, seat.weight, seat.size, other.weight, other.size)
-    }
-  }
 }
 
 // A server that's held to a limit below its cap is loaded as heavily as any that's within its own.
@@ -364,13 +354,7 @@ proof fn limits_are_level(
     limit * pacer.size >= pacer.cap * held.size
   claim is_no_heavier(weight, seat.size, limit, held.size)
 
-  if weight == 0 { return }
-  if weight <= seat.weight {
-    prove (weight - 1) * held.size <= (seat.weight - 1) * held.size
-    prove (held.weight + 1) * seat.size <= (limit + 1) * seat.size
-  } else if weight <= traffic.ready_for(seat.size) {
+  if weight > 0 and weight <= traffic.ready_for(seat.size) {
     compare_shares(traffic.total, traffic.demand, weight, seat.size, limit, held.size)
-  } else {
-    compare_shares(pacer.cap, pacer.size, weight, seat.size, limit, held.size)
   }
 }
