@@ -80,9 +80,9 @@ The same goes for any that this puts above its own cap. So with three equal loca
 of 50 on c, a and b have 475 each, and if b dies, a has 950, **even if that overloads it.**
 
 A server that's less ready than the readiest on its side keeps pace with those, and keeps what it
-would have without caps. Beyond that, a surplus lifts it only as far as it's *ready for*: the total
-times its ready capacity, divided by the demand, rounded down. So a large server may take a whole
-surplus at its first step.
+would have without caps, but for rounding. Beyond that, a surplus lifts it only as far as it's
+*ready for*: the total times its ready capacity, divided by the demand, rounded down. So a large
+server may take a whole surplus at its first step.
 
 Adding, changing or removing a cap takes effect in the next trusted round, in one step. It doesn't
 change how readiness rises and falls. **A server can be above its cap in these cases:**
