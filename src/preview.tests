@@ -578,3 +578,130 @@ test "a preview refuses a cap of 0" {
   pool = trial(50).replace(`"max_weight":50`, `"max_weight":0`)
   expect_refusal(preview(pool, thirds()), 2, "max_weight")
 }
+
+test "a first start with every zone down is guessed" {
+  pool = pool_file(150, [("a", east(100)), ("b", west(100)), ("c", west(300))])
+  report = """
+    round 1 distrusted a=667 b=83 c=250
+    a down weight=667 readiness=0 load=100%
+    b down weight=83 readiness=0 load=12%
+    c down weight=250 readiness=0 load=12%
+    spilled 333 of 1000
+    problem: a is down and has weight
+    problem: b is down and has weight
+    problem: c is down and has weight
+    problem: short of the demand by 150
+    """
+  expect_report(preview(pool, none, "--down-zone east --down-zone west"), 3, report)
+}
+
+test "a guess adds only the shortfall, and ignores a cap" {
+  servers: List<(Str, Server)> = [
+    ("a", east(100)),
+    ("b", capped(east(300), 10)),
+    ("c", east(100, drain: true)),
+  ]
+  report = """
+    round 1 distrusted a=50 b=150
+    a down weight=50 readiness=0 load=4%
+    b down weight=150 readiness=0 load=4%
+    c up weight=1000 readiness=100 load=83% draining
+    spilled 0 of 1200
+    problem: a is down and has weight
+    problem: b is down and has weight
+    problem: c is draining and has weight
+    problem: short of the demand by 100
+    """
+  start = weights_file([("a", 0, 0), ("b", 0, 0), ("c", 1000, 100)])
+  expect_report(preview(pool_file(100, servers, total: 1200), start), 3, report)
+}
+
+test "a pool that's all draining is scaled down to a lower total, without a server that has left" {
+  pool = pool_file(100, [("a", east(100, drain: true)), ("b", east(100, drain: true))], total: 100)
+  report = """
+    round 1 distrusted a=67 b=33 old=0
+    a up weight=67 readiness=100 load=67% draining
+    b up weight=33 readiness=60 load=33% draining
+    spilled 0 of 100
+    problem: a is draining and has weight
+    problem: b is draining and has weight
+    problem: short of the demand by 100
+    """
+  start = weights_file([("old", 400, 100), ("a", 400, 100), ("b", 200, 60)])
+  expect_report(preview(pool, start), 3, report)
+}
+
+test "a lower total in a hold is met from the last readiness, and keeps a cap" {
+  pool = pool_file(50, [("a", east(100)), ("b", capped(east(100), 50))], total: 600)
+  report = """
+    round 1 distrusted a=550 b=50
+    a down weight=550 readiness=100 load=45%
+    b down weight=50 readiness=100 load=4%
+    spilled 0 of 600
+    problem: a is down and has weight
+    problem: b is down and has weight
+    problem: short of the demand by 50
+    """
+  start = weights_file([("a", 500, 100), ("b", 500, 100)])
+  expect_report(preview(pool, start, "--down-zone east"), 3, report)
+}
+
+test "a surplus spills in place of a draining local server's weight, up to the excess" {
+  servers: List<(Str, Server)> = [
+    ("a", east(100, drain: true)),
+    ("c", capped(east(100), 50)),
+    ("r", west(100)),
+  ]
+  report = """
+    round 1 trusted a=760 r=190
+    round 2 trusted a=570 c=97 r=333
+    a up weight=570 readiness=60 load=85% draining
+    c up weight=97 readiness=100 load=14%
+    r up weight=333 readiness=100 load=49%
+    spilled 333 of 1000
+    problem: a is draining and has weight
+    problem: c is above its cap
+    """
+  pool = pool_file(150, servers, [("ramp_percent", 20)])
+  start = weights_file([("a", 950, 100), ("c", 50, 100), ("r", 0, 100)])
+  expect_report(preview(pool, start, "--rounds 2"), 3, report)
+}
+
+test "what no remote server can take stays with those that were above their caps" {
+  pool = pool_file(300, [
+    ("a", east(100)),
+    ("x", capped(west(200), 400)),
+    ("y", capped(west(100), 50)),
+    ("z", capped(west(100), 100)),
+  ])
+  report = """
+    round 1 trusted a=334 x=400 y=124 z=142
+    a up weight=334 readiness=100 load=100%
+    x up weight=400 readiness=100 load=60%
+    y up weight=124 readiness=100 load=37%
+    z up weight=142 readiness=100 load=42%
+    spilled 666 of 1000
+    problem: y is above its cap
+    problem: z is above its cap
+    """
+  expect_report(preview(pool, none), 3, report)
+}
+
+test "a draining remote server hands over to a local one as that ramps up" {
+  pool = pool_file(100, [("a", east(100)), ("r", west(100, drain: true))], [("ramp_percent", 25)])
+  report = """
+    round 1 trusted a=250 r=750
+    round 2 trusted a=500 r=500
+    round 3 trusted a=750 r=250
+    round 4 trusted a=1000 r=0
+    a up weight=1000 readiness=100 load=100%
+    r up weight=0 readiness=0 load=0% draining
+    spilled 0 of 1000
+    """
+  expect_report(preview(pool, weights_file([("a", 0, 0), ("r", 1000, 100)]), "--up a"), 0, report)
+}
+
+test "a preview refuses a readiness above 100, in weights that add up" {
+  pool = pool_file(100, [("a", east(100))])
+  expect_refusal(preview(pool, weights_file([("a", 1000, 101)])), 1, "weights")
+}
