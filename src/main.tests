@@ -1,42 +1,30 @@
 // These tests run the real main on a simulated machine.
 import json
 import server/scenarios {
-  Behavior, HostProcess, checkpoint, main_host, peer_address, read_file, remove_file, run_command,
+  Behavior, CommandResult, HostProcess, checkpoint, main_host, read_file, remove_file, run_command,
   set_disk_fault, set_peer, set_peer_behavior, start_command, wait, write_file,
 }
+import ./files { PoolFile, pool_file, weights_file }
+import ./samples { east, west }
 
 with scenarios
 
 const command = "pool.json out"
 
 // Servers a and b are local, and c is remote. Rounds start each second, and a probe has 0.4 s.
-fn pool_file(total: Int = 1000, drained: Str = "") -> Text {
-  var servers = json.object()
-  for (name, zone) in [("a", "east"), ("b", "east"), ("c", "west")] {
-    server = json.object()
-      .put("zone", zone)
-      .put("capacity", 100)
-      .put("probe_url", "{peer_address(name)}/health")
-      .put("drain", drained.contains(name))
-    servers = servers.raw(name, server.finish())
-  }
-
-  json.object()
-    .put("total", total)
-    .put("local_zone", "east")
-    .put("demand", 150)
-    .put("interval_seconds", 1)
-    .put("timeout_seconds", 0.4)
-    .put("ramp_percent", 25)
-    .raw("servers", servers.finish())
-    .finish()
+fn three_servers(drained: Str = "") -> PoolFile {
+  var pool = pool_file(150, [("a", east(100)), ("b", east(100)), ("c", west(100))])
+  for name in ["a", "b", "c"] { pool = pool.set_for(name, "drain", drained.contains(name)) }
+  pool.at_peers().set("interval_seconds", 1).set("timeout_seconds", 0.4).set("ramp_percent", 25)
 }
+
+fn edit_config(pool: PoolFile) { write_file("pool.json", pool.text()) }
 
 fn with_pool(story: fn()) {
   scenarios.run(
     main,
     autostart: false,
-    files: [("pool.json", pool_file()), ("out/other", "")],
+    files: [("pool.json", three_servers().text()), ("out/other", "")],
     story,
   )
 }
@@ -226,11 +214,8 @@ test "a file that's removed or damaged is put back, even in a blackout" {
 test "a draining server gains nothing on weights that were put in the file from outside" {
   with_pool(() => {
     _ = start_keeper()
-    write_file("pool.json", pool_file(drained: "a"))
-    write_file(
-      "out/weights.json",
-      `{"servers":{"a":{"weight":200,"readiness":100},"b":{"weight":800,"readiness":100}}}`,
-    )
+    edit_config(three_servers(drained: "a"))
+    write_file("out/weights.json", weights_file([("a", 200, 100), ("b", 800, 100)]))
     wait(1s)
     expect published()[0] == 150
   })
@@ -246,7 +231,7 @@ test "weights that haven't changed aren't written again" {
 
 test "it won't start on a file that holds something else" {
   with_pool(() => {
-    other = each(pool_file(), "", `{"servers":{"a":{"weight":-1,"readiness":0}}}`)
+    other = each(three_servers().text(), "", weights_file([("a", -1, 0)]))
     write_file("out/weights.json", other)
     run = run_command(command)
     expect run.exit_code == 1 and run.stderr.contains("isn't a weights file")
@@ -272,7 +257,7 @@ test "a second keeper of the same file refuses to start" {
 
 test "a preview makes no probe, doesn't wait, and changes nothing on the disk" {
   with_pool(() => {
-    start = each("", `{"servers":{"a":{"weight":1000,"readiness":100}}}`, "oops")
+    start = each("", weights_file([("a", 1000, 100)]), "oops")
     if start != "" { write_file("out/weights.json", start) }
     since = checkpoint()
     changes = main_host().edit_disk(disk => disk.changes_tried)
@@ -289,7 +274,7 @@ test "a preview makes no probe, doesn't wait, and changes nothing on the disk" {
 test "previews that run beside a keeper each see one of its files, and don't disturb it" {
   with_pool(() => {
     keeper = start_keeper()
-    write_file("pool.json", pool_file(drained: "a"))
+    edit_config(three_servers(drained: "a"))
 
     // Every sync is slow, so that some previews come in the middle of a save.
     set_disk_fault(:slow(100ms))
@@ -310,7 +295,7 @@ test "previews that run beside a keeper each see one of its files, and don't dis
 test "an edit of the config drains a server, and a restart carries on with the drain" {
   with_pool(() => {
     first = start_keeper()
-    write_file("pool.json", pool_file(drained: "a"))
+    edit_config(three_servers(drained: "a"))
     first.signal(:hup)
     wait(1s)
     expect published() == [375, 625, 0]
@@ -328,7 +313,7 @@ test "a drain that's asked for while the probes are out counts in that round" {
     _ = start_keeper()
     set_peer("b", :stall)
     wait(2500ms)  // The probe that will remove b is waiting.
-    write_file("pool.json", pool_file(drained: "a"))
+    edit_config(three_servers(drained: "a"))
     wait(500ms)
     expect published() == [375, 0, 625]
   })
@@ -338,13 +323,13 @@ test "a cap that's added, changed or removed takes effect in the next round, and
   with_pool(() => {
     keeper = start_keeper()
     for (cap, weights) in [(50, [50, 950, 0]), (0, [50, 950, 0]), (200, [200, 800, 0])] {
-      write_file("pool.json", pool_file().replace(`"a":{`, "\"a\":\{\"max_weight\":{cap},"))
+      edit_config(three_servers().set_for("a", "max_weight", cap))
       wait(1s)
       expect published() == weights
     }
 
     expect keeper.stderr().count("max_weight") == 1
-    write_file("pool.json", pool_file())
+    edit_config(three_servers())
     wait(1s)
     expect published() == [500, 500, 0]
   })
@@ -354,7 +339,7 @@ test "a new total is published even in a blackout" {
   with_pool(() => {
     _ = start_keeper()
     for name in ["a", "b", "c"] { set_peer(name, :down) }
-    write_file("pool.json", pool_file(total: 64))
+    edit_config(three_servers().set("total", 64))
     wait(1s)
     expect published() == [32, 32, 0]
   })
@@ -363,13 +348,13 @@ test "a new total is published even in a blackout" {
 test "a broken edit is logged once, and the last good config stays in force" {
   with_pool(() => {
     keeper = start_keeper()
-    write_file("pool.json", pool_file(total: 64)[..40])
+    write_file("pool.json", three_servers().set("total", 64).text()[..40])
     set_peer("b", :down)
     wait(3s)
     expect published() == [667, 0, 333]
     expect keeper.stderr().count("keeping the last good config") == 1
 
-    write_file("pool.json", pool_file(total: 30))
+    edit_config(three_servers().set("total", 30))
     wait(1s)
     expect published() == [20, 0, 10]
   })
@@ -378,7 +363,7 @@ test "a broken edit is logged once, and the last good config stays in force" {
 test "when every server is draining, the weights stay and the log says why" {
   with_pool(() => {
     keeper = start_keeper()
-    write_file("pool.json", pool_file(drained: "abc"))
+    edit_config(three_servers(drained: "abc"))
     set_peer("b", :down)
     wait(5s)
     expect published() == [500, 500, 0]
@@ -389,7 +374,7 @@ test "when every server is draining, the weights stay and the log says why" {
 test "when every server is draining, a lower total is still met" {
   with_pool(() => {
     _ = start_keeper()
-    write_file("pool.json", pool_file(total: 64, drained: "abc"))
+    edit_config(three_servers(drained: "abc").set("total", 64))
     wait(1s)
     expect published() == [32, 32, 0]
   })
@@ -398,12 +383,12 @@ test "when every server is draining, a lower total is still met" {
 test "when every server is draining, a higher total waits for one that isn't" {
   with_pool(() => {
     keeper = start_keeper()
-    write_file("pool.json", pool_file(total: 2000, drained: "abc"))
+    edit_config(three_servers(drained: "abc").set("total", 2000))
     wait(3s)
     expect published() == [500, 500, 0]
     expect keeper.stderr().count("not publishing: every server is draining") == 1
 
-    write_file("pool.json", pool_file(total: 2000, drained: "ab"))
+    edit_config(three_servers(drained: "ab").set("total", 2000))
     wait(1s)
     expect published() == [375, 375, 1250]
   })
@@ -412,7 +397,7 @@ test "when every server is draining, a higher total waits for one that isn't" {
 test "when every server is draining, a file that's removed is still put back" {
   with_pool(() => {
     _ = start_keeper()
-    write_file("pool.json", pool_file(drained: "abc"))
+    edit_config(three_servers(drained: "abc"))
     remove_file("out/weights.json")
     wait(1s)
     expect published() == [500, 500, 0]
@@ -423,7 +408,7 @@ test "when every server is draining, a file that's removed is still put back" {
 fn drain_under(faults: fn(HostProcess)) {
   with_pool(() => {
     keeper = start_keeper()
-    write_file("pool.json", pool_file(drained: "a"))
+    edit_config(three_servers(drained: "a"))
     faults(keeper)
 
     most = published()[0]
@@ -465,45 +450,35 @@ test "a power cut during a drain undoes no save that had finished" {
   }))
 }
 
-const sample = `
-  {
-    "total": 1000, "local_zone": "east", "demand": 150, "interval_seconds": 1,
-    "servers": {"a": {"zone": "east", "capacity": 100, "probe_url": "http://a.example/health"}}
-  }
-  `
+fn one_server() -> PoolFile { pool_file(150, [("a", east(100))]) }
+
+// With a usable config, the keeper stops for want of its folder.
+fn start_on(pool: PoolFile) -> CommandResult {
+  var outcome = CommandResult {}
+  scenarios.run(main, autostart: false, files: [("pool.json", pool.text())], () => {
+    outcome = run_command("pool.json out")
+  })
+
+  outcome
+}
 
 test "a mistake in the config is refused with a message that says where it is" {
-  (right, wrong, message) = each(
-    (`"total": 1000`, `"total": 0`, "total"),
-    (`"total": 1000`, `"total": 10.5`, "total"),
-    (`"demand": 150`, `"demand": 0`, "demand"),
-    (`"capacity": 100`, `"capacity": 1000000001`, "capacity"),
-    (`"capacity": 100`, `"capacity": 100, "drian": true`, "drian"),
-    (`"interval_seconds": 1`, `"interval_seconds": 0`, "interval_seconds"),
-    (`"interval_seconds": 1`, `"ramp_percent": 101`, "ramp_percent"),
-    (`http://a.example`, `ftp://a.example`, "probe_url"),
-    (`http://a.example`, `http://user@a.example`, "probe_url"),
-    (
-      `{"a": {`,
-      `{"a": {"zone": "west", "capacity": 1, "probe_url": "http://b"}, "a": {`,
-      "appears twice",
-    ),
-    (
-      `"a": {"zone": "east", "capacity": 100, "probe_url": "http://a.example/health"}`,
-      "",
-      "no servers",
-    ),
+  (pool, message) = each(
+    (one_server().set("total", 0), "total"),
+    (one_server().set("total", 10.5), "total"),
+    (one_server().set("demand", 0), "demand"),
+    (one_server().set_for("a", "capacity", 1_000_000_001), "capacity"),
+    (one_server().set_for("a", "drian", true), "drian"),
+    (one_server().set("interval_seconds", 0), "interval_seconds"),
+    (one_server().set("ramp_percent", 101), "ramp_percent"),
+    (one_server().set_for("a", "probe_url", "ftp://a.example/health"), "probe_url"),
+    (one_server().set_for("a", "probe_url", "http://user@a.example/health"), "probe_url"),
+    (pool_file(150, [("a", west(1)), ("a", east(100))]), "appears twice"),
+    (pool_file(150, []), "no servers"),
   )
-  scenarios.run(
-    main,
-    autostart: false,
-    files: [("pool.json", sample.replace(right, wrong))],
-    () => {
-      run = run_command(command)
-      expect run.exit_code == 2
-      expect run.stderr.contains(message)
-    },
-  )
+  run = start_on(pool)
+  expect run.exit_code == 2
+  expect run.stderr.contains(message)
 }
 
 test "a cap is a whole number from 1 to a billion" {
@@ -513,13 +488,9 @@ test "a cap is a whole number from 1 to a billion" {
     (each("0", "-1", "1000000001", "99999999999999999999", "50.5", `"50"`, `""`, "true"), false)
   }
 
-  pool = sample.replace(`"capacity": 100`, "\"capacity\": 100, \"max_weight\": {cap}")
-  scenarios.run(main, autostart: false, files: [("pool.json", pool)], () => {
-    // With a usable config, the keeper stops for want of its folder.
-    run = run_command(command)
-    expect run.exit_code == if is_usable { 1 } else { 2 }
-    expect run.stderr.contains("max_weight") == not is_usable
-  })
+  run = start_on(one_server().set_for("a", "max_weight", json.decode<json.RawJson>(cap)))
+  expect run.exit_code == if is_usable { 1 } else { 2 }
+  expect run.stderr.contains("max_weight") == not is_usable
 }
 
 test "a refused probe URL's message names the server and the cause" {
@@ -553,40 +524,21 @@ test "a port is blamed exactly when it's wrong, whatever else the URL has" {
 
 test "a character that a URL can't have is blamed wherever it is" {
   set_time_limit(120s)
-
-  // These are written as JSON has them.
-  (stray, cause) = each((" ", "space"), (`\t`, "control"), (`\\`, "backslash"), ("é", "non-ASCII"))
+  (stray, cause) = each((" ", "space"), ("\t", "control"), ("\\", "backslash"), ("é", "non-ASCII"))
   url = "http://a:80/b?c"
   at = each(0..=url.size)
   message = refusal_of("{url[..at]}{stray}{url[at..]}") else panic("the URL was accepted")
   expect message.contains(cause)
 }
 
-const two_servers = `
-  {
-    "total": 1000, "local_zone": "east", "demand": 100,
-    "servers": {
-      "web1": {"zone": "east", "capacity": 100, "probe_url": "http://127.0.0.1:65535/"},
-      "web7": {"zone": "east", "capacity": 100, "probe_url": "URL"}
-    }
-  }
-  `
-
-// Returns none if the URL is accepted, and then the keeper stops for want of its folder.
+// Returns none if the URL is accepted.
 fn refusal_of(url: Str) -> Text? {
-  var message: Text? = none
-  scenarios.run(
-    main,
-    autostart: false,
-    files: [("pool.json", two_servers.replace("URL", url))],
-    () => {
-      run = run_command(command)
-      if run.exit_code == 1 and run.stderr.contains("weights.lock") { return }
-      expect run.exit_code == 2 and run.stdout == ""
-      expect run.stderr.contains("web7") and not run.stderr.contains("web1")
-      message = run.stderr
-    },
-  )
-
-  message
+  pool = pool_file(100, [("web1", east(100)), ("web7", east(100))])
+    .set_for("web1", "probe_url", "http://127.0.0.1:65535/")
+    .set_for("web7", "probe_url", url)
+  run = start_on(pool)
+  if run.exit_code == 1 and run.stderr.contains("weights.lock") { return none }
+  expect run.exit_code == 2 and run.stdout == ""
+  expect run.stderr.contains("web7") and not run.stderr.contains("web1")
+  run.stderr
 }

@@ -1,48 +1,13 @@
 // These tests run `--preview` through the real main, on a simulated machine.
-import json
 import server/scenarios { CommandResult, run_command }
+import ./files { PoolFile, pool_file, weights_file }
 import ./main
 import ./samples { capped, east, west }
-import ./config { Server }
 
 with scenarios
 
-fn pool_file(
-  demand: Int,
-  servers: [(Str, Server)],
-  settings: [(Str, Int)] = [],
-  total: Int = 1000,
-  local_zone: Str = "east",
-) -> Text {
-  var listed = json.object()
-  for (name, server) in servers {
-    var fields = json.object()
-      .put("zone", server.zone)
-      .put("capacity", server.capacity)
-      .put("probe_url", "http://127.0.0.1:8001/")
-      .put("drain", server.drain)
-    if server.max_weight is some(cap) { fields = fields.put("max_weight", cap) }
-    listed = listed.raw(name, fields.finish())
-  }
-
-  var pool = json.object().put("total", total).put("local_zone", local_zone).put("demand", demand)
-  for (name, value) in settings { pool = pool.put(name, value) }
-  pool.raw("servers", listed.finish()).finish()
-}
-
-// Each entry is a name, a weight and a readiness.
-fn weights_file(entries: [(Str, Int, Int)]) -> Text {
-  var listed = json.object()
-  for (name, weight, readiness) in entries {
-    listed =
-      listed.raw(name, json.object().put("weight", weight).put("readiness", readiness).finish())
-  }
-
-  json.object().raw("servers", listed.finish()).finish()
-}
-
-fn run_on(pool: Str, start: Str?, arguments: Str) -> CommandResult {
-  var files: List<(Str, [u8])> = [("pool.json", pool)], outcome = CommandResult {}
+fn run_on(pool: PoolFile, start: Str?, arguments: Str) -> CommandResult {
+  var files: List<(Str, [u8])> = [("pool.json", pool.text())], outcome = CommandResult {}
   if start is some(contents) { files.push(("weights.json", contents)) }
   scenarios.run(main.main, autostart: false, files: files, () => {
     outcome = run_command(arguments)
@@ -51,7 +16,7 @@ fn run_on(pool: Str, start: Str?, arguments: Str) -> CommandResult {
   outcome
 }
 
-fn preview(pool: Str, start: Str?, options: Str = "") -> CommandResult {
+fn preview(pool: PoolFile, start: Str?, options: Str = "") -> CommandResult {
   run_on(pool, start, "pool.json . --preview {options}")
 }
 
@@ -64,7 +29,7 @@ fn expect_refusal(run: CommandResult, exit_code: Int, reason: Str) {
   expect run.stderr.contains(reason)
 }
 
-fn three_servers() -> Text {
+fn three_servers() -> PoolFile {
   pool_file(150, [("a", east(100)), ("b", east(100)), ("c", west(100))])
 }
 
@@ -87,8 +52,9 @@ test "a change after many quiet rounds is shown, if that round is played" {
     ("--rounds 10000", 10_000, true),
     ("--rounds 10000", 10_001, false),
   )
-  settings = [("passes_to_restore", passes), ("ramp_percent", 100)]
-  pool = pool_file(100, [("a", east(100)), ("b", east(100))], settings)
+  pool = pool_file(100, [("a", east(100)), ("b", east(100))])
+    .set("passes_to_restore", passes)
+    .set("ramp_percent", 100)
   lines = round_lines(preview(pool, weights_file([("a", 1000, 100)]), options))
   expect lines[0] == "round 1 trusted"
   expect lines[1..].join("") == if is_shown { "round {passes} trusted a=500 b=500" } else { "" }
@@ -111,7 +77,7 @@ test "when every server is draining, a round is unwritten only if the weights fa
     (600, "round 1 distrusted old=0"),
     (599, "round 1 distrusted a=599 old=0"),
   )
-  pool = pool_file(100, [("a", east(100, drain: true))], total: total)
+  pool = pool_file(100, [("a", east(100, drain: true))]).set("total", total)
   expect round_lines(preview(pool, weights_file([("a", 600, 100), ("old", 400, 100)]))) == [line]
 }
 
@@ -126,7 +92,7 @@ test "a preview's options are refused without --preview" {
 }
 
 test "a preview refuses a config that the keeper does, before it looks for the folder" {
-  pool = three_servers().replace(":8001", ":0")
+  pool = three_servers().set_for("a", "probe_url", "http://127.0.0.1:0/")
   expect_refusal(run_on(pool, none, "pool.json {each(".", "gone")} --preview"), 2, "port")
 }
 
@@ -136,12 +102,13 @@ test "a preview needs its folder" {
 }
 
 test "a preview refuses a weights.json that holds something else" {
-  other = each(three_servers(), "", weights_file([("a", -1, 0)]), weights_file([("a", 1, 101)]))
+  other =
+    each(three_servers().text(), "", weights_file([("a", -1, 0)]), weights_file([("a", 1, 101)]))
   expect_refusal(preview(three_servers(), other), 1, "isn't a weights file")
 }
 
 test "a preview refuses a weights.json that can't be read" {
-  files: List<(Str, [u8])> = [("pool.json", three_servers()), ("out/weights.json/inner", "")]
+  files: List<(Str, [u8])> = [("pool.json", three_servers().text()), ("out/weights.json/inner", "")]
   scenarios.run(main.main, autostart: false, files: files, () => {
     expect_refusal(run_command("pool.json out --preview"), 1, "weights.json")
   })
@@ -153,7 +120,7 @@ fn expect_report(run: CommandResult, exit_code: Int, lines: Str) {
 }
 
 test "a drain that overloads the other server is a problem" {
-  pool = pool_file(190, [("a", east(100)), ("b", east(100, drain: true))], [("ramp_percent", 25)])
+  pool = pool_file(190, [("a", east(100)), ("b", east(100, drain: true))]).set("ramp_percent", 25)
   report = """
     round 1 trusted a=625 b=375
     round 2 trusted a=750 b=250
@@ -170,7 +137,7 @@ test "a drain that overloads the other server is a problem" {
 test "a mistyped local zone is a problem, and the largest numbers fit" {
   billion = 1_000_000_000
   servers: List<(Str, Server)> = [("a", east(billion)), ("b", west(billion))]
-  pool = pool_file(billion, servers, total: billion, local_zone: "East")
+  pool = pool_file(billion, servers).set("total", billion).set("local_zone", "East")
   report = """
     round 1 trusted a=500000000 b=500000000
     a up weight=500000000 readiness=100 load=50%
@@ -188,13 +155,13 @@ test "the largest load fits" {
     spilled 0 of 1000000000
     problem: short of the demand by 999999999
     """
-  pool = pool_file(1_000_000_000, [("a", east(1))], total: 1_000_000_000)
+  pool = pool_file(1_000_000_000, [("a", east(1))]).set("total", 1_000_000_000)
   expect_report(preview(pool, none), 3, report)
 }
 
 test "ready capacity that just meets the demand is no problem, and a hundredth less is" {
   (readiness, exit_code, ending) = each((99, 0, "of 1000\n"), (98, 3, "demand by 1\n"))
-  pool = pool_file(2, [("a", east(1)), ("b", west(1))], [("ramp_percent", 1)])
+  pool = pool_file(2, [("a", east(1)), ("b", west(1))]).set("ramp_percent", 1)
   run = preview(pool, weights_file([("a", 500, 100), ("b", 500, readiness)]), "--rounds 1")
   expect run.exit_code == exit_code and run.stdout.ends_with(ending)
 }
@@ -301,7 +268,8 @@ test "a new server and one that's named as up ramp up together" {
 }
 
 test "an unwritten round leaves a server that's down as it was" {
-  pool = pool_file(100, [("a", east(100, drain: true)), ("b", west(100, drain: true))], total: 2000)
+  pool = pool_file(100, [("a", east(100, drain: true)), ("b", west(100, drain: true))])
+    .set("total", 2000)
   report = """
     round 1 unwritten
     a up weight=600 readiness=60 load=30% draining
@@ -339,7 +307,7 @@ test "an unknown name or zone is refused, as is a name that's up and down, with 
 }
 
 // Three equal local servers, of which c is on trial.
-fn trial(cap: Int, demand: Int = 150) -> Text {
+fn trial(cap: Int, demand: Int = 150) -> PoolFile {
   pool_file(demand, [("a", east(100)), ("b", east(100)), ("c", capped(east(100), cap))])
 }
 
@@ -420,7 +388,7 @@ test "a cap that's raised above its server's share is as good as none" {
 test "a draining server fades from the weight that it has, even above its cap" {
   leaving = capped(east(100, drain: true), 50)
   pool =
-    pool_file(150, [("a", east(100)), ("b", east(100)), ("c", leaving)], [("ramp_percent", 50)])
+    pool_file(150, [("a", east(100)), ("b", east(100)), ("c", leaving)]).set("ramp_percent", 50)
   report = """
     round 1 trusted a=417 b=417 c=166
     round 2 trusted a=500 b=500 c=0
@@ -447,8 +415,8 @@ test "held weights stay above a cap" {
   expect_report(preview(trial(50), thirds(), "--down-zone east"), 3, report)
 }
 
-fn small_and_big(settings: [(Str, Int)] = []) -> Text {
-  pool_file(100, [("c", capped(east(100), 50)), ("small", east(20)), ("big", east(1000))], settings)
+fn small_and_big() -> PoolFile {
+  pool_file(100, [("c", capped(east(100), 50)), ("small", east(20)), ("big", east(1000))])
 }
 
 test "servers that ramp up together share a surplus by their ready capacity" {
@@ -472,7 +440,7 @@ test "a small server that's further up its ramp gets no more than its part of a 
     big up weight=805 readiness=10 load=8%
     spilled 0 of 1000
     """
-  pool = small_and_big([("passes_to_restore", 1)])
+  pool = small_and_big().set("passes_to_restore", 1)
   start = weights_file([("c", 200, 100), ("small", 800, 80), ("big", 0, 0)])
   expect_report(preview(pool, start, "--up big --rounds 1"), 0, report)
 }
@@ -548,7 +516,7 @@ test "servers above their caps are reported before those that are overloaded" {
 
 test "a shortage stands in for the overloads, but not for a cap that isn't kept" {
   servers: List<(Str, Server)> = [("c", capped(east(100), 50)), ("x", east(100)), ("y", east(100))]
-  pool = pool_file(250, servers, [("ramp_percent", 50)])
+  pool = pool_file(250, servers).set("ramp_percent", 50)
   report = """
     round 1 trusted
     round 2 trusted c=500 x=250 y=250
@@ -570,12 +538,12 @@ test "a server that rounding overloads is a problem, though there's no cap" {
     spilled 0 of 3
     problem: a is overloaded
     """
-  pool = pool_file(200, [("a", east(100)), ("b", east(100))], total: 3)
+  pool = pool_file(200, [("a", east(100)), ("b", east(100))]).set("total", 3)
   expect_report(preview(pool, none), 3, report)
 }
 
 test "a preview refuses a cap of 0" {
-  pool = trial(50).replace(`"max_weight":50`, `"max_weight":0`)
+  pool = trial(50).set_for("c", "max_weight", 0)
   expect_refusal(preview(pool, thirds()), 2, "max_weight")
 }
 
@@ -613,11 +581,12 @@ test "a guess adds only the shortfall, and ignores a cap" {
     problem: short of the demand by 100
     """
   start = weights_file([("a", 0, 0), ("b", 0, 0), ("c", 1000, 100)])
-  expect_report(preview(pool_file(100, servers, total: 1200), start), 3, report)
+  expect_report(preview(pool_file(100, servers).set("total", 1200), start), 3, report)
 }
 
 test "a pool that's all draining is scaled down to a lower total, without a server that has left" {
-  pool = pool_file(100, [("a", east(100, drain: true)), ("b", east(100, drain: true))], total: 100)
+  pool =
+    pool_file(100, [("a", east(100, drain: true)), ("b", east(100, drain: true))]).set("total", 100)
   report = """
     round 1 distrusted a=67 b=33 old=0
     a up weight=67 readiness=100 load=67% draining
@@ -632,7 +601,7 @@ test "a pool that's all draining is scaled down to a lower total, without a serv
 }
 
 test "a lower total in a hold is met from the last readiness, and keeps a cap" {
-  pool = pool_file(50, [("a", east(100)), ("b", capped(east(100), 50))], total: 600)
+  pool = pool_file(50, [("a", east(100)), ("b", capped(east(100), 50))]).set("total", 600)
   report = """
     round 1 distrusted a=550 b=50
     a down weight=550 readiness=100 load=45%
@@ -662,7 +631,7 @@ test "a surplus spills in place of a draining local server's weight, up to the e
     problem: a is draining and has weight
     problem: c is above its cap
     """
-  pool = pool_file(150, servers, [("ramp_percent", 20)])
+  pool = pool_file(150, servers).set("ramp_percent", 20)
   start = weights_file([("a", 950, 100), ("c", 50, 100), ("r", 0, 100)])
   expect_report(preview(pool, start, "--rounds 2"), 3, report)
 }
@@ -688,7 +657,7 @@ test "what no remote server can take stays with those that were above their caps
 }
 
 test "a draining remote server hands over to a local one as that ramps up" {
-  pool = pool_file(100, [("a", east(100)), ("r", west(100, drain: true))], [("ramp_percent", 25)])
+  pool = pool_file(100, [("a", east(100)), ("r", west(100, drain: true))]).set("ramp_percent", 25)
   report = """
     round 1 trusted a=250 r=750
     round 2 trusted a=500 r=500

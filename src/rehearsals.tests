@@ -2,9 +2,12 @@
 // assumed. A plain report of what that keeper leaves in its file has to match the preview's.
 import json
 import server/scenarios {
-  CommandResult, peer_address, read_file, run_command, set_peer, start_command, wait, write_file,
+  CommandResult, read_file, run_command, set_peer, start_command, wait, write_file,
 }
+import ./config
+import ./files { PoolFile, pool_file }
 import ./main
+import ./samples { east }
 import ./weights { Entry, Weights }
 
 with scenarios
@@ -58,28 +61,20 @@ fn Story.total(self) -> Int {
   @new_total else max(@start().servers.values().sum(entry => Int(entry.weight)), 1)
 }
 
-fn Story.pool_file(self) -> Text {
-  var servers = json.object()
-  for name, server in @servers() {
-    var fields = json.object()
-      .put("zone", server.zone.name)
-      .put("capacity", server.capacity)
-      .put("probe_url", "{peer_address(name)}/health")
-      .put("drain", server.drain)
-    if server.cap is some(cap) { fields = fields.put("max_weight", cap) }
-    servers = servers.raw(name, fields.finish())
-  }
+fn Story.config(self) -> PoolFile {
+  drawn = @servers()
+  servers = drawn.map((name, server) => {
+    sample = east(server.capacity, server.drain)
+    (name[..], config.Server { ..sample, zone: server.zone.name, max_weight: server.cap })
+  })
 
-  json.object()
-    .put("total", @total())
-    .put("local_zone", "east")
-    .put("demand", @demand)
-    .put("failures_to_remove", @settings.failures)
-    .put("passes_to_restore", @settings.passes)
-    .put("ramp_percent", @settings.ramp)
-    .put("distrust_percent", @settings.distrust)
-    .raw("servers", servers.finish())
-    .finish()
+  pool_file(@demand, servers)
+    .at_peers()
+    .set("total", @total())
+    .set("failures_to_remove", @settings.failures)
+    .set("passes_to_restore", @settings.passes)
+    .set("ramp_percent", @settings.ramp)
+    .set("distrust_percent", @settings.distrust)
 }
 
 fn Story.options(self) -> Text {
@@ -175,7 +170,7 @@ const rounds = 6
 test "a preview of any length reports what a real keeper then does" (story: Story) {
   set_time_limit(120s)
   scenarios.run(main.main, autostart: false, () => {
-    write_file("pool.json", story.pool_file())
+    write_file("pool.json", story.config().text())
     if not story.start().servers.is_empty() {
       write_file("weights.json", json.encode(story.start()))
     }
