@@ -1,13 +1,12 @@
 import ./config { Server }
 import ./model
-import ./samples { capped, east, pool, west }
+import ./samples { Small, capped, east, numbers, pool, west }
 import ./weights { Entry, Percent }
 
 // The weights of a pool in which nobody is draining.
 fn weights_of(demand: Int, servers: [Server], readiness: [Percent]) -> List<Int> {
   config = pool(demand, servers)
-  result = apply(config, weights.reweigh(config, Weights.empty(), readiness))
-  result.servers.map((_, entry) => Int(entry.weight))
+  numbers(apply(config, weights.reweigh(config, Weights.empty(), readiness)))
 }
 
 fn ready_weights(demand: Int, servers: [Server]) -> List<Int> {
@@ -87,7 +86,7 @@ test "a ramping remote server takes its part of a spilled surplus, though the re
   last.servers["s5"] = Entry { weight: 1, readiness: 100 }
   config = Config { ..pool(2, servers), total: 8 }
   result = apply(config, weights.reweigh(config, last, [2, 100, 100, 2, 100, 100]))
-  expect result.servers.map((_, entry) => Int(entry.weight)) == [1, 1, 2, 1, 2, 1]
+  expect numbers(result) == [1, 1, 2, 1, 2, 1]
 }
 
 test "servers that are as ready as the capped one take its surplus at once" {
@@ -121,10 +120,8 @@ test "the largest numbers don't overflow" {
   servers = [capped(east(billion), billion), capped(east(billion), 1), east(billion)]
   config = Config { ..pool(each(1, billion), servers), total: billion }
   result = apply(config, weights.reweigh(config, Weights.empty(), [100, 100, 100]))
-  expect result.servers.map((_, entry) => Int(entry.weight)) == [500_000_000, 1, 499_999_999]
+  expect numbers(result) == [500_000_000, 1, 499_999_999]
 }
-
-type Small = Int where 1 <= it <= 300
 
 // Its readiness is 100 if none is given. If it's draining, it had `weight` before this round.
 data Drawn { is_local: Bool, capacity: Small, cap: Small?, readiness: Percent?, weight: Small? }

@@ -1,10 +1,10 @@
 import ./config { Rounds }
-import ./samples { east, pool }
+import ./samples { east, pool, read_marks }
 
-// Returns the readiness after each probe. A + passes, a - fails and a ? is unknown.
+// Returns the readiness after each mark's probe.
 fn history(
   start: Percent,
-  probes: Str,
+  marks: Str,
   drain: Bool = false,
   failures_to_remove: Rounds = 3,
   passes_to_restore: Rounds = 2,
@@ -12,13 +12,7 @@ fn history(
   server = east(100, drain)
   config = Config { ..pool(100, [server]), ramp_percent: 30, failures_to_remove, passes_to_restore }
   var readiness = start, streak = Streak {}, seen = List<Int>()
-  for mark in probes.bytes {
-    probe: Probe = match mark {
-      '+' => :passed
-      '-' => :failed
-      else => :unknown
-    }
-
+  for probe in read_marks(marks) {
     streak = streak.after(probe)
     readiness = next_readiness(config, server, readiness, probe, streak)
     seen.push(readiness)

@@ -3,15 +3,10 @@ import ./config { Config }
 import ./health { Probe }
 import ./keeper { AllDraining, Keeper, Probes }
 import ./model { Model, Outcome }
-import ./samples { east, pool, west }
+import ./samples { Few, Settings, Small, east, numbers, pool, west }
 import ./weights { Entry, Weights }
 
 type Slot = Int where 0 <= it <= 4
-type Small = Int where 1 <= it <= 300
-type Few = Int where 1 <= it <= 5
-type Percentage = Int where 1 <= it <= 100
-
-data Settings { failures: Few, passes: Few, ramp: Percentage, distrust: Percentage }
 
 type Change =
   | nothing
@@ -87,7 +82,7 @@ fn World.expect_caps(self, config: Config, plain: Weights) {
   }
 }
 
-fn total_of(weights: Weights) -> Int { weights.servers.values().sum(entry => Int(entry.weight)) }
+fn total_of(weights: Weights) -> Int { numbers(weights).sum() }
 
 fn World.expect_promises(self, config: Config, was: Weights, outcome: Outcome) {
   expect total_of(@published) == config.total

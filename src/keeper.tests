@@ -1,20 +1,13 @@
 import ./config { PositivePercent }
-import ./samples { capped, east, pool, west }
+import ./samples { Few, capped, east, numbers, pool, read_marks, west }
 
 // A keeper, and what it has published.
 type Run { keeper: Keeper = Keeper.new(), published: Weights = Weights.empty() }
 
-// Has a mark for each server. A + passes, a - fails and a ? is unknown.
+// Has a mark for each server.
 fn probes_of(marks: Str) -> Probes {
   var by_name = Map<Text, Probe>()
-  for i, mark in marks.bytes {
-    by_name["s{i}"] = match mark {
-      '+' => :passed
-      '-' => :failed
-      else => :unknown
-    }
-  }
-
+  for i, probe in read_marks(marks) { by_name["s{i}"] = probe }
   Probes { by_name }
 }
 
@@ -24,7 +17,7 @@ fn Run.play(edit self, config: Config, rounds: Str) -> List<Int> {
     @published = @keeper.decide(config, @published, probes_of(marks)).weights
   }
 
-  @published.servers.map((_, entry) => Int(entry.weight))
+  numbers(@published)
 }
 
 fn Run.readiness(self) -> List<Int> { @published.servers.map((_, entry) => Int(entry.readiness)) }
@@ -214,8 +207,6 @@ test "a dead server is removed, though its neighbor's flaky probes cause holds" 
   for marks in ["-+", "-+", "--"] { expect run.play(config, marks) == [500, 500] }
   expect run.play(config, "-+") == [0, 1000]
 }
-
-type Few = Int where 1 <= it <= 5
 
 // The first server never passes. It may go unprobed, and the total may be edited.
 data Round { is_probed: Bool, others: [Probe; 3], is_total_halved: Bool }

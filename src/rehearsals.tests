@@ -7,20 +7,16 @@ import server/scenarios {
 import ./config
 import ./files { PoolFile, pool_file }
 import ./main
-import ./samples { east }
+import ./samples { Percentage, Settings, Small, east, numbers }
 import ./weights { Entry, Weights }
 
 with scenarios
 
-type Few = Int where 1 <= it <= 4
-type Small = Int where 1 <= it <= 300
-type Percentage = Int where 1 <= it <= 100
 type Zone = east | west | north
 type Word = nothing | up | down
 
 data Server { zone: Zone, capacity: Small, drain: Bool, cap: Small?, word: Word }
 data Listing { weight: Small?, readiness: Percentage? }  // none stands for 0
-data Settings { failures: Few, passes: Few, ramp: Percentage, distrust: Percentage }
 
 // The config has s0, and any of s1 to s3. The file may have any of s0 to s4.
 data Story {
@@ -57,9 +53,7 @@ fn Story.start(self) -> Weights {
   start
 }
 
-fn Story.total(self) -> Int {
-  @new_total else max(@start().servers.values().sum(entry => Int(entry.weight)), 1)
-}
+fn Story.total(self) -> Int { @new_total else max(numbers(@start()).sum(), 1) }
 
 fn Story.config(self) -> PoolFile {
   drawn = @servers()

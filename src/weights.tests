@@ -1,6 +1,4 @@
-import ./samples { east, pool, west }
-
-fn numbers(weights: Weights) -> List<Int> { weights.servers.map((_, entry) => Int(entry.weight)) }
+import ./samples { east, numbers, pool, west }
 
 test "a server counts for as much of its capacity as it's ready for" {
   config = pool(150, [east(100), east(100), west(100)])
