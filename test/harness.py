@@ -1,11 +1,45 @@
-# What the scripts need to run the built program, $PROGRAM, as a keeper.
+# What the scripts need to run the built program, $PROGRAM, and to play the servers that it probes.
 import asyncio
+import collections
 import json
 import os
 import resource
 import ssl
 import subprocess
 import time
+
+ok = b"HTTP/1.1 200 OK\r\nContent-Length: 2\r\n\r\nok"
+
+
+# A server's entry in a config. Its probe's path is its name.
+def server(zone, site, name="", capacity=100):
+    return {"zone": zone, "capacity": capacity, "probe_url": f"{site}/{name}"}
+
+
+# Plays any number of servers, and tells them apart by their probes' paths.
+class Backends:
+    def __init__(self):
+        self.hanging = set()
+        self.delay = 0
+        self.probes = collections.Counter()
+
+    async def answer(self, reader, writer):
+        try:
+            name = (await reader.readuntil(b"\r\n\r\n")).split()[1][1:].decode()
+            self.probes[name] += 1
+            if name in self.hanging:
+                await reader.read()
+            else:
+                await asyncio.sleep(self.delay)
+                writer.write(ok)
+        except (asyncio.IncompleteReadError, ConnectionError):
+            pass
+        writer.close()
+
+
+def allow_many_sockets():
+    _, most_files = resource.getrlimit(resource.RLIMIT_NOFILE)
+    resource.setrlimit(resource.RLIMIT_NOFILE, (most_files, most_files))
 
 
 # Writes NAME.pem, a certificate for 127.0.0.1, and returns what a listener needs to present it.

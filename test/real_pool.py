@@ -4,48 +4,30 @@
 # openssl command makes.
 import asyncio
 import os
-import resource
 import signal
 
-from harness import Keeper, certificate
+from harness import Backends, Keeper, allow_many_sockets, certificate, server
 
 port = int(os.environ["PORT"])
 trusted_port, untrusted_port = port + 1, port + 2
-hanging = set()
-delay = 0
-
-
-async def answer(reader, writer):
-    try:
-        name = (await reader.readuntil(b"\r\n\r\n")).split()[1][1:].decode()
-        if name in hanging:
-            await reader.read()
-        else:
-            await asyncio.sleep(delay)
-            writer.write(b"HTTP/1.1 200 OK\r\nContent-Length: 2\r\n\r\nok")
-    except (asyncio.IncompleteReadError, ConnectionError):
-        pass
-    writer.close()
-
-
-def server(name, zone, capacity=100, site=f"http://127.0.0.1:{port}"):
-    return {"zone": zone, "capacity": capacity, "probe_url": f"{site}/{name}"}
+plain_site, secure_site = f"http://127.0.0.1:{port}", f"https://127.0.0.1:{trusted_port}"
+backends = Backends()
 
 
 async def a_small_pool_through_its_life():
-    servers = {"a": server("a", "east"), "b": server("b", "east"), "c": server("c", "west")}
+    servers = {name: server(zone, plain_site, name) for name, zone in [("a", "east"), ("b", "east"), ("c", "west")]}
     timing = {"interval_seconds": 0.05, "timeout_seconds": 0.5}
     async with Keeper("small", total=1000, demand=150, servers=servers, **timing) as keeper:
         await keeper.until_weights([500, 500, 0])
-        hanging.add("b")
+        backends.hanging.add("b")
         await keeper.until_weights([667, 0, 333])
 
-        hanging.update("ac")
+        backends.hanging.update("ac")
         await keeper.until(lambda: "the weights are held" in keeper.log())
         await asyncio.sleep(2)
         assert keeper.weights() == [667, 0, 333]
 
-        hanging.clear()
+        backends.hanging.clear()
         await keeper.until_weights([500, 500, 0])
 
         servers["a"]["drain"] = True
@@ -56,12 +38,12 @@ async def a_small_pool_through_its_life():
 
 async def an_https_probe_needs_a_trusted_certificate_for_its_host():
     sites = {
-        "plain": f"http://127.0.0.1:{port}",
-        "secure": f"https://127.0.0.1:{trusted_port}",
+        "plain": plain_site,
+        "secure": secure_site,
         "untrusted": f"https://127.0.0.1:{untrusted_port}",
         "misnamed": f"https://localhost:{trusted_port}",
     }
-    servers = {name: server(name, "east", site=site) for name, site in sites.items()}
+    servers = {name: server("east", site, name) for name, site in sites.items()}
     timing = {"interval_seconds": 0.05, "timeout_seconds": 1}
     async with Keeper("tls", total=1000, demand=1, servers=servers, **timing) as keeper:
         await keeper.until_weights([500, 500, 0, 0])
@@ -69,28 +51,27 @@ async def an_https_probe_needs_a_trusted_certificate_for_its_host():
             complaint = f"server {name} fails its probe: \"not sent, because the peer's certificate"
             assert complaint in keeper.log(), keeper.log()
 
-        hanging.add("secure")
+        backends.hanging.add("secure")
         await keeper.until_weights([1000, 0, 0, 0])
-        hanging.clear()
+        backends.hanging.clear()
         await keeper.until_weights([500, 500, 0, 0])
 
 
 # The limits in package.stet only let the keeper connect to what its config names.
 async def a_server_is_added_at_a_new_address():
-    servers = {"old": server("old", "east")}
+    servers = {"old": server("east", plain_site, "old")}
     async with Keeper("added", total=1000, demand=1, servers=servers, interval_seconds=0.05) as keeper:
         await keeper.until_weights([1000])
-        servers["new"] = server("new", "east", site=f"https://127.0.0.1:{trusted_port}")
+        servers["new"] = server("east", secure_site, "new")
         keeper.save_config()
         await keeper.until_weights([500, 500])
 
 
 # If these were probed in turn, a round would take half an hour.
 async def a_large_slow_pool_with_the_largest_numbers(count):
-    global delay
-    delay = 1
+    backends.delay = 1
     billion = 10**9
-    servers = {f"s{i}": server(f"s{i}", "east" if i % 2 else "west", billion) for i in range(count)}
+    servers = {f"s{i}": server("east" if i % 2 else "west", plain_site, f"s{i}", billion) for i in range(count)}
     async with Keeper("large", total=billion, demand=billion, servers=servers, timeout_seconds=20) as keeper:
         await keeper.until(keeper.weights)
         assert keeper.weights() == [0, 2 * billion // count] * (count // 2)
@@ -99,10 +80,9 @@ async def a_large_slow_pool_with_the_largest_numbers(count):
 
 # With SSL_CERT_DIR set, the first TLS handshake also needs descriptors to read the trusted roots.
 async def more_servers_than_sockets(secure_count):
-    global delay
-    delay = 0.05
-    sites = [f"http://127.0.0.1:{port}"] * (200 - secure_count) + [f"https://127.0.0.1:{trusted_port}"] * secure_count
-    servers = {f"s{i}": server(f"s{i}", "east", site=site) for i, site in enumerate(sites)}
+    backends.delay = 0.05
+    sites = [plain_site] * (200 - secure_count) + [secure_site] * secure_count
+    servers = {f"s{i}": server("east", site, f"s{i}") for i, site in enumerate(sites)}
     folder = f"short{secure_count}"
     async with Keeper(folder, max_files=64, total=1000, demand=1, servers=servers, timeout_seconds=20) as keeper:
         await keeper.until(keeper.weights)
@@ -113,12 +93,11 @@ async def more_servers_than_sockets(secure_count):
 
 
 async def main():
-    _, most_files = resource.getrlimit(resource.RLIMIT_NOFILE)
-    resource.setrlimit(resource.RLIMIT_NOFILE, (most_files, most_files))
+    allow_many_sockets()
     os.environ["SSL_CERT_FILE"] = os.path.abspath("trusted.pem")
     os.environ["SSL_CERT_DIR"] = os.path.abspath("roots")
     os.mkdir("roots")
-    listen = lambda port, tls=None: asyncio.start_server(answer, "127.0.0.1", port, ssl=tls, backlog=4096)
+    listen = lambda port, tls=None: asyncio.start_server(backends.answer, "127.0.0.1", port, ssl=tls, backlog=4096)
     async with (
         await listen(port),
         await listen(trusted_port, certificate("trusted")),

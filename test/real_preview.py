@@ -6,16 +6,15 @@ import select
 import socket
 import subprocess
 
+from harness import server
+
 port = int(os.environ["PORT"])
+site = f"http://127.0.0.1:{port}"
 
 
 def save(path, contents):
     with open(path, "w") as file:
         json.dump(contents, file)
-
-
-def server(zone, capacity, drain=False):
-    return {"zone": zone, "capacity": capacity, "drain": drain, "probe_url": f"http://127.0.0.1:{port}/"}
 
 
 def preview(folder, *options):
@@ -29,7 +28,7 @@ def change_times(folder):
 
 
 def a_read_only_folder_is_left_alone_and_nobody_is_probed():
-    servers = {"a": server("east", 100), "b": server("west", 100)}
+    servers = {"a": server("east", site), "b": server("west", site)}
     save("pool.json", {"total": 1000, "local_zone": "east", "demand": 100, "servers": servers})
     os.mkdir("frozen")
     save("frozen/weights.json", {"servers": {"a": {"weight": 1000, "readiness": 100}}})
@@ -54,7 +53,7 @@ def a_read_only_folder_is_left_alone_and_nobody_is_probed():
 # The even servers drain as slowly as they can, while the odd ones ramp up.
 def the_most_rounds_with_the_largest_numbers(count):
     billion = 10**9
-    servers = {f"s{i}": server("east", billion, drain=i % 2 == 0) for i in range(count)}
+    servers = {f"s{i}": {**server("east", site, capacity=billion), "drain": i % 2 == 0} for i in range(count)}
     save("pool.json", {"total": billion, "local_zone": "east", "demand": billion, "ramp_percent": 1, "servers": servers})
     share = 2 * billion // count
     os.mkdir("large")
@@ -71,8 +70,8 @@ def the_most_rounds_with_the_largest_numbers(count):
 def every_server_but_one_is_capped(count):
     billion = 10**9
     caps = [2 * billion // count * (count - i) // count - 300 for i in range(1, count)]
-    servers = {"free": server("east", billion)}
-    servers |= {f"s{i}": {**server("east", billion), "max_weight": cap} for i, cap in enumerate(caps)}
+    servers = {"free": server("east", site, capacity=billion)}
+    servers |= {f"s{i}": {**server("east", site, capacity=billion), "max_weight": cap} for i, cap in enumerate(caps)}
     save("pool.json", {"total": billion, "local_zone": "east", "demand": billion, "servers": servers})
     os.mkdir("capped")
 
