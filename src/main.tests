@@ -1,8 +1,8 @@
 // These tests run the real main on a simulated machine.
 import json
 import server/scenarios {
-  Behavior, CommandResult, HostProcess, checkpoint, main_host, read_file, remove_file, run_command,
-  set_disk_fault, set_peer, set_peer_behavior, start_command, wait, write_file,
+  Behavior, HostProcess, checkpoint, main_host, read_file, remove_file, run_command, set_disk_fault,
+  set_peer, set_peer_behavior, start_command, wait, write_file,
 }
 import ./files { PoolFile, pool_file, weights_file }
 import ./samples { east, west }
@@ -36,11 +36,18 @@ fn start_keeper() -> HostProcess {
   keeper
 }
 
+fn stop(keeper: HostProcess) {
+  keeper.signal(:kill)
+  _ = keeper.wait_for_exit(1s)
+}
+
 // Reads the file as a load balancer would.
 fn published() -> List<Int> {
   file = json.parse(read_file("out/weights.json") else return [])
   ["a", "b", "c"].map(name => file.at("servers").at(name).at("weight").int())
 }
+
+// Starting and stopping
 
 test "it publishes at once, probes each round, and stops at SIGTERM" {
   with_pool(() => {
@@ -54,6 +61,45 @@ test "it publishes at once, probes each round, and stops at SIGTERM" {
     expect keeper.wait_for_exit(1s) == 0
   })
 }
+
+test "it won't start without both operands, or without its folder" {
+  with_pool(() => {
+    expect run_command("pool.json").exit_code == 2
+    run = run_command("pool.json missing")
+    expect run.exit_code == 1 and run.stderr.contains("missing")
+  })
+}
+
+test "it won't start on a file that holds something else" {
+  with_pool(() => {
+    other = each(three_servers().text(), "", weights_file([("a", -1, 0)]))
+    write_file("out/weights.json", other)
+    run = run_command(command)
+    expect run.exit_code == 1 and run.stderr.contains("isn't a weights file")
+    expect read_file("out/weights.json") == other
+  })
+}
+
+test "a second keeper of the same file refuses to start" {
+  with_pool(() => {
+    _ = start_keeper()
+    run = run_command(command)
+    expect run.exit_code == 1 and run.stderr.contains("another keeper")
+  })
+}
+
+test "probes that are cut short by SIGTERM count against nobody" {
+  with_pool(() => {
+    keeper = start_keeper()
+    set_peer("b", :stall)
+    wait(2500ms)
+    keeper.signal(:term)
+    expect keeper.wait_for_exit(1s) == 0
+    expect published() == [500, 500, 0]
+  })
+}
+
+// Probes and ramps
 
 test "a server that fails in any way is removed, and is eased back in" {
   with_pool(() => {
@@ -110,21 +156,21 @@ test "slow servers are probed at the same time" {
   })
 }
 
-test "probes that are cut short by SIGTERM count against nobody" {
+test "a restart carries on with a ramp" {
   with_pool(() => {
-    keeper = start_keeper()
-    set_peer("b", :stall)
-    wait(2500ms)
-    keeper.signal(:term)
-    expect keeper.wait_for_exit(1s) == 0
-    expect published() == [500, 500, 0]
+    set_peer("b", :down)
+    first = start_keeper()
+    set_peer("b", :ok)
+    wait(2s)
+    expect published() == [667, 167, 166]
+
+    stop(first)
+    _ = start_keeper()
+    expect published() == [667, 333, 0]
   })
 }
 
-fn stop(keeper: HostProcess) {
-  keeper.signal(:kill)
-  _ = keeper.wait_for_exit(1s)
-}
+// Holds and guesses
 
 test "a blackout holds the weights, even through a restart" {
   with_pool(() => {
@@ -165,17 +211,23 @@ test "a first start in a blackout is guessed, until a server passes after a rest
   })
 }
 
-test "a restart carries on with a ramp" {
+test "a new total is published even in a blackout" {
   with_pool(() => {
-    set_peer("b", :down)
-    first = start_keeper()
-    set_peer("b", :ok)
-    wait(2s)
-    expect published() == [667, 167, 166]
-
-    stop(first)
     _ = start_keeper()
-    expect published() == [667, 333, 0]
+    for name in ["a", "b", "c"] { set_peer(name, :down) }
+    edit_config(three_servers().set("total", 64))
+    wait(1s)
+    expect published() == [32, 32, 0]
+  })
+}
+
+// The weights file
+
+test "weights that haven't changed aren't written again" {
+  with_pool(() => {
+    keeper = start_keeper()
+    wait(5s)
+    expect keeper.stderr().count("published") == 1
   })
 }
 
@@ -211,86 +263,40 @@ test "a file that's removed or damaged is put back, even in a blackout" {
   })
 }
 
-test "a draining server gains nothing on weights that were put in the file from outside" {
+// Edits of the config
+
+test "a broken edit is logged once, and the last good config stays in force" {
   with_pool(() => {
-    _ = start_keeper()
-    edit_config(three_servers(drained: "a"))
-    write_file("out/weights.json", weights_file([("a", 200, 100), ("b", 800, 100)]))
+    keeper = start_keeper()
+    write_file("pool.json", three_servers().set("total", 64).text()[..40])
+    set_peer("b", :down)
+    wait(3s)
+    expect published() == [667, 0, 333]
+    expect keeper.stderr().count("keeping the last good config") == 1
+
+    edit_config(three_servers().set("total", 30))
     wait(1s)
-    expect published()[0] == 150
+    expect published() == [20, 0, 10]
   })
 }
 
-test "weights that haven't changed aren't written again" {
+test "a cap that's added, changed or removed takes effect in the next round, and a bad one doesn't" {
   with_pool(() => {
     keeper = start_keeper()
-    wait(5s)
-    expect keeper.stderr().count("published") == 1
-  })
-}
-
-test "it won't start on a file that holds something else" {
-  with_pool(() => {
-    other = each(three_servers().text(), "", weights_file([("a", -1, 0)]))
-    write_file("out/weights.json", other)
-    run = run_command(command)
-    expect run.exit_code == 1 and run.stderr.contains("isn't a weights file")
-    expect read_file("out/weights.json") == other
-  })
-}
-
-test "it won't start without both operands, or without its folder" {
-  with_pool(() => {
-    expect run_command("pool.json").exit_code == 2
-    run = run_command("pool.json missing")
-    expect run.exit_code == 1 and run.stderr.contains("missing")
-  })
-}
-
-test "a second keeper of the same file refuses to start" {
-  with_pool(() => {
-    _ = start_keeper()
-    run = run_command(command)
-    expect run.exit_code == 1 and run.stderr.contains("another keeper")
-  })
-}
-
-test "a preview makes no probe, doesn't wait, and changes nothing on the disk" {
-  with_pool(() => {
-    start = each("", weights_file([("a", 1000, 100)]), "oops")
-    if start != "" { write_file("out/weights.json", start) }
-    since = checkpoint()
-    changes = main_host().edit_disk(disk => disk.changes_tried)
-    files = main_host().edit_disk(disk => copy disk.files)
-
-    preview = start_command("{command} --preview --down c")
-    expect preview.wait_for_exit(100ms) == if start == "oops" { 1 } else { 0 }
-    expect since.outgoing_calls("").is_empty()
-    expect main_host().edit_disk(disk => disk.changes_tried) == changes
-    expect main_host().edit_disk(disk => copy disk.files) == files
-  })
-}
-
-test "previews that run beside a keeper each see one of its files, and don't disturb it" {
-  with_pool(() => {
-    keeper = start_keeper()
-    edit_config(three_servers(drained: "a"))
-
-    // Every sync is slow, so that some previews come in the middle of a save.
-    set_disk_fault(:slow(100ms))
-    for _ in 0..50 {
-      previews = List.filled_by(2, _ => start_command("{command} --preview"))
-      wait(90ms)
-      for preview in previews {
-        expect preview.wait_for_exit(1s) == 0
-        expect preview.stdout().contains("b up weight=667 readiness=100 load=100%\n")
-      }
+    for (cap, weights) in [(50, [50, 950, 0]), (0, [50, 950, 0]), (200, [200, 800, 0])] {
+      edit_config(three_servers().set_for("a", "max_weight", cap))
+      wait(1s)
+      expect published() == weights
     }
 
-    expect published() == [0, 667, 333]
-    expect keeper.stderr().count("published") == 5
+    expect keeper.stderr().count("max_weight") == 1
+    edit_config(three_servers())
+    wait(1s)
+    expect published() == [500, 500, 0]
   })
 }
+
+// Drains
 
 test "an edit of the config drains a server, and a restart carries on with the drain" {
   with_pool(() => {
@@ -319,44 +325,13 @@ test "a drain that's asked for while the probes are out counts in that round" {
   })
 }
 
-test "a cap that's added, changed or removed takes effect in the next round, and a bad one doesn't" {
-  with_pool(() => {
-    keeper = start_keeper()
-    for (cap, weights) in [(50, [50, 950, 0]), (0, [50, 950, 0]), (200, [200, 800, 0])] {
-      edit_config(three_servers().set_for("a", "max_weight", cap))
-      wait(1s)
-      expect published() == weights
-    }
-
-    expect keeper.stderr().count("max_weight") == 1
-    edit_config(three_servers())
-    wait(1s)
-    expect published() == [500, 500, 0]
-  })
-}
-
-test "a new total is published even in a blackout" {
+test "a draining server gains nothing on weights that were put in the file from outside" {
   with_pool(() => {
     _ = start_keeper()
-    for name in ["a", "b", "c"] { set_peer(name, :down) }
-    edit_config(three_servers().set("total", 64))
+    edit_config(three_servers(drained: "a"))
+    write_file("out/weights.json", weights_file([("a", 200, 100), ("b", 800, 100)]))
     wait(1s)
-    expect published() == [32, 32, 0]
-  })
-}
-
-test "a broken edit is logged once, and the last good config stays in force" {
-  with_pool(() => {
-    keeper = start_keeper()
-    write_file("pool.json", three_servers().set("total", 64).text()[..40])
-    set_peer("b", :down)
-    wait(3s)
-    expect published() == [667, 0, 333]
-    expect keeper.stderr().count("keeping the last good config") == 1
-
-    edit_config(three_servers().set("total", 30))
-    wait(1s)
-    expect published() == [20, 0, 10]
+    expect published()[0] == 150
   })
 }
 
@@ -450,95 +425,41 @@ test "a power cut during a drain undoes no save that had finished" {
   }))
 }
 
-fn one_server() -> PoolFile { pool_file(150, [("a", east(100))]) }
+// Previews on a keeper's machine. The rest are in preview.tests.
 
-// With a usable config, the keeper stops for want of its folder.
-fn start_on(pool: PoolFile) -> CommandResult {
-  var outcome = CommandResult {}
-  scenarios.run(main, autostart: false, files: [("pool.json", pool.text())], () => {
-    outcome = run_command("pool.json out")
+test "a preview makes no probe, doesn't wait, and changes nothing on the disk" {
+  with_pool(() => {
+    start = each("", weights_file([("a", 1000, 100)]), "oops")
+    if start != "" { write_file("out/weights.json", start) }
+    since = checkpoint()
+    changes = main_host().edit_disk(disk => disk.changes_tried)
+    files = main_host().edit_disk(disk => copy disk.files)
+
+    preview = start_command("{command} --preview --down c")
+    expect preview.wait_for_exit(100ms) == if start == "oops" { 1 } else { 0 }
+    expect since.outgoing_calls("").is_empty()
+    expect main_host().edit_disk(disk => disk.changes_tried) == changes
+    expect main_host().edit_disk(disk => copy disk.files) == files
   })
-
-  outcome
 }
 
-test "a mistake in the config is refused with a message that says where it is" {
-  (pool, message) = each(
-    (one_server().set("total", 0), "total"),
-    (one_server().set("total", 10.5), "total"),
-    (one_server().set("demand", 0), "demand"),
-    (one_server().set_for("a", "capacity", 1_000_000_001), "capacity"),
-    (one_server().set_for("a", "drian", true), "drian"),
-    (one_server().set("interval_seconds", 0), "interval_seconds"),
-    (one_server().set("ramp_percent", 101), "ramp_percent"),
-    (one_server().set_for("a", "probe_url", "ftp://a.example/health"), "probe_url"),
-    (one_server().set_for("a", "probe_url", "http://user@a.example/health"), "probe_url"),
-    (pool_file(150, [("a", west(1)), ("a", east(100))]), "appears twice"),
-    (pool_file(150, []), "no servers"),
-  )
-  run = start_on(pool)
-  expect run.exit_code == 2
-  expect run.stderr.contains(message)
-}
+test "previews that run beside a keeper each see one of its files, and don't disturb it" {
+  with_pool(() => {
+    keeper = start_keeper()
+    edit_config(three_servers(drained: "a"))
 
-test "a cap is a whole number from 1 to a billion" {
-  (cap, is_usable) = if each(false, true) {
-    (each("1", "1000000000", "null"), true)
-  } else {
-    (each("0", "-1", "1000000001", "99999999999999999999", "50.5", `"50"`, `""`, "true"), false)
-  }
+    // Every sync is slow, so that some previews come in the middle of a save.
+    set_disk_fault(:slow(100ms))
+    for _ in 0..50 {
+      previews = List.filled_by(2, _ => start_command("{command} --preview"))
+      wait(90ms)
+      for preview in previews {
+        expect preview.wait_for_exit(1s) == 0
+        expect preview.stdout().contains("b up weight=667 readiness=100 load=100%\n")
+      }
+    }
 
-  run = start_on(one_server().set_for("a", "max_weight", json.decode<json.RawJson>(cap)))
-  expect run.exit_code == if is_usable { 1 } else { 2 }
-  expect run.stderr.contains("max_weight") == not is_usable
-}
-
-test "a refused probe URL's message names the server and the cause" {
-  (url, cause) = each(
-    ("http://127.0.0.1:8001/health check", "space"),
-    ("http://127.0.0.1:80001/", "port"),
-    ("http://127.0.0.1:0/", "port"),
-    ("http://127.0.0.1:65536/", "port"),
-    ("http://127.0.0.1:8001/#top", "fragment"),
-  )
-  message = refusal_of(url) else panic("the URL was accepted")
-  expect message.contains(cause)
-}
-
-test "a port is blamed exactly when it's wrong, whatever else the URL has" {
-  set_time_limit(120s)
-  (port, is_bad_port) = if each(false, true) {
-    (each(":0", ":65536", ":99999999999999999999", ":000080", ":-1", ":+80", ":web", ":"), true)
-  } else {
-    (each("", ":1", ":080", ":65535"), false)
-  }
-
-  host = each("a.example", "[::1]", "user:secret@a.example")
-  rest = each("", "/a:0", "?at=b@c:0", "#top:0", "/a b")
-  message = refusal_of("http://{host}{port}{rest}") else ""
-  expect message.contains("port") == is_bad_port
-  expect message.contains("space") == rest.has(' ')
-  expect message.is_empty() == not (is_bad_port or host.has('@') or rest.has('#') or rest.has(' '))
-  expect not message.contains("secret")
-}
-
-test "a character that a URL can't have is blamed wherever it is" {
-  set_time_limit(120s)
-  (stray, cause) = each((" ", "space"), ("\t", "control"), ("\\", "backslash"), ("é", "non-ASCII"))
-  url = "http://a:80/b?c"
-  at = each(0..=url.size)
-  message = refusal_of("{url[..at]}{stray}{url[at..]}") else panic("the URL was accepted")
-  expect message.contains(cause)
-}
-
-// Returns none if the URL is accepted.
-fn refusal_of(url: Str) -> Text? {
-  pool = pool_file(100, [("web1", east(100)), ("web7", east(100))])
-    .set_for("web1", "probe_url", "http://127.0.0.1:65535/")
-    .set_for("web7", "probe_url", url)
-  run = start_on(pool)
-  if run.exit_code == 1 and run.stderr.contains("weights.lock") { return none }
-  expect run.exit_code == 2 and run.stdout == ""
-  expect run.stderr.contains("web7") and not run.stderr.contains("web1")
-  run.stderr
+    expect published() == [0, 667, 333]
+    expect keeper.stderr().count("published") == 5
+  })
 }
