@@ -22,6 +22,12 @@ fn Run.play(edit self, config: Config, rounds: Str) -> List<Int> {
 
 fn Run.readiness(self) -> List<Int> { @published.servers.map((_, entry) => Int(entry.readiness)) }
 
+fn five() -> Config {
+  pool(100, [east(100), east(100), east(100), east(100), east(100)])
+}
+
+// First starts, and servers that weren't probed
+
 test "at the first start, the servers that answer begin at full strength" {
   config = Config {
     ..pool(150, [east(100), east(100), east(100), west(100)]),
@@ -30,6 +36,12 @@ test "at the first start, the servers that answer begin at full strength" {
 
   var run = Run {}
   expect run.play(config, "+-++") == [500, 0, 500, 0]
+}
+
+test "at a first start with four of five dead, the one that passes gets everything" {
+  var run = Run {}
+  expect run.play(five(), "+----") == [1000, 0, 0, 0, 0]
+  expect run.readiness() == [100, 0, 0, 0, 0]
 }
 
 test "a server that wasn't probed doesn't start, even when no other is ready" {
@@ -53,6 +65,8 @@ test "a server that's added while the probes are out waits for its first probe" 
   var run = Run {}
   expect run.play(pool(150, [east(100), east(100)]), "+") == [1000, 0]
 }
+
+// Spills and ramps
 
 test "traffic spills when a local server dies, and comes back as it recovers" {
   config = pool(150, [east(100), east(100), west(100)])
@@ -90,6 +104,8 @@ test "a server that's added, or comes back from a drain, is eased in" {
   expect run.play(pool(50, [east(100), east(100, drain: true)]), "++") == [1000, 0]
   expect run.play(both, "++") == [909, 91]
 }
+
+// Drains
 
 test "a drain takes ten rounds" {
   var run = Run {}
@@ -134,14 +150,38 @@ test "a server that recovers is eased in while only a draining one carries the t
   expect run.play(draining, "++") == [200, 800]
 }
 
-fn five() -> Config {
-  pool(100, [east(100), east(100), east(100), east(100), east(100)])
+test "servers that have long been off don't stop a drain" {
+  var config = pool(100, List.filled(6, east(100))), run = Run {}
+  expect run.play(config, "++----") == [500, 500, 0, 0, 0, 0]
+  config.servers["s1"].drain = true
+  expect run.play(config, "++----") == [550, 450, 0, 0, 0, 0]
+  expect run.play(config, "++---- ".repeat(9)) == [1000, 0, 0, 0, 0, 0]
 }
+
+test "there are no weights for a pool that starts out all draining" {
+  var run = Run {}
+  expect run.play(pool(50, [east(100, drain: true)]), "+") fails AllDraining {}
+}
+
+test "a pool that's all draining can lose a server that has no weight, but not one that has" {
+  leaving = east(100, drain: true)
+  var run = Run {}
+  expect run.play(pool(50, [east(100), east(100), east(100)]), "++-") == [500, 500, 0]
+  expect run.play(pool(50, [leaving, leaving]), "++") == [500, 500]
+  expect run.play(pool(50, [leaving]), "+") fails AllDraining {}
+}
+
+// Holds
 
 test "the weights are held when four of five fail, and not when three do" {
   var run = Run {}
   expect run.play(five(), "+++++ +---- +---- +---- ----- -----") == [200, 200, 200, 200, 200]
   expect run.play(five(), "++--- ++--- ++---") == [500, 500, 0, 0, 0]
+}
+
+test "a round with no results is held" {
+  var run = Run {}
+  expect run.play(five(), "++++- ?????") == [250, 250, 250, 250, 0]
 }
 
 test "a hold never times out, but a higher distrust_percent ends it" {
@@ -180,19 +220,22 @@ test "servers that die one by one are all removed, down to the last" {
   expect run.play(five(), "----- ".repeat(5)) == [1000, 0, 0, 0, 0]
 }
 
-test "servers that have long been off don't stop a drain" {
-  var config = pool(100, List.filled(6, east(100))), run = Run {}
-  expect run.play(config, "++----") == [500, 500, 0, 0, 0, 0]
-  config.servers["s1"].drain = true
-  expect run.play(config, "++----") == [550, 450, 0, 0, 0, 0]
-  expect run.play(config, "++---- ".repeat(9)) == [1000, 0, 0, 0, 0, 0]
+test "a ramp and a drain both wait during a hold" {
+  var run = Run {}
+  expect run.play(pool(50, [east(100), east(100), east(100)]), "++- +++ +++") == [476, 476, 48]
+  draining = pool(50, [east(100, drain: true), east(100), east(100)])
+  expect run.play(draining, "+-- +-- +--") == [476, 476, 48]
+  expect run.play(draining, "+++") == [428, 477, 95]
 }
 
-test "at a first start with four of five dead, the one that passes gets everything" {
+test "drained servers that are switched off don't cause a hold" {
+  off = east(100, drain: true)
+  config = pool(50, [east(100), east(100), off, off, off, off, off, off])
   var run = Run {}
-  expect run.play(five(), "+----") == [1000, 0, 0, 0, 0]
-  expect run.readiness() == [100, 0, 0, 0, 0]
+  expect run.play(config, "++------ +------- +------- +-------") == [1000, 0, 0, 0, 0, 0, 0, 0]
 }
+
+// Counts of passes and failures
 
 test "failures at the edges of a blackout add up to a removal, and those during it don't" {
   var run = Run {}
@@ -206,6 +249,28 @@ test "a dead server is removed, though its neighbor's flaky probes cause holds" 
   expect run.play(config, "++") == [500, 500]
   for marks in ["-+", "-+", "--"] { expect run.play(config, marks) == [500, 500] }
   expect run.play(config, "-+") == [0, 1000]
+}
+
+test "a pass in a distrusted round ends a count of failures" {
+  config = Config { ..five(), demand: 150 }
+  var run = Run {}
+  expect run.play(config, "+++++ -++++ -++++ +---- -++++ -++++") == [200, 200, 200, 200, 200]
+  expect run.play(config, "-++++") == [0, 250, 250, 250, 250]
+}
+
+test "a distrusted round starts a count of passes over, even for a server that passes in it" {
+  config = pool(150, [east(100), east(100), east(100), east(100), east(100)])
+  var run = Run {}
+  expect run.play(config, "-++++ +++++ +---- +++++") == [0, 250, 250, 250, 250]
+  expect run.play(config, "+++++")[0] > 0
+}
+
+test "a restart starts a count of failures over" {
+  var run = Run {}
+  _ = run.play(five(), "+++++ -++++ -++++ -----")
+  run.keeper = Keeper.new()
+  expect run.play(five(), "-++++ -++++") == [200, 200, 200, 200, 200]
+  expect run.play(five(), "-++++") == [0, 250, 250, 250, 250]
 }
 
 // The first server never passes. It may go unprobed, and the total may be edited.
@@ -235,47 +300,7 @@ test "a server that never passes goes at its last allowed trusted failure, whate
   }
 }
 
-test "a pass in a distrusted round ends a count of failures" {
-  config = Config { ..five(), demand: 150 }
-  var run = Run {}
-  expect run.play(config, "+++++ -++++ -++++ +---- -++++ -++++") == [200, 200, 200, 200, 200]
-  expect run.play(config, "-++++") == [0, 250, 250, 250, 250]
-}
-
-test "a distrusted round starts a count of passes over, even for a server that passes in it" {
-  config = pool(150, [east(100), east(100), east(100), east(100), east(100)])
-  var run = Run {}
-  expect run.play(config, "-++++ +++++ +---- +++++") == [0, 250, 250, 250, 250]
-  expect run.play(config, "+++++")[0] > 0
-}
-
-test "a restart starts a count of failures over" {
-  var run = Run {}
-  _ = run.play(five(), "+++++ -++++ -++++ -----")
-  run.keeper = Keeper.new()
-  expect run.play(five(), "-++++ -++++") == [200, 200, 200, 200, 200]
-  expect run.play(five(), "-++++") == [0, 250, 250, 250, 250]
-}
-
-test "a ramp and a drain both wait during a hold" {
-  var run = Run {}
-  expect run.play(pool(50, [east(100), east(100), east(100)]), "++- +++ +++") == [476, 476, 48]
-  draining = pool(50, [east(100, drain: true), east(100), east(100)])
-  expect run.play(draining, "+-- +-- +--") == [476, 476, 48]
-  expect run.play(draining, "+++") == [428, 477, 95]
-}
-
-test "drained servers that are switched off don't cause a hold" {
-  off = east(100, drain: true)
-  config = pool(50, [east(100), east(100), off, off, off, off, off, off])
-  var run = Run {}
-  expect run.play(config, "++------ +------- +------- +-------") == [1000, 0, 0, 0, 0, 0, 0, 0]
-}
-
-test "a round with no results is held" {
-  var run = Run {}
-  expect run.play(five(), "++++- ?????") == [250, 250, 250, 250, 0]
-}
+// Weights that can't be held, and guesses
 
 test "held weights are refitted to a new total, a removed server or a lower demand" {
   config = pool(400, [east(100), east(100), west(100), west(100)])
@@ -291,12 +316,6 @@ test "held weights are refitted to a new total, a removed server or a lower dema
   expect run.play(pool(400, [east(100), east(100), west(100)]), "---") == [500, 0, 500]
 }
 
-test "with no good weights to hold, the servers in service share the total by capacity" {
-  var run = Run {}
-  config = pool(200, [east(100), east(300), east(100, drain: true), west(100)])
-  expect run.play(config, "----") == [250, 750, 0, 0]
-}
-
 test "an edit during a hold doesn't move a draining server's traffic to a dead one" {
   var run = Run {}
   expect run.play(pool(100, [west(100), east(1000), east(1000)]), "+--") == [1000, 0, 0]
@@ -307,6 +326,12 @@ test "an edit during a hold doesn't move a draining server's traffic to a dead o
   } else {
     expect run.play(Config { ..config, total: 64 }, "+--") == [64, 0, 0]
   }
+}
+
+test "with no good weights to hold, the servers in service share the total by capacity" {
+  var run = Run {}
+  config = pool(200, [east(100), east(300), east(100, drain: true), west(100)])
+  expect run.play(config, "----") == [250, 750, 0, 0]
 }
 
 test "when the total is raised, only what's added goes to a server that isn't known to work" {
@@ -366,18 +391,7 @@ test "a guess takes nothing from a draining server when another goes, even if th
   expect run.readiness() == [0, 100]
 }
 
-test "there are no weights for a pool that starts out all draining" {
-  var run = Run {}
-  expect run.play(pool(50, [east(100, drain: true)]), "+") fails AllDraining {}
-}
-
-test "a pool that's all draining can lose a server that has no weight, but not one that has" {
-  leaving = east(100, drain: true)
-  var run = Run {}
-  expect run.play(pool(50, [east(100), east(100), east(100)]), "++-") == [500, 500, 0]
-  expect run.play(pool(50, [leaving, leaving]), "++") == [500, 500]
-  expect run.play(pool(50, [leaving]), "+") fails AllDraining {}
-}
+// Caps
 
 test "weights that are worked out again in a distrusted round follow the caps" {
   var run = Run {}
