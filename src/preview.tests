@@ -24,6 +24,11 @@ fn round_lines(run: CommandResult) -> List<Text> {
   run.stdout.lines().filter(line => line.starts_with("round ")).map(line => "{line}")
 }
 
+// `lines` is all that the preview prints, but for the last line break.
+fn expect_report(run: CommandResult, exit_code: Int, lines: Str) {
+  expect run == CommandResult { exit_code, stdout: "{lines}\n" }
+}
+
 fn expect_refusal(run: CommandResult, exit_code: Int, reason: Str) {
   expect run.exit_code == exit_code and run.stdout == ""
   expect run.stderr.contains(reason)
@@ -33,53 +38,7 @@ fn three_servers() -> PoolFile {
   pool_file(150, [("a", east(100)), ("b", east(100)), ("c", west(100))])
 }
 
-test "with no weights.json, a preview is a first start" {
-  expect round_lines(preview(three_servers(), none)) == ["round 1 trusted a=500 b=500"]
-}
-
-test "a server is down only if the file lists it with no readiness" {
-  start = weights_file([("a", 1000, 100), ("b", 0, 0)])
-  expect round_lines(preview(three_servers(), start, "--rounds 3"))
-    == ["round 1 trusted", "round 2 trusted a=910 c=90", "round 3 trusted a=834 c=166"]
-}
-
-test "a change after many quiet rounds is shown, if that round is played" {
-  (options, passes, is_shown) = each(
-    ("", 200, true),
-    ("", 201, false),
-    ("--rounds 1", 2, false),
-    ("--rounds 1 --rounds 2", 2, true),
-    ("--rounds 10000", 10_000, true),
-    ("--rounds 10000", 10_001, false),
-  )
-  pool = pool_file(100, [("a", east(100)), ("b", east(100))])
-    .set("passes_to_restore", passes)
-    .set("ramp_percent", 100)
-  lines = round_lines(preview(pool, weights_file([("a", 1000, 100)]), options))
-  expect lines[0] == "round 1 trusted"
-  expect lines[1..].join("") == if is_shown { "round {passes} trusted a=500 b=500" } else { "" }
-}
-
-test "servers that have left the config and lose weight come last, in the file's order" {
-  start = weights_file([
-    ("z", 300, 100),
-    ("b", 200, 100),
-    ("idle", 0, 100),
-    ("y", 400, 100),
-    ("a", 100, 100),
-  ])
-  expect round_lines(preview(three_servers(), start)) == ["round 1 trusted a=500 b=500 z=0 y=0"]
-}
-
-test "when every server is draining, a round is unwritten only if the weights fall short" {
-  (total, line) = each(
-    (601, "round 1 unwritten"),
-    (600, "round 1 distrusted old=0"),
-    (599, "round 1 distrusted a=599 old=0"),
-  )
-  pool = pool_file(100, [("a", east(100, drain: true))]).set("total", total)
-  expect round_lines(preview(pool, weights_file([("a", 600, 100), ("old", 400, 100)]))) == [line]
-}
+// Refusals
 
 test "a preview refuses a bad number of rounds" {
   rounds = each("0", "10001", "-1", "1.5", "many", "99999999999999999999", "")
@@ -91,9 +50,27 @@ test "a preview's options are refused without --preview" {
   expect_refusal(run_on(three_servers(), none, "pool.json . {option}"), 2, "--preview")
 }
 
+test "an unknown name or zone is refused, as is a name that's up and down, with or without a folder" {
+  (options, reason) = each(
+    ("--down a --down old", "no server is named old"),
+    ("--up east", "no server is named east"),
+    ("--down-zone west --down-zone East", "no server is in the zone East"),
+    ("--down-zone a", "no server is in the zone a"),
+    ("--up a --up b --down b", "both --up and --down are given b"),
+  )
+  start = weights_file([("old", 1000, 100)])
+  run = run_on(three_servers(), start, "pool.json {each(".", "gone")} --preview {options}")
+  expect_refusal(run, 2, reason)
+}
+
 test "a preview refuses a config that the keeper does, before it looks for the folder" {
   pool = three_servers().set_for("a", "probe_url", "http://127.0.0.1:0/")
   expect_refusal(run_on(pool, none, "pool.json {each(".", "gone")} --preview"), 2, "port")
+}
+
+test "a preview refuses a cap of 0" {
+  pool = trial(50).set_for("c", "max_weight", 0)
+  expect_refusal(preview(pool, thirds()), 2, "max_weight")
 }
 
 test "a preview needs its folder" {
@@ -107,6 +84,11 @@ test "a preview refuses a weights.json that holds something else" {
   expect_refusal(preview(three_servers(), other), 1, "isn't a weights file")
 }
 
+test "a preview refuses a readiness above 100, in weights that add up" {
+  pool = pool_file(100, [("a", east(100))])
+  expect_refusal(preview(pool, weights_file([("a", 1000, 101)])), 1, "weights")
+}
+
 test "a preview refuses a weights.json that can't be read" {
   files: List<(Str, [u8])> = [("pool.json", three_servers().text()), ("out/weights.json/inner", "")]
   scenarios.run(main.main, autostart: false, files: files, () => {
@@ -114,73 +96,12 @@ test "a preview refuses a weights.json that can't be read" {
   })
 }
 
-// `lines` is all that the preview prints, but for the last line break.
-fn expect_report(run: CommandResult, exit_code: Int, lines: Str) {
-  expect run == CommandResult { exit_code, stdout: "{lines}\n" }
-}
+// Who is up
 
-test "a drain that overloads the other server is a problem" {
-  pool = pool_file(190, [("a", east(100)), ("b", east(100, drain: true))]).set("ramp_percent", 25)
-  report = """
-    round 1 trusted a=625 b=375
-    round 2 trusted a=750 b=250
-    round 3 trusted a=875 b=125
-    round 4 trusted a=1000 b=0
-    a up weight=1000 readiness=100 load=190%
-    b up weight=0 readiness=0 load=0% draining
-    spilled 0 of 1000
-    problem: short of the demand by 90
-    """
-  expect_report(preview(pool, weights_file([("a", 500, 100), ("b", 500, 100)])), 3, report)
-}
-
-test "a mistyped local zone is a problem, and the largest numbers fit" {
-  billion = 1_000_000_000
-  servers: List<(Str, Server)> = [("a", east(billion)), ("b", west(billion))]
-  pool = pool_file(billion, servers).set("total", billion).set("local_zone", "East")
-  report = """
-    round 1 trusted a=500000000 b=500000000
-    a up weight=500000000 readiness=100 load=50%
-    b up weight=500000000 readiness=100 load=50%
-    spilled 1000000000 of 1000000000
-    problem: no server is in the local zone
-    """
-  expect_report(preview(pool, weights_file([("a", billion, 100), ("b", 0, 100)])), 3, report)
-}
-
-test "the largest load fits" {
-  report = """
-    round 1 trusted a=1000000000
-    a up weight=1000000000 readiness=100 load=100000000000%
-    spilled 0 of 1000000000
-    problem: short of the demand by 999999999
-    """
-  pool = pool_file(1_000_000_000, [("a", east(1))]).set("total", 1_000_000_000)
-  expect_report(preview(pool, none), 3, report)
-}
-
-test "ready capacity that just meets the demand is no problem, and a hundredth less is" {
-  (readiness, exit_code, ending) = each((99, 0, "of 1000\n"), (98, 3, "demand by 1\n"))
-  pool = pool_file(2, [("a", east(1)), ("b", west(1))]).set("ramp_percent", 1)
-  run = preview(pool, weights_file([("a", 500, 100), ("b", 500, readiness)]), "--rounds 1")
-  expect run.exit_code == exit_code and run.stdout.ends_with(ending)
-}
-
-test "problems come kind by kind, and a server that has left doesn't count as spilled" {
-  pool = pool_file(100, [("a", west(100, drain: true)), ("b", west(100, drain: true))])
-  report = """
-    round 1 unwritten
-    a up weight=100 readiness=50 load=10% draining
-    b down weight=200 readiness=0 load=20% draining
-    spilled 300 of 1000
-    problem: no server is in the local zone
-    problem: b is down and has weight
-    problem: a is draining and has weight
-    problem: b is draining and has weight
-    problem: short of the demand by 100
-    """
-  start = weights_file([("old", 700, 100), ("b", 200, 0), ("a", 100, 50)])
-  expect_report(preview(pool, start), 3, report)
+test "a server is down only if the file lists it with no readiness" {
+  start = weights_file([("a", 1000, 100), ("b", 0, 0)])
+  expect round_lines(preview(three_servers(), start, "--rounds 3"))
+    == ["round 1 trusted", "round 2 trusted a=910 c=90", "round 3 trusted a=834 c=166"]
 }
 
 test "a server that's named as down gets nothing at a first start" {
@@ -232,23 +153,6 @@ test "a server that's named as up survives its zone, in whatever order the optio
   expect_report(preview_building(options), 0, report)
 }
 
-test "losing a whole building starts a hold, which is a problem" {
-  report = """
-    round 1 distrusted
-    a down weight=250 readiness=100 load=75%
-    b down weight=250 readiness=100 load=75%
-    c down weight=250 readiness=100 load=75%
-    d down weight=250 readiness=100 load=75%
-    e up weight=0 readiness=100 load=0%
-    spilled 0 of 1000
-    problem: a is down and has weight
-    problem: b is down and has weight
-    problem: c is down and has weight
-    problem: d is down and has weight
-    """
-  expect_report(preview_building("--down-zone east"), 3, report)
-}
-
 test "a new server and one that's named as up ramp up together" {
   pool = pool_file(200, [("new", east(55)), ("a", east(100)), ("b", east(100)), ("c", east(100))])
   start = weights_file([("a", 500, 100), ("b", 0, 0), ("c", 0, 0), ("old", 500, 100)])
@@ -265,6 +169,70 @@ test "a new server and one that's named as up ramp up together" {
     problem: short of the demand by 54
     """
   expect_report(preview(pool, start, "--up c --rounds 4"), 3, report)
+}
+
+test "any name that a config can have can be given" {
+  name = each("-north", "web 1", "é", "")
+  pool = pool_file(100, [(name, east(100)), ("b", east(100))])
+  expect round_lines(preview(pool, none, "--down '{name}'")) == ["round 1 trusted b=1000"]
+}
+
+// Rounds
+
+test "with no weights.json, a preview is a first start" {
+  expect round_lines(preview(three_servers(), none)) == ["round 1 trusted a=500 b=500"]
+}
+
+test "a change after many quiet rounds is shown, if that round is played" {
+  (options, passes, is_shown) = each(
+    ("", 200, true),
+    ("", 201, false),
+    ("--rounds 1", 2, false),
+    ("--rounds 1 --rounds 2", 2, true),
+    ("--rounds 10000", 10_000, true),
+    ("--rounds 10000", 10_001, false),
+  )
+  pool = pool_file(100, [("a", east(100)), ("b", east(100))])
+    .set("passes_to_restore", passes)
+    .set("ramp_percent", 100)
+  lines = round_lines(preview(pool, weights_file([("a", 1000, 100)]), options))
+  expect lines[0] == "round 1 trusted"
+  expect lines[1..].join("") == if is_shown { "round {passes} trusted a=500 b=500" } else { "" }
+}
+
+test "servers that have left the config and lose weight come last, in the file's order" {
+  start = weights_file([
+    ("z", 300, 100),
+    ("b", 200, 100),
+    ("idle", 0, 100),
+    ("y", 400, 100),
+    ("a", 100, 100),
+  ])
+  expect round_lines(preview(three_servers(), start)) == ["round 1 trusted a=500 b=500 z=0 y=0"]
+}
+
+test "a draining remote server hands over to a local one as that ramps up" {
+  pool = pool_file(100, [("a", east(100)), ("r", west(100, drain: true))]).set("ramp_percent", 25)
+  report = """
+    round 1 trusted a=250 r=750
+    round 2 trusted a=500 r=500
+    round 3 trusted a=750 r=250
+    round 4 trusted a=1000 r=0
+    a up weight=1000 readiness=100 load=100%
+    r up weight=0 readiness=0 load=0% draining
+    spilled 0 of 1000
+    """
+  expect_report(preview(pool, weights_file([("a", 0, 0), ("r", 1000, 100)]), "--up a"), 0, report)
+}
+
+test "when every server is draining, a round is unwritten only if the weights fall short" {
+  (total, line) = each(
+    (601, "round 1 unwritten"),
+    (600, "round 1 distrusted old=0"),
+    (599, "round 1 distrusted a=599 old=0"),
+  )
+  pool = pool_file(100, [("a", east(100, drain: true))]).set("total", total)
+  expect round_lines(preview(pool, weights_file([("a", 600, 100), ("old", 400, 100)]))) == [line]
 }
 
 test "an unwritten round leaves a server that's down as it was" {
@@ -287,24 +255,94 @@ test "an unwritten round leaves a server that's down as it was" {
   )
 }
 
-test "any name that a config can have can be given" {
-  name = each("-north", "web 1", "é", "")
-  pool = pool_file(100, [(name, east(100)), ("b", east(100))])
-  expect round_lines(preview(pool, none, "--down '{name}'")) == ["round 1 trusted b=1000"]
+// Holds and guesses
+
+test "losing a whole building starts a hold, which is a problem" {
+  report = """
+    round 1 distrusted
+    a down weight=250 readiness=100 load=75%
+    b down weight=250 readiness=100 load=75%
+    c down weight=250 readiness=100 load=75%
+    d down weight=250 readiness=100 load=75%
+    e up weight=0 readiness=100 load=0%
+    spilled 0 of 1000
+    problem: a is down and has weight
+    problem: b is down and has weight
+    problem: c is down and has weight
+    problem: d is down and has weight
+    """
+  expect_report(preview_building("--down-zone east"), 3, report)
 }
 
-test "an unknown name or zone is refused, as is a name that's up and down, with or without a folder" {
-  (options, reason) = each(
-    ("--down a --down old", "no server is named old"),
-    ("--up east", "no server is named east"),
-    ("--down-zone west --down-zone East", "no server is in the zone East"),
-    ("--down-zone a", "no server is in the zone a"),
-    ("--up a --up b --down b", "both --up and --down are given b"),
-  )
-  start = weights_file([("old", 1000, 100)])
-  run = run_on(three_servers(), start, "pool.json {each(".", "gone")} --preview {options}")
-  expect_refusal(run, 2, reason)
+test "a first start with every zone down is guessed" {
+  pool = pool_file(150, [("a", east(100)), ("b", west(100)), ("c", west(300))])
+  report = """
+    round 1 distrusted a=667 b=83 c=250
+    a down weight=667 readiness=0 load=100%
+    b down weight=83 readiness=0 load=12%
+    c down weight=250 readiness=0 load=12%
+    spilled 333 of 1000
+    problem: a is down and has weight
+    problem: b is down and has weight
+    problem: c is down and has weight
+    problem: short of the demand by 150
+    """
+  expect_report(preview(pool, none, "--down-zone east --down-zone west"), 3, report)
 }
+
+test "a guess adds only the shortfall, and ignores a cap" {
+  servers: List<(Str, Server)> = [
+    ("a", east(100)),
+    ("b", capped(east(300), 10)),
+    ("c", east(100, drain: true)),
+  ]
+  report = """
+    round 1 distrusted a=50 b=150
+    a down weight=50 readiness=0 load=4%
+    b down weight=150 readiness=0 load=4%
+    c up weight=1000 readiness=100 load=83% draining
+    spilled 0 of 1200
+    problem: a is down and has weight
+    problem: b is down and has weight
+    problem: c is draining and has weight
+    problem: short of the demand by 100
+    """
+  start = weights_file([("a", 0, 0), ("b", 0, 0), ("c", 1000, 100)])
+  expect_report(preview(pool_file(100, servers).set("total", 1200), start), 3, report)
+}
+
+test "a pool that's all draining is scaled down to a lower total, without a server that has left" {
+  pool =
+    pool_file(100, [("a", east(100, drain: true)), ("b", east(100, drain: true))]).set("total", 100)
+  report = """
+    round 1 distrusted a=67 b=33 old=0
+    a up weight=67 readiness=100 load=67% draining
+    b up weight=33 readiness=60 load=33% draining
+    spilled 0 of 100
+    problem: a is draining and has weight
+    problem: b is draining and has weight
+    problem: short of the demand by 100
+    """
+  start = weights_file([("old", 400, 100), ("a", 400, 100), ("b", 200, 60)])
+  expect_report(preview(pool, start), 3, report)
+}
+
+test "a lower total in a hold is met from the last readiness, and keeps a cap" {
+  pool = pool_file(50, [("a", east(100)), ("b", capped(east(100), 50))]).set("total", 600)
+  report = """
+    round 1 distrusted a=550 b=50
+    a down weight=550 readiness=100 load=45%
+    b down weight=50 readiness=100 load=4%
+    spilled 0 of 600
+    problem: a is down and has weight
+    problem: b is down and has weight
+    problem: short of the demand by 50
+    """
+  start = weights_file([("a", 500, 100), ("b", 500, 100)])
+  expect_report(preview(pool, start, "--down-zone east"), 3, report)
+}
+
+// Caps
 
 // Three equal local servers, of which c is on trial.
 fn trial(cap: Int, demand: Int = 150) -> PoolFile {
@@ -317,6 +355,10 @@ fn thirds() -> Text {
 
 fn on_trial() -> Text {
   weights_file([("a", 475, 100), ("b", 475, 100), ("c", 50, 100)])
+}
+
+fn small_and_big() -> PoolFile {
+  pool_file(100, [("c", capped(east(100), 50)), ("small", east(20)), ("big", east(1000))])
 }
 
 test "a new cap takes effect in one step, and a load still goes by the full capacity" {
@@ -415,10 +457,6 @@ test "held weights stay above a cap" {
   expect_report(preview(trial(50), thirds(), "--down-zone east"), 3, report)
 }
 
-fn small_and_big() -> PoolFile {
-  pool_file(100, [("c", capped(east(100), 50)), ("small", east(20)), ("big", east(1000))])
-}
-
 test "servers that ramp up together share a surplus by their ready capacity" {
   report = """
     round 1 trusted
@@ -460,6 +498,113 @@ test "a surplus lifts a ramping server as far as it's ready for" {
     """
   pool = pool_file(60, [("a", east(100)), ("c", capped(east(100), 50))])
   expect_report(preview(pool, weights_file([("a", 0, 0), ("c", 1000, 100)]), "--up a"), 0, report)
+}
+
+test "a surplus spills in place of a draining local server's weight, up to the excess" {
+  servers: List<(Str, Server)> = [
+    ("a", east(100, drain: true)),
+    ("c", capped(east(100), 50)),
+    ("r", west(100)),
+  ]
+  report = """
+    round 1 trusted a=760 r=190
+    round 2 trusted a=570 c=97 r=333
+    a up weight=570 readiness=60 load=85% draining
+    c up weight=97 readiness=100 load=14%
+    r up weight=333 readiness=100 load=49%
+    spilled 333 of 1000
+    problem: a is draining and has weight
+    problem: c is above its cap
+    """
+  pool = pool_file(150, servers).set("ramp_percent", 20)
+  start = weights_file([("a", 950, 100), ("c", 50, 100), ("r", 0, 100)])
+  expect_report(preview(pool, start, "--rounds 2"), 3, report)
+}
+
+test "what no remote server can take stays with those that were above their caps" {
+  pool = pool_file(300, [
+    ("a", east(100)),
+    ("x", capped(west(200), 400)),
+    ("y", capped(west(100), 50)),
+    ("z", capped(west(100), 100)),
+  ])
+  report = """
+    round 1 trusted a=334 x=400 y=124 z=142
+    a up weight=334 readiness=100 load=100%
+    x up weight=400 readiness=100 load=60%
+    y up weight=124 readiness=100 load=37%
+    z up weight=142 readiness=100 load=42%
+    spilled 666 of 1000
+    problem: y is above its cap
+    problem: z is above its cap
+    """
+  expect_report(preview(pool, none), 3, report)
+}
+
+// Problems
+
+test "problems come kind by kind, and a server that has left doesn't count as spilled" {
+  pool = pool_file(100, [("a", west(100, drain: true)), ("b", west(100, drain: true))])
+  report = """
+    round 1 unwritten
+    a up weight=100 readiness=50 load=10% draining
+    b down weight=200 readiness=0 load=20% draining
+    spilled 300 of 1000
+    problem: no server is in the local zone
+    problem: b is down and has weight
+    problem: a is draining and has weight
+    problem: b is draining and has weight
+    problem: short of the demand by 100
+    """
+  start = weights_file([("old", 700, 100), ("b", 200, 0), ("a", 100, 50)])
+  expect_report(preview(pool, start), 3, report)
+}
+
+test "a drain that overloads the other server is a problem" {
+  pool = pool_file(190, [("a", east(100)), ("b", east(100, drain: true))]).set("ramp_percent", 25)
+  report = """
+    round 1 trusted a=625 b=375
+    round 2 trusted a=750 b=250
+    round 3 trusted a=875 b=125
+    round 4 trusted a=1000 b=0
+    a up weight=1000 readiness=100 load=190%
+    b up weight=0 readiness=0 load=0% draining
+    spilled 0 of 1000
+    problem: short of the demand by 90
+    """
+  expect_report(preview(pool, weights_file([("a", 500, 100), ("b", 500, 100)])), 3, report)
+}
+
+test "ready capacity that just meets the demand is no problem, and a hundredth less is" {
+  (readiness, exit_code, ending) = each((99, 0, "of 1000\n"), (98, 3, "demand by 1\n"))
+  pool = pool_file(2, [("a", east(1)), ("b", west(1))]).set("ramp_percent", 1)
+  run = preview(pool, weights_file([("a", 500, 100), ("b", 500, readiness)]), "--rounds 1")
+  expect run.exit_code == exit_code and run.stdout.ends_with(ending)
+}
+
+test "a mistyped local zone is a problem, and the largest numbers fit" {
+  billion = 1_000_000_000
+  servers: List<(Str, Server)> = [("a", east(billion)), ("b", west(billion))]
+  pool = pool_file(billion, servers).set("total", billion).set("local_zone", "East")
+  report = """
+    round 1 trusted a=500000000 b=500000000
+    a up weight=500000000 readiness=100 load=50%
+    b up weight=500000000 readiness=100 load=50%
+    spilled 1000000000 of 1000000000
+    problem: no server is in the local zone
+    """
+  expect_report(preview(pool, weights_file([("a", billion, 100), ("b", 0, 100)])), 3, report)
+}
+
+test "the largest load fits" {
+  report = """
+    round 1 trusted a=1000000000
+    a up weight=1000000000 readiness=100 load=100000000000%
+    spilled 0 of 1000000000
+    problem: short of the demand by 999999999
+    """
+  pool = pool_file(1_000_000_000, [("a", east(1))]).set("total", 1_000_000_000)
+  expect_report(preview(pool, none), 3, report)
 }
 
 test "a server that a cap overloads is a problem" {
@@ -540,137 +685,4 @@ test "a server that rounding overloads is a problem, though there's no cap" {
     """
   pool = pool_file(200, [("a", east(100)), ("b", east(100))]).set("total", 3)
   expect_report(preview(pool, none), 3, report)
-}
-
-test "a preview refuses a cap of 0" {
-  pool = trial(50).set_for("c", "max_weight", 0)
-  expect_refusal(preview(pool, thirds()), 2, "max_weight")
-}
-
-test "a first start with every zone down is guessed" {
-  pool = pool_file(150, [("a", east(100)), ("b", west(100)), ("c", west(300))])
-  report = """
-    round 1 distrusted a=667 b=83 c=250
-    a down weight=667 readiness=0 load=100%
-    b down weight=83 readiness=0 load=12%
-    c down weight=250 readiness=0 load=12%
-    spilled 333 of 1000
-    problem: a is down and has weight
-    problem: b is down and has weight
-    problem: c is down and has weight
-    problem: short of the demand by 150
-    """
-  expect_report(preview(pool, none, "--down-zone east --down-zone west"), 3, report)
-}
-
-test "a guess adds only the shortfall, and ignores a cap" {
-  servers: List<(Str, Server)> = [
-    ("a", east(100)),
-    ("b", capped(east(300), 10)),
-    ("c", east(100, drain: true)),
-  ]
-  report = """
-    round 1 distrusted a=50 b=150
-    a down weight=50 readiness=0 load=4%
-    b down weight=150 readiness=0 load=4%
-    c up weight=1000 readiness=100 load=83% draining
-    spilled 0 of 1200
-    problem: a is down and has weight
-    problem: b is down and has weight
-    problem: c is draining and has weight
-    problem: short of the demand by 100
-    """
-  start = weights_file([("a", 0, 0), ("b", 0, 0), ("c", 1000, 100)])
-  expect_report(preview(pool_file(100, servers).set("total", 1200), start), 3, report)
-}
-
-test "a pool that's all draining is scaled down to a lower total, without a server that has left" {
-  pool =
-    pool_file(100, [("a", east(100, drain: true)), ("b", east(100, drain: true))]).set("total", 100)
-  report = """
-    round 1 distrusted a=67 b=33 old=0
-    a up weight=67 readiness=100 load=67% draining
-    b up weight=33 readiness=60 load=33% draining
-    spilled 0 of 100
-    problem: a is draining and has weight
-    problem: b is draining and has weight
-    problem: short of the demand by 100
-    """
-  start = weights_file([("old", 400, 100), ("a", 400, 100), ("b", 200, 60)])
-  expect_report(preview(pool, start), 3, report)
-}
-
-test "a lower total in a hold is met from the last readiness, and keeps a cap" {
-  pool = pool_file(50, [("a", east(100)), ("b", capped(east(100), 50))]).set("total", 600)
-  report = """
-    round 1 distrusted a=550 b=50
-    a down weight=550 readiness=100 load=45%
-    b down weight=50 readiness=100 load=4%
-    spilled 0 of 600
-    problem: a is down and has weight
-    problem: b is down and has weight
-    problem: short of the demand by 50
-    """
-  start = weights_file([("a", 500, 100), ("b", 500, 100)])
-  expect_report(preview(pool, start, "--down-zone east"), 3, report)
-}
-
-test "a surplus spills in place of a draining local server's weight, up to the excess" {
-  servers: List<(Str, Server)> = [
-    ("a", east(100, drain: true)),
-    ("c", capped(east(100), 50)),
-    ("r", west(100)),
-  ]
-  report = """
-    round 1 trusted a=760 r=190
-    round 2 trusted a=570 c=97 r=333
-    a up weight=570 readiness=60 load=85% draining
-    c up weight=97 readiness=100 load=14%
-    r up weight=333 readiness=100 load=49%
-    spilled 333 of 1000
-    problem: a is draining and has weight
-    problem: c is above its cap
-    """
-  pool = pool_file(150, servers).set("ramp_percent", 20)
-  start = weights_file([("a", 950, 100), ("c", 50, 100), ("r", 0, 100)])
-  expect_report(preview(pool, start, "--rounds 2"), 3, report)
-}
-
-test "what no remote server can take stays with those that were above their caps" {
-  pool = pool_file(300, [
-    ("a", east(100)),
-    ("x", capped(west(200), 400)),
-    ("y", capped(west(100), 50)),
-    ("z", capped(west(100), 100)),
-  ])
-  report = """
-    round 1 trusted a=334 x=400 y=124 z=142
-    a up weight=334 readiness=100 load=100%
-    x up weight=400 readiness=100 load=60%
-    y up weight=124 readiness=100 load=37%
-    z up weight=142 readiness=100 load=42%
-    spilled 666 of 1000
-    problem: y is above its cap
-    problem: z is above its cap
-    """
-  expect_report(preview(pool, none), 3, report)
-}
-
-test "a draining remote server hands over to a local one as that ramps up" {
-  pool = pool_file(100, [("a", east(100)), ("r", west(100, drain: true))]).set("ramp_percent", 25)
-  report = """
-    round 1 trusted a=250 r=750
-    round 2 trusted a=500 r=500
-    round 3 trusted a=750 r=250
-    round 4 trusted a=1000 r=0
-    a up weight=1000 readiness=100 load=100%
-    r up weight=0 readiness=0 load=0% draining
-    spilled 0 of 1000
-    """
-  expect_report(preview(pool, weights_file([("a", 0, 0), ("r", 1000, 100)]), "--up a"), 0, report)
-}
-
-test "a preview refuses a readiness above 100, in weights that add up" {
-  pool = pool_file(100, [("a", east(100))])
-  expect_refusal(preview(pool, weights_file([("a", 1000, 101)])), 1, "weights")
 }
