@@ -1,5 +1,6 @@
 // Keeps the servers in service to their caps, as far as others can take the surplus.
 import ./config { Config, Server }
+import ./sides { Side, serves, side_of }
 import ./surplus { Seat, Traffic }
 import ./weights { Weights }
 import ./zones { Weight }
@@ -14,25 +15,24 @@ pub spec fn follow(config: Config, uncapped: Weights, next: Weights) -> Bool {
 }
 
 spec fn cap_of(config: Config, server: Server) -> Int { server.max_weight else config.total }
-spec fn is_home(config: Config, server: Server) -> Bool { server.zone == config.local_zone }
 
 // Some server in service has a share above its cap, before rounding.
 spec fn any_is_exceeded(config: Config, uncapped: Weights) -> Bool {
-  is_exceeded_on(config, uncapped, true) or is_exceeded_on(config, uncapped, false)
+  is_exceeded_on(config, uncapped, :local) or is_exceeded_on(config, uncapped, :remote)
 }
 
-spec fn is_exceeded_on(config: Config, uncapped: Weights, is_local: Bool) -> Bool {
+spec fn is_exceeded_on(config: Config, uncapped: Weights, side: Side) -> Bool {
   any name, server in config.servers {
-    weights.serves(config, server, is_local)
-      and uncapped.side_weight(config, is_local) * uncapped.ready_capacity(name, server)
-        > cap_of(config, server) * uncapped.side_capacity(config, is_local)
+    serves(config, server, side)
+      and uncapped.side_weight(config, side) * uncapped.ready_capacity(name, server)
+        > cap_of(config, server) * uncapped.side_capacity(config, side)
   }
 }
 
 // Caps leave readiness and drains alone, give nothing to a server that isn't ready, and push none
 // above its own cap. No weight comes back to the local zone.
 spec fn change_only_shares(config: Config, uncapped: Weights, next: Weights) -> Bool {
-  next.side_weight(config, false) >= uncapped.side_weight(config, false)
+  next.side_weight(config, :remote) >= uncapped.side_weight(config, :remote)
     and every name, server in config.servers {
       was = uncapped.of(name)
       next.of(name).readiness == was.readiness
@@ -48,9 +48,9 @@ spec fn allowance(config: Config, uncapped: Weights, name: Str, server: Server) 
 }
 
 // Each server of a side has its cap, or its allowance.
-spec fn is_side_full(config: Config, uncapped: Weights, next: Weights, is_local: Bool) -> Bool {
+spec fn is_side_full(config: Config, uncapped: Weights, next: Weights, side: Side) -> Bool {
   every name, server in config.servers {
-    if weights.serves(config, server, is_local) {
+    if serves(config, server, side) {
       next.of(name).weight >= min(cap_of(config, server), allowance(config, uncapped, name, server))
     }
   }
@@ -61,18 +61,18 @@ spec fn is_side_full(config: Config, uncapped: Weights, next: Weights, is_local:
 spec fn can_spill(config: Config, from: Weights, more: Int) -> Bool {
   demand = 100 * config.demand
   (from.remote_weight(config) + more) * demand
-      <= config.total * max(demand - from.side_capacity(config, true), 0)
-    and (from.side_weight(config, false) + more) * demand
-      <= config.total * min(from.side_capacity(config, false), demand)
+      <= config.total * max(demand - from.side_capacity(config, :local), 0)
+    and (from.side_weight(config, :remote) + more) * demand
+      <= config.total * min(from.side_capacity(config, :remote), demand)
 }
 
 // A server in service is only above its cap if nobody can take the surplus.
 spec fn are_kept(config: Config, uncapped: Weights, next: Weights) -> Bool {
   every name, server in config.servers {
     if not server.drain and next.of(name).weight > cap_of(config, server) {
-      is_side_full(config, uncapped, next, is_home(config, server))
-        and if is_home(config, server) {
-          not can_spill(config, next, 1) or is_side_full(config, uncapped, next, false)
+      is_side_full(config, uncapped, next, side_of(config, server))
+        and if side_of(config, server) == :local {
+          not can_spill(config, next, 1) or is_side_full(config, uncapped, next, :remote)
         }
     }
   }
@@ -81,7 +81,7 @@ spec fn are_kept(config: Config, uncapped: Weights, next: Weights) -> Bool {
 // Nobody on this server's side is loaded more heavily than it is.
 spec fn leads(config: Config, next: Weights, leader_name: Str, leader: Server) -> Bool {
   every name, server in config.servers {
-    if weights.serves(config, server, is_home(config, leader)) {
+    if serves(config, server, side_of(config, leader)) {
       surplus.is_no_heavier(
         next.of(name).weight,
         next.ready_capacity(name, server),
@@ -107,17 +107,17 @@ spec fn share_fairly(config: Config, next: Weights) -> Bool {
 // The harm of a surplus is a flood for a server that has just recovered. Nobody is lifted above
 // both its allowance and the load of one of the readiest on its side.
 spec fn rush_nobody(config: Config, uncapped: Weights, next: Weights) -> Bool {
-  is_eased(config, uncapped, next, true) and is_eased(config, uncapped, next, false)
+  is_eased(config, uncapped, next, :local) and is_eased(config, uncapped, next, :remote)
 }
 
-spec fn is_eased(config: Config, uncapped: Weights, next: Weights, is_local: Bool) -> Bool {
+spec fn is_eased(config: Config, uncapped: Weights, next: Weights, side: Side) -> Bool {
   (every name, server in config.servers {
-    if weights.serves(config, server, is_local) {
+    if serves(config, server, side) {
       next.of(name).weight <= allowance(config, uncapped, name, server)
     }
   })
     or any name, server in config.servers {
-      weights.serves(config, server, is_local) and sets_pace(config, uncapped, next, name, server)
+      serves(config, server, side) and sets_pace(config, uncapped, next, name, server)
     }
 }
 
@@ -129,7 +129,7 @@ spec fn sets_pace(
   pacer: Server,
 ) -> Bool {
   every name, server in config.servers {
-    if weights.serves(config, server, is_home(config, pacer)) {
+    if serves(config, server, side_of(config, pacer)) {
       entry = next.of(name)
       entry.readiness <= next.of(pacer_name).readiness
         and (entry.weight <= allowance(config, uncapped, name, server)
@@ -149,16 +149,16 @@ pub fn apply(config: Config, take uncapped: Weights) -> Weights {
   proved require uncapped.follow_readiness(config), uncapped.overload_evenly(config)
 
   claim result.suits(config)
-  claim result.side_can_carry(config, true) and result.side_can_carry(config, false)
+  claim result.side_can_carry(config, :local) and result.side_can_carry(config, :remote)
   claim result.overload_evenly(config)
   claim follow(config, old uncapped, result)
 
   proof fair_weights_need_no_change(config, uncapped)
   if config.servers.all((_, server) => server.max_weight is none) { return uncapped }
-  local = seats_of(config, uncapped, is_local: true)
-  remote = seats_of(config, uncapped, is_local: false)
-  proof surplus_exceeds_a_cap(config, uncapped, true, local)
-  proof surplus_exceeds_a_cap(config, uncapped, false, remote)
+  local = seats_of(config, uncapped, :local)
+  remote = seats_of(config, uncapped, :remote)
+  proof surplus_exceeds_a_cap(config, uncapped, :local, local)
+  proof surplus_exceeds_a_cap(config, uncapped, :remote, remote)
   if not surplus.has_surplus(local) and not surplus.has_surplus(remote) { return uncapped }
 
   room = spill_room(config, uncapped, local, remote)
@@ -175,12 +175,12 @@ pub fn apply(config: Config, take uncapped: Weights) -> Weights {
       and next.of(entry.key).readiness == uncapped.of(entry.key).readiness
   }
 
-  proof side_is_settled(config, uncapped, next, true, local, at_home)
-  proof side_is_settled(config, uncapped, next, false, remote, away)
+  proof side_is_settled(config, uncapped, next, :local, local, at_home)
+  proof side_is_settled(config, uncapped, next, :remote, remote, away)
   proof zones_keep_their_rules(config, uncapped, next, room)
   prove surplus.is_within_caps(local, at_home)
     or not can_spill(config, next, 1)
-    or is_side_full(config, uncapped, next, false)
+    or is_side_full(config, uncapped, next, :remote)
   prove change_only_shares(config, uncapped, next)
   prove are_kept(config, uncapped, next)
   prove share_fairly(config, next)
@@ -191,9 +191,9 @@ fn traffic_of(config: Config) -> Traffic {
   Traffic { total: config.total, demand: 100 * config.demand }
 }
 
-spec fn are_seats_of(config: Config, uncapped: Weights, is_local: Bool, seats: [Seat]) -> Bool {
+spec fn are_seats_of(config: Config, uncapped: Weights, side: Side, seats: [Seat]) -> Bool {
   seats.size == config.servers.size and every i, entry in config.servers.entry_list() {
-    if weights.serves(config, entry.value, is_local) {
+    if serves(config, entry.value, side) {
       seats[i].size == uncapped.ready_capacity(entry.key, entry.value)
         and seats[i].readiness == uncapped.of(entry.key).readiness
         and seats[i].weight == uncapped.of(entry.key).weight
@@ -206,16 +206,16 @@ spec fn are_seats_of(config: Config, uncapped: Weights, is_local: Bool, seats: [
 
 // Returns a seat for each of the config's servers. It's empty unless the server serves on this
 // side.
-fn seats_of(config: Config, uncapped: Weights, is_local: Bool) -> List<Seat> {
+fn seats_of(config: Config, uncapped: Weights, side: Side) -> List<Seat> {
   proved require uncapped.follow_readiness(config)
 
-  claim are_seats_of(config, uncapped, is_local, result) and surplus.are_sound(result)
-  claim surplus.amount_of(result) == uncapped.side_weight(config, is_local)
-  claim surplus.size_of(result) == uncapped.side_capacity(config, is_local)
+  claim are_seats_of(config, uncapped, side, result) and surplus.are_sound(result)
+  claim surplus.amount_of(result) == uncapped.side_weight(config, side)
+  claim surplus.size_of(result) == uncapped.side_capacity(config, side)
 
   seats = config.servers.entry_list().map(entry => {
     server = entry.value
-    if server.drain or (server.zone == config.local_zone) != is_local { return Seat {} }
+    if server.drain or Side.of(config, server) != side { return Seat {} }
     found = uncapped.of(entry.key)
     Seat {
       size: server.capacity * found.readiness,
@@ -227,8 +227,8 @@ fn seats_of(config: Config, uncapped: Weights, is_local: Bool) -> List<Seat> {
 
   proof surplus.fair_seats_are_level(
     seats,
-    uncapped.side_weight(config, is_local),
-    uncapped.side_capacity(config, is_local),
+    uncapped.side_weight(config, side),
+    uncapped.side_capacity(config, side),
   )
   seats
 }
@@ -236,9 +236,9 @@ fn seats_of(config: Config, uncapped: Weights, is_local: Bool) -> List<Seat> {
 // Returns how much more weight may leave the local zone, to other zones that are ready for it.
 // There's only any while a draining local server keeps part of the excess at home.
 fn spill_room(config: Config, uncapped: Weights, local: [Seat], remote: [Seat]) -> Weight {
-  proved require surplus.size_of(local) == uncapped.side_capacity(config, true)
-  proved require surplus.size_of(remote) == uncapped.side_capacity(config, false)
-  proved require surplus.amount_of(remote) == uncapped.side_weight(config, false)
+  proved require surplus.size_of(local) == uncapped.side_capacity(config, :local)
+  proved require surplus.size_of(remote) == uncapped.side_capacity(config, :remote)
+  proved require surplus.amount_of(remote) == uncapped.side_weight(config, :remote)
 
   claim result == 0 or can_spill(config, uncapped, result)
   claim not can_spill(config, uncapped, result + 1)
@@ -249,8 +249,8 @@ fn spill_room(config: Config, uncapped: Weights, local: [Seat], remote: [Seat]) 
     else panic("a part of the total fits")
 
   // Both are rounded down, so each limit on a product is a limit on the weight itself.
-  spec unmet = max(demand - uncapped.side_capacity(config, true), 0)
-  spec offered = min(uncapped.side_capacity(config, false), demand)
+  spec unmet = max(demand - uncapped.side_capacity(config, :local), 0)
+  spec offered = min(uncapped.side_capacity(config, :remote), demand)
   proof is_rounded_down(excess, demand, config.total * unmet)
   proof is_rounded_down(ready_for, demand, config.total * offered)
   max(min(excess - uncapped.add_remote_weights(config), ready_for - surplus.add_weights(remote)), 0)
@@ -261,20 +261,16 @@ spec fn is_side(
   config: Config,
   uncapped: Weights,
   next: Weights,
-  is_local: Bool,
+  side: Side,
   seats: [Seat],
   given: [Int],
 ) -> Bool {
-  are_seats_of(config, uncapped, is_local, seats)
+  are_seats_of(config, uncapped, side, seats)
     and given.size == seats.size
     and every i, entry in config.servers.entry_list() {
       next.of(entry.key).readiness == uncapped.of(entry.key).readiness
         and given[i]
-          == if weights.serves(config, entry.value, is_local) {
-            Int(next.of(entry.key).weight)
-          } else {
-            0
-          }
+          == if serves(config, entry.value, side) { Int(next.of(entry.key).weight) } else { 0 }
     }
 }
 
@@ -283,22 +279,22 @@ proof fn side_is_settled(
   config: Config,
   uncapped: Weights,
   next: Weights,
-  is_local: Bool,
+  side: Side,
   seats: [Seat],
   given: [Int],
 ) {
-  require is_side(config, uncapped, next, is_local, seats, given),
+  require is_side(config, uncapped, next, side, seats, given),
     surplus.is_settled(seats, given, traffic_of(config))
 
-  claim next.side_weight(config, is_local) == given.sum()
-  claim next.side_capacity(config, is_local) == uncapped.side_capacity(config, is_local)
+  claim next.side_weight(config, side) == given.sum()
+  claim next.side_capacity(config, side) == uncapped.side_capacity(config, side)
   claim if surplus.is_full(seats, given, traffic_of(config)) {
-    is_side_full(config, uncapped, next, is_local)
+    is_side_full(config, uncapped, next, side)
   }
 
-  claim is_eased(config, uncapped, next, is_local)
+  claim is_eased(config, uncapped, next, side)
   claim every name, server in config.servers {
-    if weights.serves(config, server, is_local) {
+    if serves(config, server, side) {
       weight = next.of(name).weight
       weight <= max(cap_of(config, server), Int(uncapped.of(name).weight))
         and (if uncapped.of(name).readiness == 0 { weight == 0 })
@@ -307,7 +303,7 @@ proof fn side_is_settled(
   }
 
   claim every name, server in config.servers {
-    if weights.serves(config, server, is_local)
+    if serves(config, server, side)
         and next.of(name).readiness > 0
         and next.of(name).weight < cap_of(config, server) {
       leads(config, next, name, server)
@@ -328,22 +324,22 @@ proof fn fair_weights_need_no_change(config: Config, uncapped: Weights) {
   prove every name, server in config.servers {
     server.drain
       or uncapped.ready_capacity(name, server)
-        <= uncapped.side_capacity(config, is_home(config, server))
+        <= uncapped.side_capacity(config, side_of(config, server))
   }
 
   prove every name, server in config.servers {
-    is_local = is_home(config, server)
+    side = side_of(config, server)
     server.drain
-      or uncapped.side_weight(config, is_local) * uncapped.ready_capacity(name, server)
-        <= config.total * uncapped.side_capacity(config, is_local)
+      or uncapped.side_weight(config, side) * uncapped.ready_capacity(name, server)
+        <= config.total * uncapped.side_capacity(config, side)
   } by {
     if not server.drain {
-      is_local = is_home(config, server)
+      side = side_of(config, server)
       product_grows(
-        uncapped.side_weight(config, is_local),
+        uncapped.side_weight(config, side),
         uncapped.ready_capacity(name, server),
         config.total,
-        uncapped.side_capacity(config, is_local),
+        uncapped.side_capacity(config, side),
       )
     }
   }
@@ -360,41 +356,41 @@ proof fn zones_keep_their_rules(config: Config, uncapped: Weights, next: Weights
   require uncapped.servers.keys() == config.servers.keys(),
     next.servers.keys() == config.servers.keys()
   require uncapped.suits(config), uncapped.overload_evenly(config)
-  require uncapped.side_can_carry(config, true), uncapped.side_can_carry(config, false)
+  require uncapped.side_can_carry(config, :local), uncapped.side_can_carry(config, :remote)
   require room == 0 or can_spill(config, uncapped, room)
   require every name, server in config.servers {
     if server.drain { next.of(name).weight == uncapped.of(name).weight }
   }
 
-  require next.side_capacity(config, true) == uncapped.side_capacity(config, true)
-  require next.side_capacity(config, false) == uncapped.side_capacity(config, false)
-  require 0 <= next.side_gain(uncapped, config, false) <= room
-  require next.side_gain(uncapped, config, true) == -next.side_gain(uncapped, config, false)
+  require next.side_capacity(config, :local) == uncapped.side_capacity(config, :local)
+  require next.side_capacity(config, :remote) == uncapped.side_capacity(config, :remote)
+  require 0 <= next.side_gain(uncapped, config, :remote) <= room
+  require next.side_gain(uncapped, config, :local) == -next.side_gain(uncapped, config, :remote)
 
   claim next.suits(config) and next.overload_evenly(config)
-  claim next.side_can_carry(config, true) and next.side_can_carry(config, false)
+  claim next.side_can_carry(config, :local) and next.side_can_carry(config, :remote)
   claim next.remote_weight(config)
-    == uncapped.remote_weight(config) + next.side_gain(uncapped, config, false)
+    == uncapped.remote_weight(config) + next.side_gain(uncapped, config, :remote)
 
   weights.sides_add_up(config, uncapped)
   weights.sides_add_up(config, next)
-  prove next.draining_weight(config, true) == uncapped.draining_weight(config, true)
-  prove next.draining_weight(config, false) == uncapped.draining_weight(config, false)
-  prove next.side_capacity(config, true) >= 0 and next.side_capacity(config, false) >= 0
-  prove next.side_can_carry(config, true) by {
+  prove next.draining_weight(config, :local) == uncapped.draining_weight(config, :local)
+  prove next.draining_weight(config, :remote) == uncapped.draining_weight(config, :remote)
+  prove next.side_capacity(config, :local) >= 0 and next.side_capacity(config, :remote) >= 0
+  prove next.side_can_carry(config, :local) by {
     less_is_carried(
-      next.side_weight(config, true),
-      uncapped.side_weight(config, true),
+      next.side_weight(config, :local),
+      uncapped.side_weight(config, :local),
       next.served(config),
     )
   }
 
-  if next.side_gain(uncapped, config, false) > 0 {
-    prove next.side_weight(config, false) * (100 * config.demand)
-      <= config.total * next.side_capacity(config, false)
+  if next.side_gain(uncapped, config, :remote) > 0 {
+    prove next.side_weight(config, :remote) * (100 * config.demand)
+      <= config.total * next.side_capacity(config, :remote)
     less_is_carried(
-      next.side_weight(config, true),
-      uncapped.side_weight(config, true),
+      next.side_weight(config, :local),
+      uncapped.side_weight(config, :local),
       100 * config.demand,
     )
     prove next.overload_evenly(config)
@@ -411,12 +407,12 @@ proof fn product_grows(a: Int, b: Int, more_a: Int, more_b: Int) {
   claim a * b <= more_a * more_b
 }
 
-proof fn surplus_exceeds_a_cap(config: Config, uncapped: Weights, is_local: Bool, seats: [Seat]) {
-  require are_seats_of(config, uncapped, is_local, seats)
-  require surplus.amount_of(seats) == uncapped.side_weight(config, is_local)
-  require surplus.size_of(seats) == uncapped.side_capacity(config, is_local)
+proof fn surplus_exceeds_a_cap(config: Config, uncapped: Weights, side: Side, seats: [Seat]) {
+  require are_seats_of(config, uncapped, side, seats)
+  require surplus.amount_of(seats) == uncapped.side_weight(config, side)
+  require surplus.size_of(seats) == uncapped.side_capacity(config, side)
 
-  claim surplus.overflows(seats) == is_exceeded_on(config, uncapped, is_local)
+  claim surplus.overflows(seats) == is_exceeded_on(config, uncapped, side)
 }
 
 proof fn is_rounded_down(quotient: Int, divisor: Int, whole: Int) {

@@ -30,8 +30,8 @@ spec fn is_out_of_reach(config: Config, last: Weights) -> Bool {
 
 // What holds of weights that were worked out afresh, and not just held.
 spec fn weighs_rightly(config: Config, last: Weights, next: Weights) -> Bool {
-  next.side_can_carry(config, true)
-    and next.side_can_carry(config, false)
+  next.side_can_carry(config, :local)
+    and next.side_can_carry(config, :remote)
     and next.overload_evenly(config)
     and next.fade_from(last, config)
     and (every name, _ in config.servers {

@@ -1,6 +1,7 @@
 // Plays a keeper's rounds on assumed probes, and prints what happens.
 import ./config { Config, PreviewRounds, Server }
 import ./keeper { AllDraining, Keeper, Probes }
+import ./sides { Side, side_of }
 import ./weights { Weights }
 import ./zones { Weight }
 
@@ -112,7 +113,7 @@ spec fn Preview.usable_capacity(self) -> Int {
 // The harm of a preview is a deploy that goes ahead when it isn't safe.
 spec fn Preview.is_safe(self) -> Bool {
   @usable_capacity() >= 100 * @config.demand
-    and (any _, server in @config.servers { server.zone == @config.local_zone })
+    and (any _, server in @config.servers { side_of(@config, server) == :local })
     and @keeps_caps()
     and @overloads_nobody()
     and every name, server in @config.servers {
@@ -145,7 +146,7 @@ fn Preview.problems(self) -> List<Text> {
   claim result.is_empty() == @is_safe()
 
   var problems = List<Text>()
-  if not @config.servers.any((_, server) => server.zone == @config.local_zone) {
+  if not @config.servers.any((_, server) => Side.of(@config, server) == :local) {
     problems.push("no server is in the local zone")
   }
 

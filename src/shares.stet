@@ -1,13 +1,10 @@
 // Shares the total weight out among the servers.
 import decimal
+import ./sides { Side }
 import ./zones { Weight }
 
-pub table Group   | is_draining: Bool {
-  local           | false
-  remote          | false
-  local_draining  | true
-  remote_draining | true
-}
+// The servers of one side that are in service, or those that are draining.
+pub type Group = serving(Side) | draining(Side)
 
 // A server's part in the sharing. Its `size` is the capacity that it can offer now, or if it's
 // draining, the most weight that it may keep.
@@ -27,6 +24,11 @@ pub spec fn weight_of(members: [Member], group: Group) -> Int {
   members.sum(member => if member.group == group { member.weight } else { 0 })
 }
 
+// These are `Weights.side_capacity` and `Weights.side_weight`, for a list of members.
+pub spec fn side_capacity(members: [Member], side: Side) -> Int { size_of(members, :serving(side)) }
+
+pub spec fn side_weight(members: [Member], side: Side) -> Int { weight_of(members, :serving(side)) }
+
 // Whether `share` is `size / whole` of the amount, rounded up or down.
 pub spec fn is_fair(share: Int, amount: Int, size: Int, whole: Int) -> Bool {
   if size == 0 { share == 0 } else { (share - 1) * whole < amount * size < (share + 1) * whole }
@@ -37,56 +39,58 @@ pub spec fn can_carry(share: Int, total: Int, capacity: Int, served: Int) -> Boo
   (share - 1) * served < total * capacity
 }
 
-// A group in service is within its capacity, or has no more than its part of what both groups
-// carry.
+// A side's servers in service are within their capacity, or have no more than their part of what
+// both sides carry.
 pub spec fn is_evenly_loaded(
   offered: [Member],
   members: [Member],
-  group: Group,
+  side: Side,
   total: Int,
   demand: Int,
 ) -> Bool {
-  weight = weight_of(members, :local) + weight_of(members, :remote)
-  capacity = size_of(offered, :local) + size_of(offered, :remote)
-  can_carry(weight_of(members, group), total, size_of(offered, group), demand)
-    or can_carry(weight_of(members, group), weight, size_of(offered, group), capacity)
+  weight = side_weight(members, :local) + side_weight(members, :remote)
+  capacity = side_capacity(offered, :local) + side_capacity(offered, :remote)
+  share = side_weight(members, side)
+  size = side_capacity(offered, side)
+  can_carry(share, total, size, demand) or can_carry(share, weight, size, capacity)
 }
 
 // Gives every member its weight. The demand is in the same unit as their capacities.
 pub fn share_out(edit members: [Member], total: Weight, demand: Int) {
   require demand > 0
   proved require every member in members { member.weight == 0 }
-  proved require any member in members { not member.group.is_draining and member.size > 0 }
+  proved require any member in members { member.group is :serving(_) and member.size > 0 }
 
   claim members.sum(member => member.weight) == total
   claim every i, member in members {
     member.group == (old members)[i].group
-      and if member.group.is_draining or (old members)[i].size == 0 {
+      and if member.group is :draining(_) or (old members)[i].size == 0 {
         member.weight <= (old members)[i].size
       }
   }
 
-  claim (weight_of(members, :remote) + weight_of(members, :remote_draining)) * demand
-    <= total * max(demand - size_of(old members, :local), 0)
+  claim (side_weight(members, :remote) + weight_of(members, :draining(:remote))) * demand
+    <= total * max(demand - side_capacity(old members, :local), 0)
 
   // Neither the local zone nor the others get more than they can take, so the excess does leave.
-  spec served = min(demand, size_of(old members, :local) + size_of(old members, :remote))
-  claim can_carry(weight_of(members, :local), total, size_of(old members, :local), served)
-  claim can_carry(weight_of(members, :remote), total, size_of(old members, :remote), served)
+  spec served =
+    min(demand, side_capacity(old members, :local) + side_capacity(old members, :remote))
+  claim every side: Side {
+    can_carry(side_weight(members, side), total, side_capacity(old members, side), served)
+  }
 
   // One of them is only overloaded if the other is loaded as heavily.
-  claim is_evenly_loaded(old members, members, :local, total, demand)
-  claim is_evenly_loaded(old members, members, :remote, total, demand)
+  claim every side: Side { is_evenly_loaded(old members, members, side, total, demand) }
 
   // A draining server keeps all that it may, unless the servers in service don't suffer by its
   // loss.
   claim every i, member in members {
-    if member.group.is_draining and member.weight < (old members)[i].size {
-      weight_of(members, :remote) == 0
-        and if member.group == :local_draining {
-          weight_of(members, :local) == 0
+    if member.group is :draining(_) and member.weight < (old members)[i].size {
+      side_weight(members, :remote) == 0
+        and if member.group == :draining(:local) {
+          side_weight(members, :local) == 0
         } else {
-          can_carry(weight_of(members, :local), total, size_of(old members, :local), demand)
+          can_carry(side_weight(members, :local), total, side_capacity(old members, :local), demand)
         }
     }
   }
@@ -101,17 +105,17 @@ pub fn share_out(edit members: [Member], total: Weight, demand: Int) {
   }
 
   sizes = ByGroup {
-    local: add_sizes(members, :local),
-    remote: add_sizes(members, :remote),
-    local_draining: add_sizes(members, :local_draining),
-    remote_draining: add_sizes(members, :remote_draining),
+    local: add_sizes(members, :serving(:local)),
+    remote: add_sizes(members, :serving(:remote)),
+    local_draining: add_sizes(members, :draining(:local)),
+    remote_draining: add_sizes(members, :draining(:remote)),
   }
 
   amounts = split(total, demand, sizes)
-  deal(edit members, :local_draining, amounts.local_draining)
-  deal(edit members, :local, amounts.local)
-  deal(edit members, :remote_draining, amounts.remote_draining)
-  deal(edit members, :remote, amounts.remote)
+  deal(edit members, :draining(:local), amounts.local_draining)
+  deal(edit members, :serving(:local), amounts.local)
+  deal(edit members, :draining(:remote), amounts.remote_draining)
+  deal(edit members, :serving(:remote), amounts.remote)
   proof groups_add_up(members)
 }
 
@@ -199,8 +203,8 @@ fn deal(edit members: [Member], group: Group, amount: Weight) {
 
 proof fn groups_add_up(members: [Member]) {
   claim members.sum(member => member.weight)
-    == weight_of(members, :local)
-      + weight_of(members, :remote)
-      + weight_of(members, :local_draining)
-      + weight_of(members, :remote_draining)
+    == side_weight(members, :local)
+      + side_weight(members, :remote)
+      + weight_of(members, :draining(:local))
+      + weight_of(members, :draining(:remote))
 }

@@ -1,7 +1,7 @@
-fn local(size: Size) -> Member { Member { group: :local, size } }
-fn remote(size: Size) -> Member { Member { group: :remote, size } }
-fn local_draining(size: Size) -> Member { Member { group: :local_draining, size } }
-fn remote_draining(size: Size) -> Member { Member { group: :remote_draining, size } }
+fn local(size: Size) -> Member { Member { group: :serving(:local), size } }
+fn remote(size: Size) -> Member { Member { group: :serving(:remote), size } }
+fn local_draining(size: Size) -> Member { Member { group: :draining(:local), size } }
+fn remote_draining(size: Size) -> Member { Member { group: :draining(:remote), size } }
 
 fn weights(total: Weight, demand: Int, take members: List<Member>) -> List<Int> {
   share_out(edit members, total, demand)

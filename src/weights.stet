@@ -2,7 +2,8 @@
 import decimal
 import json { Json }
 import ./config { Config, Server }
-import ./shares { Group, Member }
+import ./shares { Member }
+import ./sides { Side, serves, side_of }
 import ./zones { Weight }
 
 // How much of its capacity a server is given. It's 0 if the server is down or has been drained.
@@ -28,22 +29,12 @@ pub spec fn Weights.pool_weight(self, config: Config) -> Int {
 
 pub spec fn Weights.remote_weight(self, config: Config) -> Int {
   config.servers.entry_list()
-    .sum(entry => if entry.value.zone != config.local_zone { @of(entry.key).weight } else { 0 })
-}
-
-// The local zone's healthy capacity, in hundredths.
-pub spec fn Weights.local_capacity(self, config: Config) -> Int {
-  config.servers.entry_list()
-    .sum(entry => if entry.value.zone == config.local_zone and not entry.value.drain {
-      entry.value.capacity * @of(entry.key).readiness
-    } else {
-      0
-    })
+    .sum(entry => if side_of(config, entry.value) == :remote { @of(entry.key).weight } else { 0 })
 }
 
 pub spec fn Weights.spills_only_excess(self, config: Config) -> Bool {
   @remote_weight(config) * (100 * config.demand)
-    <= config.total * max(100 * config.demand - @local_capacity(config), 0)
+    <= config.total * max(100 * config.demand - @side_capacity(config, :local), 0)
 }
 
 // The weights add up, spill no more than they may, and name no server that has left the pool.
@@ -59,8 +50,8 @@ pub spec fn Weights.ready_capacity(self, name: Str, server: Server) -> Int {
 }
 
 // The ready capacity of the servers in service, in the local zone or in all of the others.
-pub spec fn Weights.side_capacity(self, config: Config, is_local: Bool) -> Int {
-  config.servers.entry_list().sum(entry => if serves(config, entry.value, is_local) {
+pub spec fn Weights.side_capacity(self, config: Config, side: Side) -> Int {
+  config.servers.entry_list().sum(entry => if serves(config, entry.value, side) {
     @ready_capacity(entry.key, entry.value)
   } else {
     0
@@ -68,49 +59,40 @@ pub spec fn Weights.side_capacity(self, config: Config, is_local: Bool) -> Int {
 }
 
 // The weight of those servers.
-pub spec fn Weights.side_weight(self, config: Config, is_local: Bool) -> Int {
+pub spec fn Weights.side_weight(self, config: Config, side: Side) -> Int {
   config.servers.entry_list()
-    .sum(entry => if serves(config, entry.value, is_local) { @of(entry.key).weight } else { 0 })
+    .sum(entry => if serves(config, entry.value, side) { @of(entry.key).weight } else { 0 })
 }
 
-pub spec fn Weights.draining_weight(self, config: Config, is_local: Bool) -> Int {
+pub spec fn Weights.draining_weight(self, config: Config, side: Side) -> Int {
   config.servers.entry_list().sum(entry => {
-    is_here = (entry.value.zone == config.local_zone) == is_local
+    is_here = side_of(config, entry.value) == side
     if entry.value.drain and is_here { @of(entry.key).weight } else { 0 }
   })
 }
 
-pub spec fn serves(config: Config, server: Server, is_local: Bool) -> Bool {
-  not server.drain and (server.zone == config.local_zone) == is_local
-}
-
 // The demand, or as much of it as the pool is ready for, in hundredths.
 pub spec fn Weights.served(self, config: Config) -> Int {
-  min(100 * config.demand, @side_capacity(config, true) + @side_capacity(config, false))
+  min(100 * config.demand, @side_capacity(config, :local) + @side_capacity(config, :remote))
 }
 
 // A side gets no more weight than it's ready for, so what the local zone can't take does leave.
-pub spec fn Weights.side_can_carry(self, config: Config, is_local: Bool) -> Bool {
-  capacity = @side_capacity(config, is_local)
-  shares.can_carry(@side_weight(config, is_local), config.total, capacity, @served(config))
+pub spec fn Weights.side_can_carry(self, config: Config, side: Side) -> Bool {
+  capacity = @side_capacity(config, side)
+  shares.can_carry(@side_weight(config, side), config.total, capacity, @served(config))
 }
 
 // A server has its part of its side's weight, by ready capacity.
 pub spec fn Weights.is_fair_to(self, config: Config, name: Str, server: Server) -> Bool {
-  is_local = server.zone == config.local_zone
-  whole = @side_capacity(config, is_local)
-  shares.is_fair(
-    @of(name).weight,
-    @side_weight(config, is_local),
-    @ready_capacity(name, server),
-    whole,
-  )
+  side = side_of(config, server)
+  whole = @side_capacity(config, side)
+  shares.is_fair(@of(name).weight, @side_weight(config, side), @ready_capacity(name, server), whole)
 }
 
 // The load balancer reads only the weights, so a server's readiness has to show in them.
 pub spec fn Weights.follow_readiness(self, config: Config) -> Bool {
-  @side_can_carry(config, true)
-    and @side_can_carry(config, false)
+  @side_can_carry(config, :local)
+    and @side_can_carry(config, :remote)
     and every name, server in config.servers { server.drain or @is_fair_to(config, name, server) }
 }
 
@@ -129,22 +111,22 @@ pub spec fn Weights.swamp_nobody(self, config: Config) -> Bool {
 }
 
 // A side's weight is no more than its ready capacity's part of the demand.
-pub spec fn Weights.is_within_capacity(self, config: Config, is_local: Bool) -> Bool {
-  capacity = @side_capacity(config, is_local)
-  shares.can_carry(@side_weight(config, is_local), config.total, capacity, 100 * config.demand)
+pub spec fn Weights.is_within_capacity(self, config: Config, side: Side) -> Bool {
+  capacity = @side_capacity(config, side)
+  shares.can_carry(@side_weight(config, side), config.total, capacity, 100 * config.demand)
 }
 
 // A side is only overloaded if the other is loaded as heavily, whatever draining servers still
 // hold.
 pub spec fn Weights.overload_evenly(self, config: Config) -> Bool {
-  weight = @side_weight(config, true) + @side_weight(config, false)
-  capacity = @side_capacity(config, true) + @side_capacity(config, false)
-  every is_local: Bool {
-    @is_within_capacity(config, is_local)
+  weight = @side_weight(config, :local) + @side_weight(config, :remote)
+  capacity = @side_capacity(config, :local) + @side_capacity(config, :remote)
+  every side: Side {
+    @is_within_capacity(config, side)
       or shares.can_carry(
-        @side_weight(config, is_local),
+        @side_weight(config, side),
         weight,
-        @side_capacity(config, is_local),
+        @side_capacity(config, side),
         capacity,
       )
   }
@@ -155,11 +137,11 @@ pub spec fn Weights.overload_evenly(self, config: Config) -> Bool {
 pub spec fn Weights.drain_gently(self, last: Weights, config: Config) -> Bool {
   last.total() > config.total or every name, server in config.servers {
     if server.drain and falls_early(@of(name).weight, @of(name).readiness, last.of(name)) {
-      @side_weight(config, false) == 0
-        and if server.zone == config.local_zone {
-          @side_weight(config, true) == 0
+      @side_weight(config, :remote) == 0
+        and if side_of(config, server) == :local {
+          @side_weight(config, :local) == 0
         } else {
-          @is_within_capacity(config, true)
+          @is_within_capacity(config, :local)
         }
     }
   }
@@ -196,7 +178,7 @@ pub fn Weights.can_stay(self, config: Config) -> Bool {
 
   remote = @add_remote_weights(config)
   local = config.servers.entry_list().sum(entry => {
-    is_usable = entry.value.zone == config.local_zone and not entry.value.drain
+    is_usable = Side.of(config, entry.value) == :local and not entry.value.drain
     if is_usable { entry.value.capacity * @of(entry.key).readiness } else { 0 }
   })
 
@@ -209,7 +191,7 @@ pub fn Weights.can_stay(self, config: Config) -> Bool {
 pub fn Weights.add_remote_weights(self, config: Config) -> Int {
   claim result == @remote_weight(config)
 
-  config.servers.entry_list().sum(entry => if entry.value.zone != config.local_zone {
+  config.servers.entry_list().sum(entry => if Side.of(config, entry.value) == :remote {
     Int(@of(entry.key).weight)
   } else {
     0
@@ -268,7 +250,7 @@ pub fn scale_down(config: Config, last: Weights) -> Weights {
       and weights.of(entry.key).readiness == last.of(entry.key).readiness
   }
 
-  prove weights.local_capacity(config) == 0
+  prove weights.side_capacity(config, :local) == 0
   prove weights.pool_weight(config) == config.total by {
     sums_agree(servers, scaled, entry => weights.of(entry.key).weight, weight => weight)
   }
@@ -278,16 +260,13 @@ pub fn scale_down(config: Config, last: Weights) -> Weights {
 }
 
 // The capacity that a side would have if its servers were fully ready, in hundredths.
-pub spec fn full_capacity(config: Config, is_local: Bool) -> Int {
-  config.servers.entry_list().sum(entry => if serves(config, entry.value, is_local) {
-    entry.value.capacity * 100
-  } else {
-    0
-  })
+pub spec fn full_capacity(config: Config, side: Side) -> Int {
+  config.servers.entry_list()
+    .sum(entry => if serves(config, entry.value, side) { entry.value.capacity * 100 } else { 0 })
 }
 
-pub spec fn Weights.side_gain(self, last: Weights, config: Config, is_local: Bool) -> Int {
-  @side_weight(config, is_local) - last.side_weight(config, is_local)
+pub spec fn Weights.side_gain(self, last: Weights, config: Config, side: Side) -> Int {
+  @side_weight(config, side) - last.side_weight(config, side)
 }
 
 // The servers in service share the shortfall by the rules for a total, at their full capacity: just
@@ -295,19 +274,19 @@ pub spec fn Weights.side_gain(self, last: Weights, config: Config, is_local: Boo
 pub spec fn Weights.are_guessed_from(self, last: Weights, config: Config) -> Bool {
   shortfall = config.total - last.pool_weight(config)
   demand = 100 * config.demand
-  local = full_capacity(config, true)
-  remote = full_capacity(config, false)
+  local = full_capacity(config, :local)
+  remote = full_capacity(config, :remote)
   served = min(demand, local + remote)
-  @side_gain(last, config, false) * demand <= shortfall * max(demand - local, 0)
-    and shares.can_carry(@side_gain(last, config, true), shortfall, local, served)
-    and shares.can_carry(@side_gain(last, config, false), shortfall, remote, served)
+  @side_gain(last, config, :remote) * demand <= shortfall * max(demand - local, 0)
+    and shares.can_carry(@side_gain(last, config, :local), shortfall, local, served)
+    and shares.can_carry(@side_gain(last, config, :remote), shortfall, remote, served)
     and every name, server in config.servers {
-      is_local = server.zone == config.local_zone
+      side = side_of(config, server)
       shares.is_fair(
         @of(name).weight - last.of(name).weight,
-        @side_gain(last, config, is_local),
+        @side_gain(last, config, side),
         if server.drain { 0 } else { server.capacity * 100 },
-        full_capacity(config, is_local),
+        full_capacity(config, side),
       )
     }
 }
@@ -344,7 +323,7 @@ pub fn guess_shortfall(config: Config, last: Weights) -> Weights {
   proof total_is_pool_weight(config, gains)
   proof total_is_pool_weight(config, weights)
   proof gains_add_up(config, last, gains, weights)
-  prove weights.local_capacity(config) == 0
+  prove weights.side_capacity(config, :local) == 0
   prove weights.remote_weight(config) <= weights.pool_weight(config)
   proof gains_are_a_guess(config, shortfall, last, gains, weights)
   weights
@@ -398,25 +377,20 @@ pub fn reweigh(config: Config, last: Weights, readiness: [Percent]) -> Weights {
   }
 
   prove weights.remote_weight(config)
-      == shares.weight_of(members, :remote) + shares.weight_of(members, :remote_draining) by {
+      == shares.side_weight(members, :remote) + shares.weight_of(members, :draining(:remote)) by {
     sums_agree(
       servers,
       members,
-      entry => if entry.value.zone != config.local_zone { weights.of(entry.key).weight } else { 0 },
-      member => if member.group is :remote | :remote_draining { member.weight } else { 0 },
-    )
-  }
-
-  prove weights.local_capacity(config) == shares.size_of(offered, :local) by {
-    sums_agree(
-      servers,
-      offered,
-      entry => if entry.value.zone == config.local_zone and not entry.value.drain {
-        entry.value.capacity * weights.of(entry.key).readiness
+      entry => if side_of(config, entry.value) == :remote {
+        weights.of(entry.key).weight
       } else {
         0
       },
-      member => if member.group == :local { member.size } else { 0 },
+      member => if member.group is :serving(:remote) | :draining(:remote) {
+        member.weight
+      } else {
+        0
+      },
     )
   }
 
@@ -480,12 +454,11 @@ fn member_for(
   last: Entry,
   last_total: Int,
 ) -> Member {
-  is_local = server.zone == config.local_zone
+  side = Side.of(config, server)
   if server.drain {
-    size = drain_limit(last, readiness, last_total, config.total)
-    Member { group: if is_local { :local_draining } else { :remote_draining }, size }
+    Member { group: :draining(side), size: drain_limit(last, readiness, last_total, config.total) }
   } else {
-    Member { group: if is_local { :local } else { :remote }, size: server.capacity * readiness }
+    Member { group: :serving(side), size: server.capacity * readiness }
   }
 }
 
@@ -508,18 +481,18 @@ proof fn sides_agree(
   weights: Weights,
   offered: [Member],
   members: [Member],
-  group: Group,
+  side: Side,
 ) {
   require offered.size == config.servers.size, members.size == config.servers.size
   require every i, entry in config.servers.entry_list() {
-    (offered[i].group == group) == serves(config, entry.value, group == :local)
+    (offered[i].group == :serving(side)) == serves(config, entry.value, side)
       and members[i].group == offered[i].group
       and members[i].weight == weights.of(entry.key).weight
       and (entry.value.drain or offered[i].size == weights.ready_capacity(entry.key, entry.value))
   }
 
-  claim weights.side_capacity(config, group == :local) == shares.size_of(offered, group)
-  claim weights.side_weight(config, group == :local) == shares.weight_of(members, group)
+  claim weights.side_capacity(config, side) == shares.side_capacity(offered, side)
+  claim weights.side_weight(config, side) == shares.side_weight(members, side)
 }
 
 proof fn fair_weights_swamp_nobody(config: Config, weights: Weights) {
@@ -536,8 +509,8 @@ proof fn fair_weights_swamp_nobody(config: Config, weights: Weights) {
       )
   } by {
     if not server.drain {
-      is_local = server.zone == config.local_zone
-      prove weights.ready_capacity(name, server) <= weights.side_capacity(config, is_local)
+      side = side_of(config, server)
+      prove weights.ready_capacity(name, server) <= weights.side_capacity(config, side)
     }
   }
 }
@@ -550,12 +523,11 @@ proof fn total_is_pool_weight(config: Config, weights: Weights) {
 pub proof fn sides_add_up(config: Config, weights: Weights) {
   require weights.servers.keys() == config.servers.keys()
 
-  claim weights.local_capacity(config) == weights.side_capacity(config, true)
   claim weights.remote_weight(config)
-    == weights.side_weight(config, false) + weights.draining_weight(config, false)
+    == weights.side_weight(config, :remote) + weights.draining_weight(config, :remote)
   claim weights.total()
-    == weights.side_weight(config, true)
-      + weights.draining_weight(config, true)
+    == weights.side_weight(config, :local)
+      + weights.draining_weight(config, :local)
       + weights.remote_weight(config)
 
   total_is_pool_weight(config, weights)
@@ -567,8 +539,8 @@ proof fn gains_add_up(config: Config, last: Weights, gains: Weights, next: Weigh
   }
 
   claim next.pool_weight(config) == last.pool_weight(config) + gains.pool_weight(config)
-  claim next.side_gain(last, config, true) == gains.side_weight(config, true)
-  claim next.side_gain(last, config, false) == gains.side_weight(config, false)
+  claim next.side_gain(last, config, :local) == gains.side_weight(config, :local)
+  claim next.side_gain(last, config, :remote) == gains.side_weight(config, :remote)
 }
 
 // What `reweigh` promises of the shortfall's weights is what a guess promises of the gains.
@@ -590,12 +562,11 @@ proof fn gains_are_a_guess(
   claim next.are_guessed_from(last, config)
 
   gains_add_up(config, last, gains, next)
-  prove gains.side_capacity(shortfall, true) == full_capacity(config, true)
-  prove gains.side_capacity(shortfall, false) == full_capacity(config, false)
-  prove gains.local_capacity(shortfall) == full_capacity(config, true)
-  prove gains.side_weight(shortfall, true) == gains.side_weight(config, true)
-  prove gains.side_weight(shortfall, false) == gains.side_weight(config, false)
-  prove gains.remote_weight(shortfall) == gains.side_weight(config, false)
+  prove gains.side_capacity(shortfall, :local) == full_capacity(config, :local)
+  prove gains.side_capacity(shortfall, :remote) == full_capacity(config, :remote)
+  prove gains.side_weight(shortfall, :local) == gains.side_weight(config, :local)
+  prove gains.side_weight(shortfall, :remote) == gains.side_weight(config, :remote)
+  prove gains.remote_weight(shortfall) == gains.side_weight(config, :remote)
 }
 
 proof fn less_has_faded(
