@@ -1,9 +1,10 @@
 // Keeps the servers in service to their caps, as far as others can take the surplus.
 import ./config { Config, Server }
 import ./sides { Side, serves, side_of }
-import ./surplus { Seat, Traffic }
-import ./weights { Weights }
-import ./zones { Weight }
+import ./surplus { Seat }
+import ./traffic { Traffic }
+import ./weights { Weight, Weights }
+import ./zones
 
 // What the caps may make of weights that were worked out without them.
 pub spec fn follow(config: Config, uncapped: Weights, next: Weights) -> Bool {
@@ -43,7 +44,7 @@ spec fn change_only_shares(config: Config, uncapped: Weights, next: Weights) -> 
 
 // What a server would have without caps, or what it's ready for if that's more.
 spec fn allowance(config: Config, uncapped: Weights, name: Str, server: Server) -> Int {
-  ready_for = config.total * uncapped.ready_capacity(name, server) / (100 * config.demand)
+  ready_for = config.total * uncapped.ready_capacity(name, server) / config.demand_in_hundredths()
   max(Int(uncapped.of(name).weight), ready_for)
 }
 
@@ -59,7 +60,7 @@ spec fn is_side_full(config: Config, uncapped: Weights, next: Weights, side: Sid
 // With `more` weight, the other zones would have no more than the excess, or than they're ready
 // for.
 spec fn can_spill(config: Config, from: Weights, more: Int) -> Bool {
-  demand = 100 * config.demand
+  demand = config.demand_in_hundredths()
   (from.remote_weight(config) + more) * demand
       <= config.total * max(demand - from.side_capacity(config, :local), 0)
     and (from.side_weight(config, :remote) + more) * demand
@@ -163,7 +164,7 @@ pub fn apply(config: Config, take uncapped: Weights) -> Weights {
 
   room = spill_room(config, uncapped, local, remote)
   proof weights.sides_add_up(config, uncapped)
-  (at_home, away) = surplus.settle(local, remote, traffic_of(config), room)
+  (at_home, away) = surplus.settle(local, remote, Traffic.of(config), room)
   entries = config.servers.keys().map(name => uncapped.of(name))
   capped = List.filled_by(entries.size, i => {
     if config.servers.value_at(i).drain { Int(entries[i].weight) } else { at_home[i] + away[i] }
@@ -185,10 +186,6 @@ pub fn apply(config: Config, take uncapped: Weights) -> Weights {
   prove are_kept(config, uncapped, next)
   prove share_fairly(config, next)
   next
-}
-
-fn traffic_of(config: Config) -> Traffic {
-  Traffic { total: config.total, demand: 100 * config.demand }
 }
 
 spec fn are_seats_of(config: Config, uncapped: Weights, side: Side, seats: [Seat]) -> Bool {
@@ -243,8 +240,9 @@ fn spill_room(config: Config, uncapped: Weights, local: [Seat], remote: [Seat]) 
   claim result == 0 or can_spill(config, uncapped, result)
   claim not can_spill(config, uncapped, result + 1)
 
-  demand = 100 * config.demand
-  excess = zones.excess(config.total, demand, surplus.add_sizes(local))
+  traffic = Traffic.of(config)
+  demand = traffic.demand
+  excess = zones.excess(traffic, surplus.add_sizes(local))
   ready_for = config.total.mul_div(min(surplus.add_sizes(remote), demand), demand, :floor)
     else panic("a part of the total fits")
 
@@ -284,11 +282,11 @@ proof fn side_is_settled(
   given: [Int],
 ) {
   require is_side(config, uncapped, next, side, seats, given),
-    surplus.is_settled(seats, given, traffic_of(config))
+    surplus.is_settled(seats, given, Traffic.of(config))
 
   claim next.side_weight(config, side) == given.sum()
   claim next.side_capacity(config, side) == uncapped.side_capacity(config, side)
-  claim if surplus.is_full(seats, given, traffic_of(config)) {
+  claim if surplus.is_full(seats, given, Traffic.of(config)) {
     is_side_full(config, uncapped, next, side)
   }
 
@@ -386,12 +384,12 @@ proof fn zones_keep_their_rules(config: Config, uncapped: Weights, next: Weights
   }
 
   if next.side_gain(uncapped, config, :remote) > 0 {
-    prove next.side_weight(config, :remote) * (100 * config.demand)
+    prove next.side_weight(config, :remote) * config.demand_in_hundredths()
       <= config.total * next.side_capacity(config, :remote)
     less_is_carried(
       next.side_weight(config, :local),
       uncapped.side_weight(config, :local),
-      100 * config.demand,
+      config.demand_in_hundredths(),
     )
     prove next.overload_evenly(config)
   }

@@ -109,6 +109,10 @@ fn has_bad_port(url: Str) -> Bool {
   digits.size > 5 or port is not 1..=65535
 }
 
+// A ready capacity is a capacity times a percentage, so this is the demand in the same unit. The
+// code has it in a `Traffic`.
+pub spec fn Config.demand_in_hundredths(self) -> Int { 100 * @demand }
+
 pub fn Config.is_all_draining(self) -> Bool { @servers.all((_, server) => server.drain) }
 
 // This is never none for a server that came from `load`.

@@ -2,8 +2,8 @@
 import ./config { Config, PreviewRounds, Server }
 import ./keeper { AllDraining, Keeper, Probes }
 import ./sides { Side, side_of }
-import ./weights { Weights }
-import ./zones { Weight }
+import ./traffic { Traffic }
+import ./weights { Weight, Weights }
 
 const default_rounds = 200
 
@@ -112,7 +112,7 @@ spec fn Preview.usable_capacity(self) -> Int {
 
 // The harm of a preview is a deploy that goes ahead when it isn't safe.
 spec fn Preview.is_safe(self) -> Bool {
-  @usable_capacity() >= 100 * @config.demand
+  @usable_capacity() >= @config.demand_in_hundredths()
     and (any _, server in @config.servers { side_of(@config, server) == :local })
     and @keeps_caps()
     and @overloads_nobody()
@@ -195,12 +195,14 @@ fn Preview.overloaded(self) -> List<Text> {
 
 // What the servers that are up and in service aren't ready for, rounded up.
 fn Preview.unmet_demand(self) -> Int {
-  claim 100 * (result - 1) < max(100 * @config.demand - @usable_capacity(), 0) <= 100 * result
+  claim 100 * (result - 1)
+    < max(@config.demand_in_hundredths() - @usable_capacity(), 0)
+    <= 100 * result
 
   hundredths = @config.servers.entry_list().sum(entry => {
     is_usable = @is_usable(entry.key, entry.value)
     if is_usable { entry.value.capacity * @weights.of(entry.key).readiness } else { 0 }
   })
 
-  max(100 * @config.demand - hundredths, 0).ceil_div(100)
+  max(Traffic.of(@config).demand - hundredths, 0).ceil_div(100)
 }

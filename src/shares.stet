@@ -1,7 +1,9 @@
 // Shares the total weight out among the servers.
 import decimal
 import ./sides { Side }
-import ./zones { Weight }
+import ./traffic { Traffic }
+import ./weights { Weight }
+import ./zones
 
 // The servers of one side that are in service, or those that are draining.
 pub type Group = serving(Side) | draining(Side)
@@ -45,23 +47,21 @@ pub spec fn is_evenly_loaded(
   offered: [Member],
   members: [Member],
   side: Side,
-  total: Int,
-  demand: Int,
+  traffic: Traffic,
 ) -> Bool {
   weight = side_weight(members, :local) + side_weight(members, :remote)
   capacity = side_capacity(offered, :local) + side_capacity(offered, :remote)
   share = side_weight(members, side)
   size = side_capacity(offered, side)
-  can_carry(share, total, size, demand) or can_carry(share, weight, size, capacity)
+  can_carry(share, traffic.total, size, traffic.demand) or can_carry(share, weight, size, capacity)
 }
 
-// Gives every member its weight. The demand is in the same unit as their capacities.
-pub fn share_out(edit members: [Member], total: Weight, demand: Int) {
-  require demand > 0
+// Gives every member its weight.
+pub fn share_out(edit members: [Member], traffic: Traffic) {
   proved require every member in members { member.weight == 0 }
   proved require any member in members { member.group is :serving(_) and member.size > 0 }
 
-  claim members.sum(member => member.weight) == total
+  claim members.sum(member => member.weight) == traffic.total
   claim every i, member in members {
     member.group == (old members)[i].group
       and if member.group is :draining(_) or (old members)[i].size == 0 {
@@ -69,18 +69,18 @@ pub fn share_out(edit members: [Member], total: Weight, demand: Int) {
       }
   }
 
-  claim (side_weight(members, :remote) + weight_of(members, :draining(:remote))) * demand
-    <= total * max(demand - side_capacity(old members, :local), 0)
+  claim (side_weight(members, :remote) + weight_of(members, :draining(:remote))) * traffic.demand
+    <= traffic.total * max(traffic.demand - side_capacity(old members, :local), 0)
 
   // Neither the local zone nor the others get more than they can take, so the excess does leave.
   spec served =
-    min(demand, side_capacity(old members, :local) + side_capacity(old members, :remote))
+    min(traffic.demand, side_capacity(old members, :local) + side_capacity(old members, :remote))
   claim every side: Side {
-    can_carry(side_weight(members, side), total, side_capacity(old members, side), served)
+    can_carry(side_weight(members, side), traffic.total, side_capacity(old members, side), served)
   }
 
   // One of them is only overloaded if the other is loaded as heavily.
-  claim every side: Side { is_evenly_loaded(old members, members, side, total, demand) }
+  claim every side: Side { is_evenly_loaded(old members, members, side, traffic) }
 
   // A draining server keeps all that it may, unless the servers in service don't suffer by its
   // loss.
@@ -90,7 +90,12 @@ pub fn share_out(edit members: [Member], total: Weight, demand: Int) {
         and if member.group == :draining(:local) {
           side_weight(members, :local) == 0
         } else {
-          can_carry(side_weight(members, :local), total, side_capacity(old members, :local), demand)
+          can_carry(
+            side_weight(members, :local),
+            traffic.total,
+            side_capacity(old members, :local),
+            traffic.demand,
+          )
         }
     }
   }
@@ -111,7 +116,7 @@ pub fn share_out(edit members: [Member], total: Weight, demand: Int) {
     remote_draining: add_sizes(members, :draining(:remote)),
   }
 
-  amounts = split(total, demand, sizes)
+  amounts = split(traffic, sizes)
   deal(edit members, :draining(:local), amounts.local_draining)
   deal(edit members, :serving(:local), amounts.local)
   deal(edit members, :draining(:remote), amounts.remote_draining)
@@ -123,34 +128,36 @@ type Amount = Int where it >= 0
 data ByGroup { local: Amount, remote: Amount, local_draining: Amount, remote_draining: Amount }
 
 // Returns each group's weight. Draining servers go first, and the others share the rest.
-fn split(total: Weight, demand: Int, sizes: ByGroup) -> ByGroup {
-  require demand > 0, sizes.local > 0 or sizes.remote > 0
+fn split(traffic: Traffic, sizes: ByGroup) -> ByGroup {
+  require sizes.local > 0 or sizes.remote > 0
 
-  claim result.local + result.remote + result.local_draining + result.remote_draining == total
+  claim result.local + result.remote + result.local_draining + result.remote_draining
+    == traffic.total
   claim (sizes.local > 0 or result.local == 0) and (sizes.remote > 0 or result.remote == 0)
-  claim (result.remote + result.remote_draining) * demand <= total * max(demand - sizes.local, 0)
+  claim (result.remote + result.remote_draining) * traffic.demand
+    <= traffic.total * max(traffic.demand - sizes.local, 0)
 
-  claim result.local_draining == min(total, sizes.local_draining)
+  claim result.local_draining == min(traffic.total, sizes.local_draining)
   claim result.remote_draining <= sizes.remote_draining
   claim if result.remote_draining < sizes.remote_draining {
-    result.remote == 0 and can_carry(result.local, total, sizes.local, demand)
+    result.remote == 0 and can_carry(result.local, traffic.total, sizes.local, traffic.demand)
   }
 
-  spec served = min(demand, sizes.local + sizes.remote)
-  claim can_carry(result.local, total, sizes.local, served)
-  claim can_carry(result.remote, total, sizes.remote, served)
+  spec served = min(traffic.demand, sizes.local + sizes.remote)
+  claim can_carry(result.local, traffic.total, sizes.local, served)
+  claim can_carry(result.remote, traffic.total, sizes.remote, served)
 
   spec in_service = result.local + result.remote
   claim can_carry(result.remote, in_service, sizes.remote, sizes.local + sizes.remote)
   claim can_carry(result.local, in_service, sizes.local, sizes.local + sizes.remote)
-    or can_carry(result.local, total, sizes.local, demand)
+    or can_carry(result.local, traffic.total, sizes.local, traffic.demand)
 
   // What a local server still holds as it drains doesn't have to leave the zone yet, and a remote
   // one can only keep weight that's in excess.
-  local_draining = min(Int(total), sizes.local_draining)
-  excess = max(zones.excess(total, demand, sizes.local) - local_draining, 0)
+  local_draining = min(Int(traffic.total), sizes.local_draining)
+  excess = max(zones.excess(traffic, sizes.local) - local_draining, 0)
   remote_draining = min(excess, sizes.remote_draining)
-  rest = total - local_draining - remote_draining
+  rest = traffic.total - local_draining - remote_draining
   remote = zones.spill(rest, excess - remote_draining, sizes.local, sizes.remote)
   ByGroup { local: rest - remote, remote, local_draining, remote_draining }
 }

@@ -4,7 +4,7 @@ fn local_draining(size: Size) -> Member { Member { group: :draining(:local), siz
 fn remote_draining(size: Size) -> Member { Member { group: :draining(:remote), size } }
 
 fn weights(total: Weight, demand: Int, take members: List<Member>) -> List<Int> {
-  share_out(edit members, total, demand)
+  share_out(edit members, Traffic { total, demand })
   members.map(member => Int(member.weight))
 }
 

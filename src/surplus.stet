@@ -1,19 +1,12 @@
 // Moves what is above a cap to the servers that can take it, working on a list for each side.
 import decimal
 import ./shares { is_fair }
-import ./weights { Percent }
-import ./zones { Weight }
+import ./traffic { Traffic }
+import ./weights { Percent, Weight }
 
 // A server's part in one side of the pool, which is the local zone or all of the others. Its `size`
 // is its ready capacity, and its `weight` is what it would have if there were no caps.
 pub data Seat { size: Size = 0, readiness: Percent = 0, weight: Weight = 0, cap: Weight = 0 }
-
-// The total weight, and the demand that it stands for, in the unit of a seat's size.
-pub data Traffic { total: Weight, demand: Demand }
-pub type Demand = Int where it > 0
-
-// The most weight that this much ready capacity is ready for.
-pub spec fn Traffic.ready_for(self, size: Int) -> Int { @total * size / @demand }
 
 // One server has no more weight for its ready capacity than another, but for rounding.
 pub spec fn is_no_heavier(weight: Int, size: Int, other_weight: Int, other_size: Int) -> Bool {

@@ -4,7 +4,9 @@ import json { Json }
 import ./config { Config, Server }
 import ./shares { Member }
 import ./sides { Side, serves, side_of }
-import ./zones { Weight }
+import ./traffic { Traffic }
+
+pub type Weight = Int where 0 <= it <= 1_000_000_000
 
 // How much of its capacity a server is given. It's 0 if the server is down or has been drained.
 pub type Percent = Int where 0 <= it <= 100
@@ -33,8 +35,8 @@ pub spec fn Weights.remote_weight(self, config: Config) -> Int {
 }
 
 pub spec fn Weights.spills_only_excess(self, config: Config) -> Bool {
-  @remote_weight(config) * (100 * config.demand)
-    <= config.total * max(100 * config.demand - @side_capacity(config, :local), 0)
+  @remote_weight(config) * config.demand_in_hundredths()
+    <= config.total * max(config.demand_in_hundredths() - @side_capacity(config, :local), 0)
 }
 
 // The weights add up, spill no more than they may, and name no server that has left the pool.
@@ -73,7 +75,10 @@ pub spec fn Weights.draining_weight(self, config: Config, side: Side) -> Int {
 
 // The demand, or as much of it as the pool is ready for, in hundredths.
 pub spec fn Weights.served(self, config: Config) -> Int {
-  min(100 * config.demand, @side_capacity(config, :local) + @side_capacity(config, :remote))
+  min(
+    config.demand_in_hundredths(),
+    @side_capacity(config, :local) + @side_capacity(config, :remote),
+  )
 }
 
 // A side gets no more weight than it's ready for, so what the local zone can't take does leave.
@@ -113,7 +118,12 @@ pub spec fn Weights.swamp_nobody(self, config: Config) -> Bool {
 // A side's weight is no more than its ready capacity's part of the demand.
 pub spec fn Weights.is_within_capacity(self, config: Config, side: Side) -> Bool {
   capacity = @side_capacity(config, side)
-  shares.can_carry(@side_weight(config, side), config.total, capacity, 100 * config.demand)
+  shares.can_carry(
+    @side_weight(config, side),
+    config.total,
+    capacity,
+    config.demand_in_hundredths(),
+  )
 }
 
 // A side is only overloaded if the other is loaded as heavily, whatever draining servers still
@@ -182,7 +192,7 @@ pub fn Weights.can_stay(self, config: Config) -> Bool {
     if is_usable { entry.value.capacity * @of(entry.key).readiness } else { 0 }
   })
 
-  demand = 100 * config.demand
+  demand = Traffic.of(config).demand
   @servers.all((name, _) => config.servers.has(name))
     and @add_weights() == config.total
     and i128(remote) * demand <= i128(config.total) * max(demand - local, 0)
@@ -273,7 +283,7 @@ pub spec fn Weights.side_gain(self, last: Weights, config: Config, side: Side) -
 // the excess spills, and each has its part of what its side gains.
 pub spec fn Weights.are_guessed_from(self, last: Weights, config: Config) -> Bool {
   shortfall = config.total - last.pool_weight(config)
-  demand = 100 * config.demand
+  demand = config.demand_in_hundredths()
   local = full_capacity(config, :local)
   remote = full_capacity(config, :remote)
   served = min(demand, local + remote)
@@ -363,7 +373,7 @@ pub fn reweigh(config: Config, last: Weights, readiness: [Percent]) -> Weights {
   })
 
   spec offered = members
-  shares.share_out(edit members, config.total, 100 * config.demand)
+  shares.share_out(edit members, Traffic.of(config))
   weights = by_name(config, members.map(member => Int(member.weight)), readiness)
 
   spec servers = config.servers.entry_list()

@@ -1,16 +1,17 @@
 // Decides how much of the total weight stays in the local zone.
+import ./traffic { Traffic }
+import ./weights { Weight }
 
-pub type Weight = Int where 0 <= it <= 1_000_000_000
+// Returns the share of the total that a local zone with this ready capacity can't take.
+pub fn excess(traffic: Traffic, local: Int) -> Weight {
+  require local >= 0
 
-// Returns the share of the total that the local zone can't take. The demand and the capacity are in
-// one unit.
-pub fn excess(total: Weight, demand: Int, local: Int) -> Weight {
-  require demand > 0, local >= 0
+  spec unmet = max(traffic.demand - local, 0)
+  claim result <= traffic.total
+  claim result * traffic.demand <= traffic.total * unmet < (result + 1) * traffic.demand
 
-  claim result <= total
-  claim result * demand <= total * max(demand - local, 0) < (result + 1) * demand
-
-  total.mul_div(max(demand - local, 0), demand, :floor) else panic("a part of the total fits")
+  traffic.total.mul_div(max(traffic.demand - local, 0), traffic.demand, :floor)
+    else panic("a part of the total fits")
 }
 
 // Returns how much of `weight` goes to the other zones, given the excess that's part of it, and the

@@ -1,6 +1,6 @@
 // Spills a total that no draining server has a part of.
 fn spill_of_total(total: Weight, demand: Int, local: Int, remote: Int) -> Int {
-  spill(total, excess(total, demand, local), local, remote)
+  spill(total, excess(Traffic { total, demand }, local), local, remote)
 }
 
 // The columns are the total, the demand, the local capacity and the remote capacity.
