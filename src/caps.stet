@@ -1,5 +1,6 @@
 // Keeps the servers in service to their caps, as far as others can take the surplus.
 import ./config { Config, Server }
+import ./rules/rounding { is_no_heavier }
 import ./sides { Side, serves, side_of }
 import ./surplus { Seat }
 import ./traffic { Traffic }
@@ -83,7 +84,7 @@ spec fn are_kept(config: Config, uncapped: Weights, next: Weights) -> Bool {
 spec fn leads(config: Config, next: Weights, leader_name: Str, leader: Server) -> Bool {
   every name, server in config.servers {
     if serves(config, server, side_of(config, leader)) {
-      surplus.is_no_heavier(
+      is_no_heavier(
         next.of(name).weight,
         next.ready_capacity(name, server),
         next.of(leader_name).weight,
@@ -134,7 +135,7 @@ spec fn sets_pace(
       entry = next.of(name)
       entry.readiness <= next.of(pacer_name).readiness
         and (entry.weight <= allowance(config, uncapped, name, server)
-          or surplus.is_no_heavier(
+          or is_no_heavier(
             entry.weight,
             next.ready_capacity(name, server),
             next.of(pacer_name).weight,

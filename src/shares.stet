@@ -1,5 +1,6 @@
 // Shares the total weight out among the servers.
 import decimal
+import ./rules/rounding { can_carry, is_fair }
 import ./sides { Side }
 import ./traffic { Traffic }
 import ./weights { Weight }
@@ -30,16 +31,6 @@ pub spec fn weight_of(members: [Member], group: Group) -> Int {
 pub spec fn side_capacity(members: [Member], side: Side) -> Int { size_of(members, :serving(side)) }
 
 pub spec fn side_weight(members: [Member], side: Side) -> Int { weight_of(members, :serving(side)) }
-
-// Whether `share` is `size / whole` of the amount, rounded up or down.
-pub spec fn is_fair(share: Int, amount: Int, size: Int, whole: Int) -> Bool {
-  if size == 0 { share == 0 } else { (share - 1) * whole < amount * size < (share + 1) * whole }
-}
-
-// Whether `share` of the total is no more than `capacity` out of what's served, but for rounding.
-pub spec fn can_carry(share: Int, total: Int, capacity: Int, served: Int) -> Bool {
-  (share - 1) * served < total * capacity
-}
 
 // A side's servers in service are within their capacity, or have no more than their part of what
 // both sides carry.

@@ -1,17 +1,12 @@
 // Moves what is above a cap to the servers that can take it, working on a list for each side.
 import decimal
-import ./shares { is_fair }
+import ./rules/rounding { is_fair, is_no_heavier }
 import ./traffic { Traffic }
 import ./weights { Percent, Weight }
 
 // A server's part in one side of the pool, which is the local zone or all of the others. Its `size`
 // is its ready capacity, and its `weight` is what it would have if there were no caps.
 pub data Seat { size: Size = 0, readiness: Percent = 0, weight: Weight = 0, cap: Weight = 0 }
-
-// One server has no more weight for its ready capacity than another, but for rounding.
-pub spec fn is_no_heavier(weight: Int, size: Int, other_weight: Int, other_size: Int) -> Bool {
-  weight == 0 or (weight - 1) * other_size < (other_weight + 1) * size
-}
 
 pub spec fn amount_of(seats: [Seat]) -> Int { seats.sum(seat => seat.weight) }
 
