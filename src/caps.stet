@@ -243,8 +243,8 @@ fn spill_room(config: Config, uncapped: Weights, local: [Seat], remote: [Seat]) 
 
   traffic = Traffic.of(config)
   demand = traffic.demand
-  excess = zones.excess(traffic, surplus.add_sizes(local))
-  ready_for = config.total.mul_div(min(surplus.add_sizes(remote), demand), demand, :floor)
+  excess = zones.excess(traffic, surplus.sum_sizes(local))
+  ready_for = config.total.mul_div(min(surplus.sum_sizes(remote), demand), demand, :floor)
     else panic("a part of the total fits")
 
   // Both are rounded down, so each limit on a product is a limit on the weight itself.
@@ -252,7 +252,7 @@ fn spill_room(config: Config, uncapped: Weights, local: [Seat], remote: [Seat]) 
   spec offered = min(uncapped.side_capacity(config, :remote), demand)
   proof is_rounded_down(excess, demand, config.total * unmet)
   proof is_rounded_down(ready_for, demand, config.total * offered)
-  max(min(excess - uncapped.add_remote_weights(config), ready_for - surplus.add_weights(remote)), 0)
+  max(min(excess - uncapped.sum_remote_weights(config), ready_for - surplus.sum_weights(remote)), 0)
 }
 
 // `seats` and `given` are one side of the pool, before and after the caps.

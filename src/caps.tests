@@ -1,12 +1,13 @@
 import ./config { Server }
 import ./model
 import ./samples { Small, capped, east, numbers, pool, west }
+import ./weighing
 import ./weights { Entry, Percent }
 
 // The weights of a pool in which nobody is draining.
 fn weights_of(demand: Int, servers: [Server], readiness: [Percent]) -> List<Int> {
   config = pool(demand, servers)
-  numbers(apply(config, weights.reweigh(config, Weights.empty(), readiness)))
+  numbers(apply(config, weighing.reweigh(config, Weights.empty(), readiness)))
 }
 
 fn ready_weights(demand: Int, servers: [Server]) -> List<Int> {
@@ -85,7 +86,7 @@ test "a ramping remote server takes its part of a spilled surplus, though the re
   last.servers["s4"] = Entry { weight: 2, readiness: 100 }
   last.servers["s5"] = Entry { weight: 1, readiness: 100 }
   config = Config { ..pool(2, servers), total: 8 }
-  result = apply(config, weights.reweigh(config, last, [2, 100, 100, 2, 100, 100]))
+  result = apply(config, weighing.reweigh(config, last, [2, 100, 100, 2, 100, 100]))
   expect numbers(result) == [1, 1, 2, 1, 2, 1]
 }
 
@@ -119,7 +120,7 @@ test "the largest numbers don't overflow" {
   billion = 1_000_000_000
   servers = [capped(east(billion), billion), capped(east(billion), 1), east(billion)]
   config = Config { ..pool(each(1, billion), servers), total: billion }
-  result = apply(config, weights.reweigh(config, Weights.empty(), [100, 100, 100]))
+  result = apply(config, weighing.reweigh(config, Weights.empty(), [100, 100, 100]))
   expect numbers(result) == [500_000_000, 1, 499_999_999]
 }
 
@@ -148,7 +149,7 @@ test "any pool's weights are the model's, and a cap above a weight changes none"
   var readiness: List<Percent> = drawn.map(each_one => each_one.readiness else 100)
   readiness[0] = max(readiness[0], 1)  // Weights are only worked out if somebody is ready.
   config = Config { ..pool(demand, servers), total: total * each(1, 4) }
-  plain = weights.reweigh(config, last, readiness)
+  plain = weighing.reweigh(config, last, readiness)
   result = apply(config, plain)
   for name, weight in model.capped_weights(config, plain) {
     expect result.of(name).weight == weight

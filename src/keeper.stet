@@ -2,6 +2,8 @@
 import ./caps
 import ./config { Config, Server }
 import ./health { Probe, Streak }
+import ./holds
+import ./weighing
 import ./weights { Percent, Weights }
 
 // A round's results, by the servers' names.
@@ -288,20 +290,20 @@ pub fn Keeper.decide(edit self, config: Config, last: Weights, probes: Probes) -
     @has_doubted(old self, config, probes) and learns_nothing(config, last, result.weights)
   }
 
-  has_enough_weight = last.add_pool_weights(config) >= config.total
+  has_enough_weight = last.sum_pool_weights(config) >= config.total
   if config.is_all_draining() and not has_enough_weight { fail AllDraining {} }
   if probes.are_believable(config, last) {
     return Decision { weights: @follow(config, last, probes), basis: :probes }
   }
 
   @doubt(config, probes)
-  if last.can_stay(config) { return Decision { weights: last, basis: :held } }
+  if holds.can_hold(config, last) { return Decision { weights: last, basis: :held } }
   if is_anyone_ready(config, last) {
     Decision { weights: refit(config, last), basis: :refitted }
   } else if has_enough_weight {
-    Decision { weights: weights.scale_down(config, last), basis: :scaled }
+    Decision { weights: holds.scale_down(config, last), basis: :scaled }
   } else {
-    Decision { weights: weights.guess_shortfall(config, last), basis: :guessed }
+    Decision { weights: holds.guess_shortfall(config, last), basis: :guessed }
   }
 }
 
@@ -339,7 +341,7 @@ fn refit(config: Config, last: Weights) -> Weights {
   claim learns_nothing(config, last, result)
 
   readiness = config.servers.map((name, _) => last.of(name).readiness)
-  caps.apply(config, weights.reweigh(config, last, readiness))
+  caps.apply(config, weighing.reweigh(config, last, readiness))
 }
 
 // Returns the weights that follow `last`, from probes that can be believed.
@@ -390,5 +392,5 @@ fn Keeper.follow(edit self, config: Config, last: Weights, probes: Probes) -> We
   // Each name is put in once, so it finds its own streak.
   prove every i, name in names { @streaks.get(name) == streaks[i] }
 
-  caps.apply(config, weights.reweigh(config, last, readiness))
+  caps.apply(config, weighing.reweigh(config, last, readiness))
 }

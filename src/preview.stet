@@ -89,7 +89,7 @@ fn Preview.print_standing(self) {
     )
   }
 
-  Console.print("spilled {@weights.add_remote_weights(@config)} of {@config.total}")
+  Console.print("spilled {@weights.sum_remote_weights(@config)} of {@config.total}")
 }
 
 fn load_percent(config: Config, server: Server, weight: Weight) -> Int {

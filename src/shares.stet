@@ -13,7 +13,7 @@ pub type Group = serving(Side) | draining(Side)
 // draining, the most weight that it may keep.
 pub data Member { group: Group, size: Size, weight: Size = 0 }
 
-fn add_sizes(members: [Member], group: Group) -> Int {
+fn sum_sizes(members: [Member], group: Group) -> Int {
   claim result == size_of(members, group)
 
   members.sum(member => if member.group == group { member.size } else { 0 })
@@ -101,10 +101,10 @@ pub fn share_out(edit members: [Member], traffic: Traffic) {
   }
 
   sizes = ByGroup {
-    local: add_sizes(members, :serving(:local)),
-    remote: add_sizes(members, :serving(:remote)),
-    local_draining: add_sizes(members, :draining(:local)),
-    remote_draining: add_sizes(members, :draining(:remote)),
+    local: sum_sizes(members, :serving(:local)),
+    remote: sum_sizes(members, :serving(:remote)),
+    local_draining: sum_sizes(members, :draining(:local)),
+    remote_draining: sum_sizes(members, :draining(:remote)),
   }
 
   amounts = split(traffic, sizes)

@@ -78,14 +78,14 @@ pub spec fn is_settled(seats: [Seat], given: [Int], traffic: Traffic) -> Bool {
     }
 }
 
-pub fn add_weights(seats: [Seat]) -> Int { seats.sum(seat => Int(seat.weight)) }
-pub fn add_sizes(seats: [Seat]) -> Int { seats.sum(seat => Int(seat.size)) }
+pub fn sum_weights(seats: [Seat]) -> Int { seats.sum(seat => Int(seat.weight)) }
+pub fn sum_sizes(seats: [Seat]) -> Int { seats.sum(seat => Int(seat.size)) }
 
 pub fn has_surplus(seats: [Seat]) -> Bool {
   claim result == overflows(seats)
 
-  amount = add_weights(seats)
-  whole = add_sizes(seats)
+  amount = sum_weights(seats)
+  whole = sum_sizes(seats)
   seats.any(seat => is_above(seat.cap, amount, seat.size, whole))
 }
 
@@ -113,8 +113,8 @@ pub fn settle(
     or result.1.sum() == amount_of(remote) + room
     or is_full(remote, result.1, traffic)
 
-  local_amount = add_weights(local)
-  remote_amount = add_weights(remote)
+  local_amount = sum_weights(local)
+  remote_amount = sum_weights(remote)
   at_home = fit(local, local_amount, traffic)
   away = fit(remote, remote_amount + min(local_amount - at_home.sum(), room), traffic)
   spilled = max(away.sum() - remote_amount, 0)

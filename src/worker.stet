@@ -104,7 +104,7 @@ fn Worker.update_weights(edit self, probes: Probes) -> LogLine {
 
 fn log_weights(config: Config, weights: Weights) {
   in_use = weights.servers.count((_, entry) => entry.weight > 0)
-  spilled = weights.add_remote_weights(config)
+  spilled = weights.sum_remote_weights(config)
   Log.line(
     "published: {in_use} of {config.servers.size} servers have weight, and {spilled} of {config.total} is outside the local zone"
   )
