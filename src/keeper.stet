@@ -40,7 +40,7 @@ spec fn weighs_rightly(config: Config, last: Weights, next: Weights) -> Bool {
       next.of(name).readiness > 0 or next.of(name).weight == 0
     })
     and any uncapped: Weights {
-      is_right_before_caps(config, last, uncapped) and caps.follow(config, uncapped, next)
+      is_right_before_caps(config, last, uncapped) and caps.are_applied(config, uncapped, next)
     }
 }
 

@@ -1,4 +1,6 @@
 // Moves what is above a cap to the servers that can take it, working on a list for each side.
+part rules/surplus, lemmas/surplus
+
 import decimal
 import ./rules/rounding { is_fair, is_no_heavier }
 import ./traffic { Traffic }
@@ -8,81 +10,12 @@ import ./weights { Percent, Weight }
 // is its ready capacity, and its `weight` is what it would have if there were no caps.
 pub data Seat { size: Size = 0, readiness: Percent = 0, weight: Weight = 0, cap: Weight = 0 }
 
-pub spec fn amount_of(seats: [Seat]) -> Int { seats.sum(seat => seat.weight) }
-
-pub spec fn size_of(seats: [Seat]) -> Int { seats.sum(seat => seat.size) }
-
-pub spec fn overflows(seats: [Seat]) -> Bool {
-  any seat in seats { amount_of(seats) * seat.size > seat.cap * size_of(seats) }
-}
-
-// A server that isn't ready has no size and no weight, and the others' weights go by their sizes.
-pub spec fn are_sound(seats: [Seat]) -> Bool {
-  (every seat in seats {
-    (seat.size == 0) == (seat.readiness == 0) and (seat.size > 0 or seat.weight == 0)
-  }) and are_level(seats)
-}
-
-pub spec fn are_level(seats: [Seat]) -> Bool {
-  every seat in seats {
-    every other in seats {
-      other.size == 0 or is_no_heavier(seat.weight, seat.size, other.weight, other.size)
-    }
-  }
-}
-
-// What a server may have whatever the others get.
-pub spec fn allowance(traffic: Traffic, uncapped: Int, size: Int) -> Int {
-  max(uncapped, traffic.ready_for(size))
-}
-
-// The next few say of one side's list of weights what `caps.follow` says of the whole pool.
-pub spec fn is_within_caps(seats: [Seat], given: [Int]) -> Bool {
-  given.size == seats.size and every i in 0..seats.size { given[i] <= seats[i].cap }
-}
-
-pub spec fn is_full(seats: [Seat], given: [Int], traffic: Traffic) -> Bool {
-  given.size == seats.size and every i in 0..seats.size {
-    given[i] >= min(Int(seats[i].cap), allowance(traffic, seats[i].weight, seats[i].size))
-  }
-}
-
-spec fn seat_leads(seats: [Seat], given: [Int], leader: Int) -> Bool {
-  given.size == seats.size and 0 <= leader < seats.size and every i in 0..seats.size {
-    is_no_heavier(given[i], seats[i].size, given[leader], seats[leader].size)
-  }
-}
-
-spec fn keeps_pace(seats: [Seat], given: [Int], traffic: Traffic, pacer: Int) -> Bool {
-  given.size == seats.size and 0 <= pacer < seats.size and every i in 0..seats.size {
-    given[i] <= allowance(traffic, seats[i].weight, seats[i].size)
-      or is_no_heavier(given[i], seats[i].size, given[pacer], seats[pacer].size)
-  }
-}
-
-spec fn is_side_eased(seats: [Seat], given: [Int], traffic: Traffic) -> Bool {
-  given.size == seats.size
-    and ((every i in 0..seats.size { seats[i].readiness == 0 }) or any i in 0..seats.size {
-      (every seat in seats { seat.readiness <= seats[i].readiness })
-        and keeps_pace(seats, given, traffic, i)
-    })
-}
-
-pub spec fn is_settled(seats: [Seat], given: [Int], traffic: Traffic) -> Bool {
-  is_side_eased(seats, given, traffic)
-    and (is_within_caps(seats, given) or is_full(seats, given, traffic))
-    and every i in 0..seats.size {
-      0 <= given[i] <= max(seats[i].cap, seats[i].weight)
-        and (seats[i].size > 0 or given[i] == 0)
-        and if seats[i].readiness > 0 and given[i] < seats[i].cap { seat_leads(seats, given, i) }
-    }
-}
-
 pub fn sum_weights(seats: [Seat]) -> Int { seats.sum(seat => Int(seat.weight)) }
+
 pub fn sum_sizes(seats: [Seat]) -> Int { seats.sum(seat => Int(seat.size)) }
 
 pub fn has_surplus(seats: [Seat]) -> Bool {
-  claim result == overflows(seats)
+  claim result == is_exceeded(seats)
 
   amount = sum_weights(seats)
   whole = sum_sizes(seats)
@@ -115,8 +48,8 @@ pub fn settle(
 
   local_amount = sum_weights(local)
   remote_amount = sum_weights(remote)
-  at_home = fit(local, local_amount, traffic)
-  away = fit(remote, remote_amount + min(local_amount - at_home.sum(), room), traffic)
+  at_home = offer_to_side(local, local_amount, traffic)
+  away = offer_to_side(remote, remote_amount + min(local_amount - at_home.sum(), room), traffic)
   spilled = max(away.sum() - remote_amount, 0)
   (
     give_back(local, at_home, local_amount - spilled),
@@ -125,7 +58,7 @@ pub fn settle(
 }
 
 // Shares out as much of the amount as a side can take.
-fn fit(seats: [Seat], amount: Weight, traffic: Traffic) -> List<Int> {
+fn offer_to_side(seats: [Seat], amount: Weight, traffic: Traffic) -> List<Int> {
   proved require are_sound(seats)
 
   claim is_settled(seats, result, traffic) and is_within_caps(seats, result)
@@ -134,7 +67,7 @@ fn fit(seats: [Seat], amount: Weight, traffic: Traffic) -> List<Int> {
   at = find_pacer(seats)
   pacer = seats[at]
   limits = seats.map(seat => seat.limit(traffic, pacer))
-  given = fill(amount, seats.map(seat => Int(seat.size)), limits)
+  given = split_within_limits(amount, seats.map(seat => Int(seat.size)), limits)
 
   prove every j in 0..seats.size {
     every i in 0..seats.size {
@@ -148,13 +81,13 @@ fn fit(seats: [Seat], amount: Weight, traffic: Traffic) -> List<Int> {
     }
   }
 
-  prove pacer.size == 0 or keeps_pace(seats, given, traffic, at) by {
+  prove pacer.size == 0 or sets_pace(seats, given, traffic, at) by {
     if pacer.size > 0 {
       prove every i in 0..seats.size { seats[i].is_within_limit(traffic, pacer, given[i]) }
     }
   }
 
-  prove is_side_eased(seats, given, traffic)
+  prove is_eased(seats, given, traffic)
   given
 }
 
@@ -206,7 +139,7 @@ fn Seat.part(self, amount: Weight, whole: Int, rounding: Round) -> Int {
 
 // Shares the amount out by size. Whoever would be above their limit is held to it, and the others
 // share what's left. If all are held, the weights fall short of the amount.
-fn fill(amount: Weight, sizes: [Int], limits: [Int]) -> List<Int> {
+fn split_within_limits(amount: Weight, sizes: [Int], limits: [Int]) -> List<Int> {
   proved require limits.size == sizes.size,
     every i in 0..sizes.size { sizes[i] >= 0 and limits[i] >= 0 }
 
@@ -231,7 +164,7 @@ fn fill(amount: Weight, sizes: [Int], limits: [Int]) -> List<Int> {
     // Holding one only raises the others' shares, so the order doesn't matter.
     whole_before = whole
     for i, limit in limits {
-      invariant is_filling(amount, sizes, limits, left, whole, free, held)
+      invariant is_splitting(amount, sizes, limits, left, whole, free, held)
       invariant whole <= whole_before
       invariant whole < whole_before or every j in 0..i { left * free[j] <= limits[j] * whole }
 
@@ -264,7 +197,7 @@ fn fill(amount: Weight, sizes: [Int], limits: [Int]) -> List<Int> {
 }
 
 // Each server is still free, or is held to a limit that's below its share of what's left.
-spec fn is_filling(
+spec fn is_splitting(
   amount: Int,
   sizes: [Int],
   limits: [Int],
@@ -305,44 +238,4 @@ fn give_back(seats: [Seat], take fitted: List<Int>, amount: Int) -> List<Int> {
   refunds = decimal.split_by_weights(untaken, losses) else panic("someone lost what's untaken")
   prove untaken <= losses.sum()
   List.filled_by(seats.size, i => fitted[i] + refunds[i])
-}
-
-proof fn compare_shares(
-  amount: Int,
-  whole: Int,
-  share: Int,
-  size: Int,
-  other_share: Int,
-  other_size: Int,
-) {
-  require whole > 0, size > 0, other_size > 0
-  require (share - 1) * whole < amount * size, amount * other_size < (other_share + 1) * whole
-  claim is_no_heavier(share, size, other_share, other_size)
-}
-
-pub proof fn fair_seats_are_level(seats: [Seat], amount: Int, whole: Int) {
-  require whole == size_of(seats),
-    every seat in seats { is_fair(seat.weight, amount, seat.size, whole) }
-  claim are_level(seats)
-}
-
-// A server that's held to a limit below its cap is loaded as heavily as any that's within its own.
-proof fn limits_are_level(
-  traffic: Traffic,
-  pacer: Seat,
-  seat: Seat,
-  weight: Int,
-  held: Seat,
-  limit: Int,
-) {
-  require pacer.size > 0, held.size > 0, weight >= 0, seat.size > 0 or weight == 0
-  require is_no_heavier(seat.weight, seat.size, held.weight, held.size)
-  require seat.is_within_limit(traffic, pacer, weight)
-  require limit >= allowance(traffic, held.weight, held.size),
-    limit * pacer.size >= pacer.cap * held.size
-  claim is_no_heavier(weight, seat.size, limit, held.size)
-
-  if weight > 0 and weight <= traffic.ready_for(seat.size) {
-    compare_shares(traffic.total, traffic.demand, weight, seat.size, limit, held.size)
-  }
 }
