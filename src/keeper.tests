@@ -302,7 +302,7 @@ test "a server that never passes goes at its last allowed trusted failure, whate
 
 // Weights that can't be held, and guesses
 
-test "held weights are refitted to a new total, a removed server or a lower demand" {
+test "held weights are reworked for a new total, a removed server or a lower demand" {
   config = pool(400, [east(100), east(100), west(100), west(100)])
   var run = Run {}
   expect run.play(config, "+-++") == [334, 0, 333, 333]

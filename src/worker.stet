@@ -98,7 +98,7 @@ fn Worker.update_weights(edit self, probes: Probes) -> LogLine {
     :scaled => "no server in service is known to work, so the last weights are scaled to the config"
     :guessed =>
       "distrusting the probes, and no server in service is ready, so the missing weight is guessed"
-    :refitted => "distrusting the probes, but there are no weights to hold that suit the config"
+    :reworked => "distrusting the probes, but there are no weights to hold that suit the config"
   }
 }
 
