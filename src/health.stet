@@ -5,6 +5,11 @@ import ./weights { Percent }
 // A probe is unknown if it wasn't made, which says nothing about the server.
 pub type Probe = passed | failed | unknown
 
+// A round's results, by the servers' names.
+pub data Probes { by_name: Map<Text, Probe> }
+
+pub fn Probes.of(self, name: Str) -> Probe { @by_name.get(name) else :unknown }
+
 // How many of a server's latest probes have passed in a row, or have failed in a row.
 pub data Streak { passes: Size = 0, failures: Size = 0 }
 
@@ -25,6 +30,12 @@ pub fn Streak.after(self, probe: Probe) -> Streak {
     :failed => Streak { failures: @failures + 1 }
     :unknown => self
   }
+}
+
+// A distrusted round adds to no count. Earlier failures stand unless their server passes, or holds
+// that keep coming would keep a dead server in the pool.
+pub fn Streak.after_distrusted(self, probe: Probe) -> Streak {
+  Streak { failures: if probe == :passed { 0 } else { @failures } }
 }
 
 // Returns a server's readiness after a trusted round. The streak includes that round's probe.

@@ -1,7 +1,7 @@
 // Plays generated histories on the keeper and on the model, and compares them after every round.
 import ./config { Config }
-import ./health { Probe }
-import ./keeper { AllDraining, Keeper, Probes }
+import ./health { Probe, Probes }
+import ./keeper { AllDraining, Keeper }
 import ./model { Model, Outcome }
 import ./samples { Few, Settings, Small, east, numbers, pool, west }
 import ./weights { Entry, Weights }

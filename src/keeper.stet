@@ -3,15 +3,10 @@ part rules/keeper
 
 import ./caps
 import ./config { Config, Server }
-import ./health { Probe, Streak }
+import ./health { Probes, Streak }
 import ./holds
 import ./weighing
 import ./weights { Percent, Weights }
-
-// A round's results, by the servers' names.
-pub data Probes { by_name: Map<Text, Probe> }
-
-pub fn Probes.of(self, name: Str) -> Probe { @by_name.get(name) else :unknown }
 
 // What's remembered between rounds, apart from what's published.
 pub type Keeper { streaks: Map<Text, Streak> }
@@ -78,7 +73,7 @@ pub fn Keeper.decide(edit self, config: Config, last: Weights, probes: Probes) -
 
   has_enough_weight = last.sum_pool_weights(config) >= config.total
   if config.is_all_draining() and not has_enough_weight { fail AllDraining {} }
-  if probes.are_believable(config, last) {
+  if are_believable(config, last, probes) {
     return Decision { weights: @follow(config, last, probes), basis: :probes }
   }
 
@@ -95,15 +90,15 @@ pub fn Keeper.decide(edit self, config: Config, last: Weights, probes: Probes) -
 
 // Only a sudden loss casts doubt on the probes, so a failure only counts if its server was ready. A
 // draining server may have been switched off on purpose, so it's no evidence either way.
-fn Probes.are_believable(self, config: Config, last: Weights) -> Bool {
-  claim result == not looks_dead(config, last, self)
+fn are_believable(config: Config, last: Weights, probes: Probes) -> Bool {
+  claim result == not looks_dead(config, last, probes)
   claim if result {
-    any name, server in config.servers { not server.drain and @of(name) == :passed }
+    any name, server in config.servers { not server.drain and probes.of(name) == :passed }
   }
 
-  passed = config.servers.count((name, server) => not server.drain and @of(name) == :passed)
+  passed = config.servers.count((name, server) => not server.drain and probes.of(name) == :passed)
   failed = config.servers.count((name, server) => {
-    not server.drain and @of(name) == :failed and last.of(name).readiness > 0
+    not server.drain and probes.of(name) == :failed and last.of(name).readiness > 0
   })
 
   100 * failed < config.distrust_percent * (failed + passed)
@@ -121,43 +116,54 @@ fn Keeper.follow(edit self, config: Config, last: Weights, probes: Probes) -> We
   claim (old self).wrongs_nobody(config, last, probes, result)
   claim @has_counted(old self, config, probes)
 
-  names = config.servers.keys()
-  servers = config.servers.values()
-  streaks = names.map(name => @streak(name).after(probes.of(name)))
-  var readiness = List.filled_by(names.size, i => {
-    health.next_readiness(
-      config,
-      servers[i],
-      last.of(names[i]).readiness,
-      probes.of(names[i]),
-      streaks[i],
-    )
-  })
-
-  // At the first start, or once the last ready server is gone, those that answer step in at once.
-  anyone_stays_ready = any i in 0..names.size {
-    not servers[i].drain and last.of(names[i]).readiness > 0 and readiness[i] > 0
-  }
-
-  prove every i, name in names {
-    (streaks[i].failures >= config.failures_to_remove) == @finds_dead(config, probes, name)
-  }
-
+  checkups = config.servers.map((name, server) => @check_up(config, last, probes, name, server))
+  anyone_stays_ready = checkups.any(checkup => checkup.stays_ready)
   prove anyone_stays_ready == @anyone_stays_ready(config, last, probes)
 
-  if not anyone_stays_ready {
+  // At the first start, or once the last ready server is gone, those that answer step in at once.
+  readiness = if anyone_stays_ready {
+    checkups.map(checkup => checkup.readiness)
+  } else {
     start = starting_readiness(config, last)
-    for i, name in names {
-      if not servers[i].drain and probes.of(name) == :passed { readiness[i] = start }
-    }
+    checkups.map(checkup => if checkup.can_step_in { start } else { checkup.readiness })
   }
 
-  @streaks = Map.of_pairs(List.filled_by(names.size, i => (names[i], streaks[i])))
+  @streaks = Map.of_pairs(checkups.map(checkup => (copy checkup.name, checkup.streak)))
 
   // Each name is put in once, so it finds its own streak.
-  prove every i, name in names { @streaks.get(name) == streaks[i] }
+  prove every checkup in checkups { @streaks.get(checkup.name) == checkup.streak }
 
   caps.apply(config, weighing.reweigh(config, last, readiness))
+}
+
+// What a trusted probe makes of one server, taken alone.
+data Checkup {
+  name: Text,
+  streak: Streak,
+  readiness: Percent,
+  stays_ready: Bool,  // it's in service, and has readiness both before and after
+  can_step_in: Bool,  // it's in service, and has passed
+}
+
+fn Keeper.check_up(
+  self,
+  config: Config,
+  last: Weights,
+  probes: Probes,
+  name: Str,
+  server: Server,
+) -> Checkup {
+  was = last.of(name).readiness
+  probe = probes.of(name)
+  streak = @streak(name).after(probe)
+  readiness = health.next_readiness(config, server, was, probe, streak)
+  Checkup {
+    name,
+    streak,
+    readiness,
+    stays_ready: not server.drain and was > 0 and readiness > 0,
+    can_step_in: not server.drain and probe == :passed,
+  }
 }
 
 // Where a server starts if none in service is ready. It ramps up as usual while a draining server
@@ -172,13 +178,11 @@ fn starting_readiness(config: Config, last: Weights) -> Percent {
   if is_handover { config.ramp_percent } else { 100 }
 }
 
-// A distrusted round adds to no count. Earlier failures stand unless their server passes, or holds
-// that keep coming would keep a dead server in the pool.
 fn Keeper.doubt(edit self, config: Config, probes: Probes) {
   claim @has_doubted(old self, config, probes)
 
-  @streaks.retain((name, _) => config.servers.has(name) and probes.of(name) != :passed)
-  for _, edit streak in @streaks { streak.passes = 0 }
+  @streaks.retain((name, _) => config.servers.has(name))
+  for name, edit streak in @streaks { streak = streak.after_distrusted(probes.of(name)) }
 }
 
 fn is_anyone_ready(config: Config, last: Weights) -> Bool {

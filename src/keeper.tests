@@ -1,4 +1,5 @@
 import ./config { PositivePercent }
+import ./health { Probe }
 import ./samples { Few, capped, east, numbers, pool, read_marks, west }
 
 // A keeper, and what it has published.

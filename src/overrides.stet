@@ -1,7 +1,6 @@
 // Which servers a preview assumes to be up, and which down.
 import ./config { Config, Options, Server }
-import ./health { Probe }
-import ./keeper { Probes }
+import ./health { Probe, Probes }
 import ./weights { Weights }
 
 // What the command line says of them.

@@ -1,6 +1,7 @@
 // Plays a keeper's rounds on assumed probes, and prints what happens.
 import ./config { Config, PreviewRounds, Server }
-import ./keeper { AllDraining, Keeper, Probes }
+import ./health { Probes }
+import ./keeper { AllDraining, Keeper }
 import ./sides { Side, side_of }
 import ./traffic { Traffic }
 import ./weights { Weight, Weights }

@@ -2,8 +2,7 @@
 import tasks
 import web
 import ./config { Config, Server }
-import ./health { Probe }
-import ./keeper { Probes }
+import ./health { Probe, Probes }
 
 // When TLS has had no descriptor to read its trusted roots with, it refuses every handshake for
 // about a second.

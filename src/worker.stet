@@ -3,7 +3,8 @@ import client
 import io
 import tasks
 import ./config { Config }
-import ./keeper { AllDraining, Keeper, Probes }
+import ./health { Probes }
+import ./keeper { AllDraining, Keeper }
 import ./prober { Prober }
 import ./weights { Weights }
 import ./weights_file { WeightsFile }

@@ -213,5 +213,5 @@ pub proof fn old_losses_cause_no_hold(
         and fewer.of(name) == :unknown)
   }
 
-  claim probes.are_believable(config, last) == fewer.are_believable(config, last)
+  claim are_believable(config, last, probes) == are_believable(config, last, fewer)
 }
