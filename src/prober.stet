@@ -27,10 +27,10 @@ pub fn Prober.probe_all(edit self, config: Config) -> Probes {
 
   var by_name = Map<Text, Probe>(), waiting = config.servers.keys()
   while not waiting.is_empty() {
-    if not @probe_some(config, waiting, edit by_name) {
+    if not @try_once(config, waiting, edit by_name) {
       // They may all be in each other's way, so one has a last try by itself.
       if tasks.sleep(tls_recovery) is not :woke { return Probes { by_name } }
-      if not @probe_some(config, waiting[..1], edit by_name) { break }
+      if not @try_once(config, waiting[..1], edit by_name) { break }
     }
 
     waiting.retain(name => by_name[name] == :unknown)
@@ -44,37 +44,48 @@ pub fn Prober.probe_all(edit self, config: Config) -> Probes {
   Probes { by_name }
 }
 
-// Probes these servers, and returns whether any of the probes was made.
-fn Prober.probe_some(
+// Tries each of these servers once, and returns whether any of the probes was made.
+fn Prober.try_once(
   edit self,
   config: Config,
   names: [Text],
   edit by_name: Map<Text, Probe>,
 ) -> Bool {
-  results = ask_all(config, names)
-  for (name, result) in results {
-    by_name[name] = judge(result)
-    @log_change(name, result)
+  answers = batches(config, names).flat_map(batch => {
+    tasks.map(batch.names, max_tasks: batch.at_once, name => {
+      (copy name, ask(config.servers[name], config.timeout))
+    })
+  })
+
+  var any_was_made = false
+  for (name, answer) in answers {
+    probe = judge(answer)
+    by_name[name] = probe
+    @log_change(name, probe, answer)
+    if probe != :unknown { any_was_made = true }
   }
 
-  results.any(((_, result)) => judge(result) != :unknown)
+  any_was_made
 }
 
-// Asks all at once if it can, which takes one timeout however many hang. But no handshake may wait
-// behind a crowd of other probes, of either kind, or a healthy server would run out of time.
-fn ask_all(config: Config, names: [Text]) -> List<(Text, web.SendResult)> {
-  most = max(min(config.timeout, longest_handshake).ms() / time_per_handshake.ms(), 1)
-  if names.size <= most { return ask_group(config, names, most) }
+// Servers that are asked together. A batch ends before the next one starts.
+data Batch { names: List<Text>, at_once: Int }
+
+// All are asked at once if they can be, which takes one timeout however many hang. But no handshake
+// may wait behind a crowd of other probes, of either kind, or a healthy server would run out of
+// time.
+fn batches(config: Config, names: [Text]) -> List<Batch> {
+  limit = max_handshakes(config.timeout)
+  if names.size <= limit { return [Batch { names, at_once: limit }] }
 
   plain = names.filter(name => not config.servers[name].uses_tls())
   secure = names.filter(name => config.servers[name].uses_tls())
-  ask_group(config, plain, tasks.unlimited) + ask_group(config, secure, most)
+  [Batch { names: plain, at_once: tasks.unlimited }, Batch { names: secure, at_once: limit }]
 }
 
-fn ask_group(config: Config, names: [Text], at_once: Int) -> List<(Text, web.SendResult)> {
-  tasks.map(names, max_tasks: at_once, name => {
-    (copy name, ask(config.servers[name], config.timeout))
-  })
+// How many handshakes may be under way at once, if each is to finish in time.
+fn max_handshakes(timeout: Duration) -> Int {
+  max(min(timeout, longest_handshake).ms() / time_per_handshake.ms(), 1)
 }
 
 // Only the status matters. The call has a new connection, which shows that the server still
@@ -102,10 +113,10 @@ fn judge(answer: web.SendResult) -> Probe {
   }
 }
 
-fn Prober.log_change(edit self, name: Str, result: web.SendResult) {
-  match judge(result) {
+fn Prober.log_change(edit self, name: Str, probe: Probe, answer: web.SendResult) {
+  match probe {
     :passed => if @failing.swap_remove(name) { Log.line("server {name} passes its probe again") }
-    :failed => if @failing.add(name) { Log.line("server {name} fails its probe: {result}") }
+    :failed => if @failing.add(name) { Log.line("server {name} fails its probe: {answer}") }
     :unknown => {}
   }
 }
