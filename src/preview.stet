@@ -1,4 +1,6 @@
 // Plays a keeper's rounds on assumed probes, and prints what happens.
+part rules/preview
+
 import ./config { Config, PreviewRounds, Server }
 import ./health { Probes }
 import ./keeper { AllDraining, Keeper }
@@ -101,48 +103,6 @@ fn load_percent(config: Config, server: Server, weight: Weight) -> Int {
     else panic("no server is left with more than the total")
 }
 
-// The ready capacity of the servers that are up and in service, in hundredths.
-spec fn Preview.usable_capacity(self) -> Int {
-  @config.servers.entry_list()
-    .sum(entry => if @probes.of(entry.key) == :passed and not entry.value.drain {
-      @weights.ready_capacity(entry.key, entry.value)
-    } else {
-      0
-    })
-}
-
-// The harm of a preview is a deploy that goes ahead when it isn't safe.
-spec fn Preview.is_safe(self) -> Bool {
-  @usable_capacity() >= @config.demand_in_hundredths()
-    and (any _, server in @config.servers { side_of(@config, server) == :local })
-    and @keeps_caps()
-    and @overloads_nobody()
-    and every name, server in @config.servers {
-      @weights.of(name).weight == 0 or @is_working(name, server)
-    }
-}
-
-spec fn Preview.is_working(self, name: Str, server: Server) -> Bool {
-  @probes.of(name) == :passed and not server.drain
-}
-
-spec fn Preview.keeps_caps(self) -> Bool {
-  every name, server in @config.servers {
-    if @is_working(name, server) and server.max_weight is some(cap) {
-      @weights.of(name).weight <= cap
-    }
-  }
-}
-
-// Every load rounds down to at most 100%.
-spec fn Preview.overloads_nobody(self) -> Bool {
-  every name, server in @config.servers {
-    if @is_working(name, server) {
-      100 * @weights.of(name).weight * @config.demand < 101 * @config.total * server.capacity
-    }
-  }
-}
-
 fn Preview.problems(self) -> List<Text> {
   claim result.is_empty() == @is_safe()
 
@@ -159,11 +119,16 @@ fn Preview.problems(self) -> List<Text> {
 
   gap = @unmet_demand()
   if gap > 0 { problems.push("short of the demand by {gap}") }
-  problems.append(@above_their_caps().map(name => "{name} is above its cap"))
+
+  above_cap = @usable_with((server, weight) => server.max_weight is some(cap) and weight > cap)
+  prove above_cap.is_empty() == @keeps_caps()
+  problems.append(above_cap.map(name => "{name} is above its cap"))
 
   // A shortage already explains any overload.
   if gap == 0 {
-    problems.append(@overloaded().map(name => "{name} is overloaded"))
+    overloaded = @usable_with((server, weight) => load_percent(@config, server, weight) > 100)
+    prove overloaded.is_empty() == @overloads_nobody()
+    problems.append(overloaded.map(name => "{name} is overloaded"))
   }
 
   problems
@@ -171,25 +136,15 @@ fn Preview.problems(self) -> List<Text> {
 
 fn Preview.is_usable(self, name: Str, server: Server) -> Bool { @is_up(name) and not server.drain }
 
-fn Preview.above_their_caps(self) -> List<Text> {
-  claim result.is_empty() == @keeps_caps()
+// Returns the names of the usable servers whose weights are too much, by some measure.
+fn Preview.usable_with(self, is_too_much: fn(Server, Weight) -> Bool) -> List<Text> {
+  claim result.is_empty() == every name, server in @config.servers {
+    not (@is_working(name, server) and is_too_much(server, @weights.of(name).weight))
+  }
 
   @config.servers.entry_list()
     .filter(entry => {
-      @is_usable(entry.key, entry.value)
-        and entry.value.max_weight is some(cap)
-        and @weights.of(entry.key).weight > cap
-    })
-    .map(entry => entry.key)
-}
-
-fn Preview.overloaded(self) -> List<Text> {
-  claim result.is_empty() == @overloads_nobody()
-
-  @config.servers.entry_list()
-    .filter(entry => {
-      @is_usable(entry.key, entry.value)
-        and load_percent(@config, entry.value, @weights.of(entry.key).weight) > 100
+      @is_usable(entry.key, entry.value) and is_too_much(entry.value, @weights.of(entry.key).weight)
     })
     .map(entry => entry.key)
 }
