@@ -23,75 +23,60 @@ pub fn apply(config: Config, take uncapped: Weights) -> Weights {
   if config.servers.all((_, server) => server.max_weight is none) { return uncapped }
   local = seats_of(config, uncapped, :local)
   remote = seats_of(config, uncapped, :remote)
-  proof surplus_exceeds_a_cap(config, uncapped, :local, local)
-  proof surplus_exceeds_a_cap(config, uncapped, :remote, remote)
   if not surplus.has_surplus(local) and not surplus.has_surplus(remote) { return uncapped }
 
-  room = spill_room(config, uncapped, local, remote)
   proof weights.sides_add_up(config, uncapped)
+  room = spill_room(config, uncapped, local, remote)
   (at_home, away) = surplus.settle(local, remote, Traffic.of(config), room)
-  entries = config.servers.keys().map(name => uncapped.of(name))
-  capped = List.filled_by(entries.size, i => {
-    if config.servers.value_at(i).drain { Int(entries[i].weight) } else { at_home[i] + away[i] }
-  })
+  var next = uncapped
+  set_weights(edit next, local, at_home)
+  spec halfway = next
+  set_weights(edit next, remote, away)
 
-  next = weights.by_name(config, capped, entries.map(entry => entry.readiness))
-  prove every i, entry in config.servers.entry_list() {
-    next.of(entry.key).weight == capped[i]
-      and next.of(entry.key).readiness == uncapped.of(entry.key).readiness
-  }
-
-  proof side_is_settled(config, uncapped, next, :local, local, at_home)
-  proof side_is_settled(config, uncapped, next, :remote, remote, away)
-  proof zones_keep_their_rules(config, uncapped, next, room)
-  prove surplus.is_within_caps(local, at_home)
-    or not can_spill(config, next, 1)
-    or is_full(config, uncapped, next, :remote)
-  prove change_only_shares(config, uncapped, next)
-  prove are_kept(config, uncapped, next)
-  prove share_fairly(config, next)
+  proof both_sides_are_written(config, old uncapped, halfway, next, local, remote, at_home, away)
+  proof settled_sides_keep_the_rules(config, old uncapped, next, local, remote, at_home, away, room)
   next
 }
 
-// Returns a seat for each of the config's servers. It's empty unless the server serves on this
-// side.
+// Returns a seat for each server that's in service on this side.
 fn seats_of(config: Config, uncapped: Weights, side: Side) -> List<Seat> {
   proved require uncapped.follow_readiness(config)
 
   claim are_seats_of(config, uncapped, side, result) and surplus.are_sound(result)
   claim surplus.amount_of(result) == uncapped.side_weight(config, side)
   claim surplus.size_of(result) == uncapped.side_capacity(config, side)
+  claim surplus.is_exceeded(result) == is_exceeded(config, uncapped, side)
 
-  seats = config.servers.entry_list().map(entry => {
-    server = entry.value
-    if server.drain or Side.of(config, server) != side { return Seat {} }
-    found = uncapped.of(entry.key)
-    Seat {
-      size: server.capacity * found.readiness,
-      readiness: found.readiness,
-      weight: found.weight,
+  var seats = List<Seat>()
+  for place in 0..config.servers.size {
+    invariant are_seats_up_to(config, uncapped, side, seats, place)
+
+    server = config.servers.value_at(place)
+    if server.drain or Side.of(config, server) != side { continue }
+    entry = uncapped.of(config.servers.key_at(place))
+    seats.push(Seat {
+      place,
+      size: server.capacity * entry.readiness,
+      readiness: entry.readiness,
+      weight: entry.weight,
       cap: server.max_weight else config.total,  // No share is above the total.
-    }
-  })
+    })
+  }
 
-  proof surplus.fair_seats_are_level(
-    seats,
-    uncapped.side_weight(config, side),
-    uncapped.side_capacity(config, side),
-  )
+  proof seats_stand_for_their_side(config, uncapped, side, seats)
   seats
 }
 
-spec fn are_seats_of(config: Config, uncapped: Weights, side: Side, seats: [Seat]) -> Bool {
-  seats.size == config.servers.size and every i, entry in config.servers.entry_list() {
-    if serves(config, entry.value, side) {
-      seats[i].size == uncapped.ready_capacity(entry.key, entry.value)
-        and seats[i].readiness == uncapped.of(entry.key).readiness
-        and seats[i].weight == uncapped.of(entry.key).weight
-        and seats[i].cap == cap_of(config, entry.value)
-    } else {
-      seats[i] == Seat {}
-    }
+// Gives each seat's server its new weight.
+fn set_weights(edit next: Weights, seats: [Seat], given: [Int]) {
+  proved require given.size == seats.size, are_in_order(seats, next.servers.size)
+
+  claim are_written(old next, next, seats, given)
+
+  for i, seat in seats {
+    invariant are_written(old next, next, seats[..i], given[..i])
+
+    next.servers.value_at(seat.place).weight = given[i]
   }
 }
 
@@ -106,15 +91,8 @@ fn spill_room(config: Config, uncapped: Weights, local: [Seat], remote: [Seat]) 
   claim not can_spill(config, uncapped, result + 1)
 
   traffic = Traffic.of(config)
-  demand = traffic.demand
   excess = zones.excess(traffic, surplus.sum_sizes(local))
-  ready_for = config.total.mul_div(min(surplus.sum_sizes(remote), demand), demand, :floor)
-    else panic("a part of the total fits")
-
-  // Both are rounded down, so each limit on a product is a limit on the weight itself.
-  spec unmet = max(demand - uncapped.side_capacity(config, :local), 0)
-  spec offered = min(uncapped.side_capacity(config, :remote), demand)
-  proof is_rounded_down(excess, demand, config.total * unmet)
-  proof is_rounded_down(ready_for, demand, config.total * offered)
-  max(min(excess - uncapped.sum_remote_weights(config), ready_for - surplus.sum_weights(remote)), 0)
+  intake = zones.intake(traffic, surplus.sum_sizes(remote))
+  proof spill_has_two_limits(config, uncapped, excess, intake)
+  max(min(excess - uncapped.sum_remote_weights(config), intake - surplus.sum_weights(remote)), 0)
 }

@@ -1,4 +1,6 @@
 // Shares the total weight out among the servers.
+part lemmas/shares
+
 import decimal
 import ./rules/rounding { can_carry, is_fair }
 import ./sides { Side }
@@ -150,6 +152,7 @@ fn split(traffic: Traffic, sizes: ByGroup) -> ByGroup {
   remote_draining = min(excess, sizes.remote_draining)
   rest = traffic.total - local_draining - remote_draining
   remote = zones.spill(rest, excess - remote_draining, sizes.local, sizes.remote)
+  proof local_side_is_carried(traffic, sizes, rest, rest - remote)
   ByGroup { local: rest - remote, remote, local_draining, remote_draining }
 }
 
@@ -197,12 +200,4 @@ fn deal(edit members: [Member], group: Group, amount: Weight) {
   sizes = members.map(member => if member.group == group { Int(member.size) } else { 0 })
   shares = decimal.split_by_weights(amount, sizes) else panic("someone in the group has a size")
   for i, edit member in members { member.weight += shares[i] }
-}
-
-proof fn groups_add_up(members: [Member]) {
-  claim members.sum(member => member.weight)
-    == side_weight(members, :local)
-      + side_weight(members, :remote)
-      + weight_of(members, :draining(:local))
-      + weight_of(members, :draining(:remote))
 }

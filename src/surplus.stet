@@ -6,9 +6,14 @@ import ./rules/rounding { is_fair, is_no_heavier }
 import ./traffic { Traffic }
 import ./weights { Percent, Weight }
 
-// A server's part in one side of the pool, which is the local zone or all of the others. Its `size`
-// is its ready capacity, and its `weight` is what it would have if there were no caps.
-pub data Seat { size: Size = 0, readiness: Percent = 0, weight: Weight = 0, cap: Weight = 0 }
+// A server in service, as one of its side's.
+pub data Seat {
+  place: Size,  // its position in the config
+  size: Size,   // its ready capacity
+  readiness: Percent,
+  weight: Weight,  // what it would have if there were no caps
+  cap: Weight,
+}
 
 pub fn sum_weights(seats: [Seat]) -> Int { seats.sum(seat => Int(seat.weight)) }
 
@@ -64,6 +69,7 @@ fn offer_to_side(seats: [Seat], amount: Weight, traffic: Traffic) -> List<Int> {
   claim is_settled(seats, result, traffic) and is_within_caps(seats, result)
   claim result.sum() == amount or (result.sum() < amount and is_full(seats, result, traffic))
 
+  if seats.is_empty() { return [] }
   at = find_pacer(seats)
   pacer = seats[at]
   limits = seats.map(seat => seat.limit(traffic, pacer))

@@ -14,6 +14,17 @@ pub fn excess(traffic: Traffic, local: Int) -> Weight {
     else panic("a part of the total fits")
 }
 
+// Returns the share of the total that other zones with this ready capacity can take.
+pub fn intake(traffic: Traffic, remote: Int) -> Weight {
+  require remote >= 0
+
+  spec offered = min(remote, traffic.demand)
+  claim result * traffic.demand <= traffic.total * offered < (result + 1) * traffic.demand
+
+  traffic.total.mul_div(min(remote, traffic.demand), traffic.demand, :floor)
+    else panic("a part of the total fits")
+}
+
 // Returns how much of `weight` goes to the other zones, given the excess that's part of it, and the
 // capacities of both sides.
 pub fn spill(weight: Weight, excess: Weight, local: Int, remote: Int) -> Weight {

@@ -10,7 +10,7 @@ pub spec fn is_settled(seats: [Seat], given: [Int], traffic: Traffic) -> Bool {
     and is_eased(seats, given, traffic)
 }
 
-spec fn change_only_shares(seats: [Seat], given: [Int]) -> Bool {
+pub spec fn change_only_shares(seats: [Seat], given: [Int]) -> Bool {
   given.size == seats.size and every i in 0..seats.size {
     0 <= given[i] <= max(seats[i].cap, seats[i].weight) and (seats[i].size > 0 or given[i] == 0)
   }
@@ -30,19 +30,19 @@ pub spec fn allowance(traffic: Traffic, uncapped: Int, size: Int) -> Int {
   max(uncapped, traffic.ready_for(size))
 }
 
-spec fn share_fairly(seats: [Seat], given: [Int]) -> Bool {
+pub spec fn share_fairly(seats: [Seat], given: [Int]) -> Bool {
   given.size == seats.size and every i in 0..seats.size {
     if seats[i].readiness > 0 and given[i] < seats[i].cap { leads(seats, given, i) }
   }
 }
 
-spec fn leads(seats: [Seat], given: [Int], leader: Int) -> Bool {
+pub spec fn leads(seats: [Seat], given: [Int], leader: Int) -> Bool {
   given.size == seats.size and 0 <= leader < seats.size and every i in 0..seats.size {
     is_no_heavier(given[i], seats[i].size, given[leader], seats[leader].size)
   }
 }
 
-spec fn is_eased(seats: [Seat], given: [Int], traffic: Traffic) -> Bool {
+pub spec fn is_eased(seats: [Seat], given: [Int], traffic: Traffic) -> Bool {
   given.size == seats.size
     and ((every i in 0..seats.size { seats[i].readiness == 0 }) or any i in 0..seats.size {
       (every seat in seats { seat.readiness <= seats[i].readiness })
@@ -50,7 +50,7 @@ spec fn is_eased(seats: [Seat], given: [Int], traffic: Traffic) -> Bool {
     })
 }
 
-spec fn sets_pace(seats: [Seat], given: [Int], traffic: Traffic, pacer: Int) -> Bool {
+pub spec fn sets_pace(seats: [Seat], given: [Int], traffic: Traffic, pacer: Int) -> Bool {
   given.size == seats.size and 0 <= pacer < seats.size and every i in 0..seats.size {
     given[i] <= allowance(traffic, seats[i].weight, seats[i].size)
       or is_no_heavier(given[i], seats[i].size, given[pacer], seats[pacer].size)
