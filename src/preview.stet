@@ -119,16 +119,11 @@ fn Preview.problems(self) -> List<Text> {
 
   gap = @unmet_demand()
   if gap > 0 { problems.push("short of the demand by {gap}") }
-
-  above_cap = @usable_with((server, weight) => server.max_weight is some(cap) and weight > cap)
-  prove above_cap.is_empty() == @keeps_caps()
-  problems.append(above_cap.map(name => "{name} is above its cap"))
+  problems.append(@servers_over(:cap).map(name => "{name} is above its cap"))
 
   // A shortage already explains any overload.
   if gap == 0 {
-    overloaded = @usable_with((server, weight) => load_percent(@config, server, weight) > 100)
-    prove overloaded.is_empty() == @overloads_nobody()
-    problems.append(overloaded.map(name => "{name} is overloaded"))
+    problems.append(@servers_over(:capacity).map(name => "{name} is overloaded"))
   }
 
   problems
@@ -136,17 +131,24 @@ fn Preview.problems(self) -> List<Text> {
 
 fn Preview.is_usable(self, name: Str, server: Server) -> Bool { @is_up(name) and not server.drain }
 
-// Returns the names of the usable servers whose weights are too much, by some measure.
-fn Preview.usable_with(self, is_too_much: fn(Server, Weight) -> Bool) -> List<Text> {
-  claim result.is_empty() == every name, server in @config.servers {
-    not (@is_working(name, server) and is_too_much(server, @weights.of(name).weight))
-  }
+// What a server can have too much weight for.
+type Limit = cap | capacity
+
+// Returns the names of the usable servers that are over this limit.
+fn Preview.servers_over(self, limit: Limit) -> List<Text> {
+  claim if limit == :cap { result.is_empty() == @keeps_caps() }
+  claim if limit == :capacity { result.is_empty() == @overloads_nobody() }
 
   @config.servers.entry_list()
-    .filter(entry => {
-      @is_usable(entry.key, entry.value) and is_too_much(entry.value, @weights.of(entry.key).weight)
-    })
+    .filter(entry => @is_usable(entry.key, entry.value) and @is_over(limit, entry.key, entry.value))
     .map(entry => entry.key)
+}
+
+fn Preview.is_over(self, limit: Limit, name: Str, server: Server) -> Bool {
+  match limit {
+    :cap => server.max_weight is some(cap) and @weights.of(name).weight > cap
+    :capacity => load_percent(@config, server, @weights.of(name).weight) > 100
+  }
 }
 
 // What the servers that are up and in service aren't ready for, rounded up.
