@@ -45,51 +45,7 @@ pub fn reweigh(config: Config, last: Weights, readiness: [Percent]) -> Weights {
   shares.share_out(edit members, Traffic.of(config))
   next = weights.by_name(config, members.map(member => Int(member.weight)), readiness)
 
-  spec servers = config.servers.entry_list()
-  prove next.total() == config.total by {
-    sums_agree(
-      next.servers.entry_list(),
-      members,
-      entry => entry.value.weight,
-      member => member.weight,
-    )
-  }
-
-  prove next.remote_weight(config)
-      == shares.side_weight(members, :remote) + shares.weight_of(members, :draining(:remote)) by {
-    sums_agree(
-      servers,
-      members,
-      entry => if side_of(config, entry.value) == :remote { next.of(entry.key).weight } else { 0 },
-      member => if member.group is :serving(:remote) | :draining(:remote) {
-        member.weight
-      } else {
-        0
-      },
-    )
-  }
-
-  prove every i, entry in servers {
-    if entry.value.drain {
-      has_faded(members[i].weight, readiness[i], config.total, last.of(entry.key), last_total)
-    }
-  } by {
-    if entry.value.drain {
-      less_has_faded(
-        members[i].weight,
-        offered[i].size,
-        readiness[i],
-        config.total,
-        last.of(entry.key),
-        last_total,
-      )
-    }
-  }
-
-  proof sides_agree(config, next, offered, members, :local)
-  proof sides_agree(config, next, offered, members, :remote)
-  prove next.follow_readiness(config)
-  prove next.served(config) > 0
+  proof members_stand_for_the_pool(config, last, next, offered, members)
   proof fair_weights_swamp_nobody(config, next)
   next
 }
