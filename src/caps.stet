@@ -49,6 +49,7 @@ fn seats_of(config: Config, uncapped: Weights, side: Side) -> List<Seat> {
 
   var seats = List<Seat>()
   for place in 0..config.servers.size {
+    // The seats so far are those of the servers that come before this one.
     invariant are_seats_up_to(config, uncapped, side, seats, place)
 
     server = config.servers.value_at(place)
@@ -73,11 +74,7 @@ fn set_weights(edit next: Weights, seats: [Seat], given: [Int]) {
 
   claim are_written(old next, next, seats, given)
 
-  for i, seat in seats {
-    invariant are_written(old next, next, seats[..i], given[..i])
-
-    next.servers.value_at(seat.place).weight = given[i]
-  }
+  for i, seat in seats { next.servers.value_at(seat.place).weight = given[i] }
 }
 
 // Returns how much more weight may leave the local zone, to other zones that are ready for it.

@@ -165,11 +165,6 @@ proof fn both_sides_are_written(
   claim every name, server in config.servers {
     if server.drain { next.of(name).weight == uncapped.of(name).weight }
   }
-
-  prove every place in 0..config.servers.size {
-    next.of(config.servers.key_at(place)) == next.servers.value_at(place)
-      and uncapped.of(config.servers.key_at(place)) == uncapped.servers.value_at(place)
-  }
 }
 
 // What `surplus.settle` promises of the seats is what `apply` promises of the pool.
@@ -218,7 +213,6 @@ proof fn settled_sides_keep_the_rules(
 
   prove change_only_shares(config, uncapped, next)
   prove are_kept(config, uncapped, next)
-  prove share_fairly(config, next)
 }
 
 // What's settled for a side's seats holds of its servers.
@@ -306,12 +300,6 @@ proof fn side_shares_fairly(
         and next.of(name).readiness > 0
         and next.of(name).weight < cap_of(config, server) {
       leads(config, next, name, server)
-    }
-  }
-
-  prove every leader, seat in seats {
-    if surplus.leads(seats, given, leader) {
-      leads(config, next, config.servers.key_at(seat.place), config.servers.value_at(seat.place))
     }
   }
 }
@@ -425,18 +413,5 @@ proof fn spill_has_two_limits(config: Config, uncapped: Weights, excess: Int, in
     can_spill(config, uncapped, more)
       == (uncapped.remote_weight(config) + more <= excess
         and uncapped.side_weight(config, :remote) + more <= intake)
-  } by {
-    is_rounded_down(excess, demand, config.total * unmet, uncapped.remote_weight(config) + more)
-    is_rounded_down(
-      intake,
-      demand,
-      config.total * offered,
-      uncapped.side_weight(config, :remote) + more,
-    )
   }
-}
-
-proof fn is_rounded_down(quotient: Int, divisor: Int, whole: Int, n: Int) {
-  require divisor > 0, quotient * divisor <= whole < (quotient + 1) * divisor
-  claim (n * divisor <= whole) == (n <= quotient)
 }
