@@ -131,7 +131,7 @@ fn Keeper.follow(edit self, config: Config, last: Weights, probes: Probes) -> We
   @streaks = Map.of_pairs(checkups.map(checkup => (copy checkup.name, checkup.streak)))
 
   // Each name is put in once, so it finds its own streak.
-  prove every checkup in checkups { @streaks.get(checkup.name) == checkup.streak }
+  prove every i, checkup in checkups { @streak(config.servers.key_at(i)) == checkup.streak }
 
   caps.apply(config, weighing.reweigh(config, last, readiness))
 }
