@@ -25,7 +25,6 @@ pub fn apply(config: Config, take uncapped: Weights) -> Weights {
   remote = seats_of(config, uncapped, :remote)
   if not surplus.has_surplus(local) and not surplus.has_surplus(remote) { return uncapped }
 
-  proof weights.sides_add_up(config, uncapped)
   room = spill_room(config, uncapped, local, remote)
   (at_home, away) = surplus.settle(local, remote, Traffic.of(config), room)
   var next = uncapped

@@ -271,8 +271,7 @@ proof fn side_is_eased(
   claim is_eased(config, uncapped, next, side)
 
   prove every pacer, seat in seats {
-    if (every other in seats { other.readiness <= seat.readiness })
-        and surplus.sets_pace(seats, given, Traffic.of(config), pacer) {
+    if surplus.sets_pace(seats, given, Traffic.of(config), pacer) {
       sets_pace(
         config,
         uncapped,
@@ -308,6 +307,7 @@ proof fn fair_weights_need_no_change(config: Config, uncapped: Weights) {
   require uncapped.servers.keys() == config.servers.keys(), uncapped.suits(config)
   require uncapped.follow_readiness(config)
 
+  claim uncapped.side_weight(config, :local) + uncapped.side_weight(config, :remote) <= config.total
   claim any_is_exceeded(config, uncapped) or are_applied(config, uncapped, uncapped)
   claim if every _, server in config.servers { server.max_weight is none } {
     not any_is_exceeded(config, uncapped)

@@ -44,16 +44,15 @@ pub spec fn leads(seats: [Seat], given: [Int], leader: Int) -> Bool {
 
 pub spec fn is_eased(seats: [Seat], given: [Int], traffic: Traffic) -> Bool {
   given.size == seats.size
-    and ((every i in 0..seats.size { seats[i].readiness == 0 }) or any i in 0..seats.size {
-      (every seat in seats { seat.readiness <= seats[i].readiness })
-        and sets_pace(seats, given, traffic, i)
-    })
+    and ((every i in 0..seats.size { seats[i].readiness == 0 })
+      or any i in 0..seats.size { sets_pace(seats, given, traffic, i) })
 }
 
 pub spec fn sets_pace(seats: [Seat], given: [Int], traffic: Traffic, pacer: Int) -> Bool {
   given.size == seats.size and 0 <= pacer < seats.size and every i in 0..seats.size {
-    given[i] <= allowance(traffic, seats[i].weight, seats[i].size)
-      or is_no_heavier(given[i], seats[i].size, given[pacer], seats[pacer].size)
+    seats[i].readiness <= seats[pacer].readiness
+      and (given[i] <= allowance(traffic, seats[i].weight, seats[i].size)
+        or is_no_heavier(given[i], seats[i].size, given[pacer], seats[pacer].size))
   }
 }
 
