@@ -57,17 +57,18 @@ None.
   the total is lowered. If they fall short of the total, rules 1 and 2 can't both be kept. Then
   nothing is written, not even a file that's missing, and the log says why.
 - While no server in service is ready, a draining server's part of the total can grow, though its
-  weight can't: by rounding when the total is lowered, or if another is removed at the same time.
+  weight can't: by rounding when the total is lowered, or if another leaves the config at the same
+  time.
 - A round in which the total can't be met, or weights.json can't be read, adds nothing to the
   counts of passes and failures, and doesn't start them over.
 
 ### Probes
 - Redirects aren't followed, so they fail a probe.
 - An https probe fails unless the server has a trusted certificate for the URL's host.
-- A probe that the keeper has no socket for, or can't set up TLS for, as on a machine with no trusted
-  roots, is tried again in the same round. If none of those that are left can be made, the round
-  waits 1.5 s and tries one alone. If that can't be made either, those servers keep their readiness,
-  even if they die, and the log says how many they are.
+- A probe that the keeper has no socket for, or can't set up TLS for, as on a machine with no
+  trusted roots, is tried again in the same round. If none of those that are left can be made, the
+  round waits 1.5 s and tries one alone. If that can't be made either, those servers keep their
+  readiness, even if they die, and the log says how many they are.
 
 ### Files
 - A config that can't be used is logged, and the last good one stays in force, drains included.
