@@ -143,11 +143,12 @@ The config is read again in every round, so edit it to change the pool. To drain
 | `ramp_percent` | 10 | How much readiness a server gains each round, or loses as it drains |
 | `distrust_percent` | 80 | The percentage of failed probes that starts a [hold](#holds) |
 
-## Caps To limit a server's weight, as while you try a new release on it, add `"max_weight": 50` to
-it. If its share would be above that cap, before rounding, it gets its cap. What's left is shared
-out afresh by ready capacity, among the other servers on its side. The same goes for any that this
-puts above its own cap. So if a, b and c are equal local servers, and c has a cap of 50 out of 1000,
-a and b have 475 each. If b dies, a has 950, **even if that overloads it.**
+## Caps
+To limit a server's weight, as while you try a new release on it, add `"max_weight": 50` to it. If
+its share would be above that cap, before rounding, it gets its cap. What's left is shared out
+afresh by ready capacity, among the other servers on its side. The same goes for any that this puts
+above its own cap. So if a, b and c are equal local servers, and c has a cap of 50 out of 1000, a
+and b have 475 each. If b dies, a has 950, **even if that overloads it.**
 
 A server that's less ready than the readiest on its side keeps pace with those, and keeps what it
 would have without caps, but for rounding. Beyond that, a surplus lifts it only as far as it's
