@@ -200,6 +200,56 @@ test "a change after many quiet rounds is shown, if that round is played" {
   expect lines[1..].join("") == if is_shown { "round {passes} trusted a=500 b=500" } else { "" }
 }
 
+test "an idle server's ramp prints no line" {
+  report = """
+    round 1 trusted
+    a up weight=500 readiness=100 load=75%
+    b up weight=500 readiness=100 load=75%
+    c up weight=0 readiness=70 load=0%
+    spilled 0 of 1000
+    """
+  start = weights_file([("a", 500, 100), ("b", 500, 100), ("c", 0, 30)])
+  expect_report(preview(three_servers(), start, "--rounds 4"), 0, report)
+}
+
+test "an idle server's removal prints no line" {
+  report = """
+    round 1 trusted
+    a up weight=500 readiness=100 load=75%
+    b up weight=500 readiness=100 load=75%
+    c down weight=0 readiness=0 load=0%
+    spilled 0 of 1000
+    """
+  start = weights_file([("a", 500, 100), ("b", 500, 100), ("c", 0, 100)])
+  expect_report(preview(three_servers(), start, "--down c"), 0, report)
+}
+
+test "the ramp of a server that's at its cap prints no line" {
+  report = """
+    round 1 trusted
+    a up weight=475 readiness=100 load=71%
+    b up weight=475 readiness=100 load=71%
+    c up weight=50 readiness=100 load=7%
+    spilled 0 of 1000
+    """
+  start = weights_file([("a", 475, 100), ("b", 475, 100), ("c", 50, 50)])
+  expect_report(preview(trial(50), start), 0, report)
+}
+
+test "with a small total, only the steps of a ramp that move a weight print a line" {
+  report = """
+    round 1 trusted a=8 b=2
+    round 3 trusted a=7 b=3
+    round 5 trusted a=6 b=4
+    round 8 trusted a=5 b=5
+    a up weight=5 readiness=100 load=50%
+    b up weight=5 readiness=100 load=50%
+    spilled 0 of 10
+    """
+  pool = pool_file(100, [("a", east(100)), ("b", east(100))]).set("total", 10)
+  expect_report(preview(pool, weights_file([("a", 9, 100), ("b", 1, 10)])), 0, report)
+}
+
 test "servers that have left the config and lose weight come last, in the file's order" {
   start = weights_file([
     ("z", 300, 100),

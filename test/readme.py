@@ -31,6 +31,12 @@ def the_section_on_caps_opens_with_its_paragraph():
     assert "\n## Caps\nTo limit a server's weight," in readme, "no section is headed just Caps"
 
 
+def a_change_of_readiness_is_said_to_print_no_line():
+    promise = "A change of readiness alone prints no line."
+    assert promise in " ".join(prose.split()), f"README.md doesn't say: {promise}"
+
+
 every_link_reaches_its_section()
 every_heading_is_a_short_title()
 the_section_on_caps_opens_with_its_paragraph()
+a_change_of_readiness_is_said_to_print_no_line()
