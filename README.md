@@ -204,7 +204,8 @@ died during a hold, is up. The first three options override that, and may be rep
 | `--rounds N` | How many rounds to play, from 1 to 10000. The default is 200 |
 
 A preview prints the following, with servers in the config's order:
-1. It has a line for round 1, and for each later round that differs from the one before. The line
+1. It has a line for round 1. A later round gets a line only if a weight changed, or the word
+   `trusted`, `distrusted` or `unwritten` did. A change of readiness alone prints no line. The line
    says `trusted` or `distrusted`, or `unwritten` if every server is draining and their weights fall
    short of the total. Then come the weights that changed, ending with servers that left the config.
 2. It shows each server after the last round, ending in `draining` if it is. The load is rounded
